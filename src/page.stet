@@ -1,0 +1,232 @@
+// One page of a tree. It's kept in memory as the bytes that go to the disk.
+//
+// A page is a header (level: u16, cell count: u16), cells in key order, and zeros. A cell is a
+// key's size (u8), the key and a payload. A leaf has level 0, and its payloads are values. A
+// branch's payloads are links, and each of its keys is the lowest key under that link. Numbers are
+// little-endian.
+import ./traffic { Traffic }
+
+pub const max_key_size = 255
+const header_size = 4
+const value_size = 8
+const link_size = 52
+
+// The smallest page holds three of the largest cells, so a branch can always be split.
+pub type PageSize = Int where 1024 <= it <= 32768
+
+// The totals of a page and all that's under it. `bytes` counts the leaves' cells.
+pub data Summary {
+  items: Size = 0,
+  bytes: Size = 0,
+  pages: Size = 0,
+  traffic: Traffic = Traffic {},
+}
+
+// A page is in the file, or else it's a draft, which has changed and is still only in memory.
+pub type Place = saved(number: Size, checksum: u32) | draft(slot: Size)
+pub data Link { place: Place, level: u16, summary: Summary }
+
+const draft_flag: u64 = 1 << 63
+
+fn Link.decode(bytes: [u8], level: u16) -> Link {
+  require bytes.size == link_size
+
+  address = bytes.load_le64(0)
+  place: Place = if address < draft_flag {
+    :saved(Int(address), bytes.load_le32(8))
+  } else {
+    :draft(Int(address - draft_flag))
+  }
+
+  summary = Summary {
+    items: Int(bytes.load_le64(12)),
+    bytes: Int(bytes.load_le64(20)),
+    pages: Int(bytes.load_le64(28)),
+    traffic: Traffic { units: Int(bytes.load_le64(36)), period: Int(bytes.load_le64(44)) },
+  }
+
+  Link { place, level, summary }
+}
+
+fn Link.encode(self) -> [u8; link_size] {
+  var bytes = [u8(0); link_size]
+  match @place {
+    :saved(number, checksum) => {
+      bytes.store_le64(0, u64(number))
+      bytes.store_le32(8, checksum)
+    }
+    :draft(slot) => bytes.store_le64(0, draft_flag + u64(slot))
+  }
+
+  bytes.store_le64(12, u64(@summary.items))
+  bytes.store_le64(20, u64(@summary.bytes))
+  bytes.store_le64(28, u64(@summary.pages))
+  bytes.store_le64(36, u64(@summary.traffic.units))
+  bytes.store_le64(44, u64(@summary.traffic.period))
+  bytes
+}
+
+// While it's being changed, a page may be empty, or too large to save.
+pub type Page {
+  pub readonly level: u16,
+  cells: List<u8> = [],
+  bounds: List<u32> = [0],             // Cell i is `cells[bounds[i]..bounds[i + 1]]`.
+  leaf_traffic: Traffic = Traffic {},  // This is saved in the link to the leaf.
+}
+
+pub fn Page.new(level: u16) -> Page { Page { level } }
+pub fn Page.is_leaf(self) -> Bool { @level == 0 }
+pub fn Page.count(self) -> Size { @bounds.size - 1 }
+pub fn Page.used_bytes(self) -> Int { header_size + @cells.size }
+
+fn Page.payload_size(self) -> Size {
+  if @is_leaf() { value_size } else { link_size }
+}
+
+pub fn Page.key(self, index: Int) -> [u8] {
+  @cells[Int(@bounds[index]) + 1..Int(@bounds[index + 1]) - @payload_size()]
+}
+
+fn Page.payload(self, index: Int) -> edit [u8] {
+  @cells[Int(@bounds[index + 1]) - @payload_size()..Int(@bounds[index + 1])]
+}
+
+pub fn Page.value(self, index: Int) -> Int { Int.wrap(@payload(index).load_le64(0)) }
+pub fn Page.link(self, index: Int) -> Link { Link.decode(@payload(index), @level - 1) }
+
+// The number of cells whose keys are below `key`.
+pub fn Page.count_below(self, key: [u8]) -> Size {
+  var low = 0, high = Int(@count())
+  while low < high {
+    middle = (low + high) / 2
+    if @key(middle) < key { low = middle + 1 } else { high = middle }
+  }
+
+  low
+}
+
+fn Page.has_key_at(self, index: Size, key: [u8]) -> Bool { index < @count() and @key(index) == key }
+
+// The child of this branch that holds `key`, or would hold it.
+pub fn Page.child_index(self, key: [u8]) -> Size {
+  index = @count_below(key)
+  if index == 0 or @has_key_at(index, key) { index } else { index - 1 }
+}
+
+pub fn Page.get(self, key: [u8]) -> Int? {
+  index = @count_below(key)
+  if @has_key_at(index, key) { @value(index) } else { none }
+}
+
+// Sets a key's value in this leaf, or removes the key if `value` is none, and counts the edit.
+pub fn Page.set(edit self, key: [u8], value: Int?, period: Size) {
+  @leaf_traffic.add(Traffic.of_one_edit(period))
+  index = @count_below(key)
+  match (@has_key_at(index, key), value) {
+    (true, some(number)) => @payload(index).store_le64(0, u64.wrap(number))
+    (false, some(number)) => @insert(index, key, u64.wrap(number).le_bytes())
+    (true, none) => @remove(index)
+    (false, none) => {}
+  }
+}
+
+pub fn Page.set_link(edit self, index: Int, link: Link) { @payload(index).copy_from(link.encode()) }
+
+pub fn Page.insert_link(edit self, index: Int, first_key: [u8], link: Link) {
+  require link.level + 1 == @level
+
+  @insert(index, first_key, link.encode())
+}
+
+fn Page.insert(edit self, index: Int, key: [u8], payload: [u8]) {
+  require key.size <= max_key_size
+
+  start = Int(@bounds[index])
+  size = 1 + key.size + payload.size
+  following = @cells.size - start
+  @cells.grow_by(size, 0)
+  @cells.copy_items(start, start + size, following)
+
+  @cells[start] = u8(key.size)
+  @cells[start + 1..start + 1 + key.size].copy_from(key)
+  @cells[start + 1 + key.size..start + size].copy_from(payload)
+  @bounds.insert(index, u32(start))
+  for edit bound in @bounds[index + 1..] { bound += u32(size) }
+}
+
+pub fn Page.remove(edit self, index: Int) {
+  size = @bounds[index + 1] - @bounds[index]
+  @cells.remove_range(@bounds[index], @bounds[index + 1])
+  @bounds.remove(index)
+  for edit bound in @bounds[index..] { bound -= size }
+}
+
+// Moves the cells from `index` on to a new page, with their share of the traffic.
+pub fn Page.split_off(edit self, index: Size) -> Page {
+  start = @bounds[index]
+  leaf_traffic = @leaf_traffic.take_share(@count() - index, @count())
+  bounds = @bounds[index..].map(bound => bound - start)
+  @bounds.truncate(index + 1)
+  Page { level: @level, cells: @cells.split_off(start), bounds, leaf_traffic }
+}
+
+// Adds the cells of `upper`, whose keys are all above this page's.
+pub fn Page.append(edit self, upper: Page) {
+  require upper.level == @level
+
+  start = u32(@cells.size)
+  @cells.extend(upper.cells)
+  for bound in upper.bounds[1..] { @bounds.push(start + bound) }
+  @leaf_traffic.add(upper.leaf_traffic)
+}
+
+// The index that divides the page's bytes most evenly, and leaves a cell on each side.
+pub fn Page.middle(self) -> Size {
+  nearest = @bounds[1..@count()].find_min_by(bound => (2 * Int(bound) - @cells.size).abs())
+  1 + (nearest else panic("a page that's divided has two cells"))
+}
+
+pub fn Page.summary(self) -> Summary {
+  if @is_leaf() {
+    return Summary { items: @count(), bytes: @cells.size, pages: 1, traffic: @leaf_traffic }
+  }
+
+  var total = Summary { pages: 1 }
+  for index in 0..@count() {
+    child = @link(index).summary
+    total.items += child.items
+    total.bytes += child.bytes
+    total.pages += child.pages
+    total.traffic.add(child.traffic)
+  }
+
+  total
+}
+
+pub fn Page.encode_to(self, edit out: List<u8>, page_size: PageSize) {
+  require @used_bytes() <= page_size
+
+  out.put_le16(@level)
+  out.put_le16(u16(@count()))
+  out.extend(@cells)
+  out.grow_by(page_size - @used_bytes(), 0)
+}
+
+// Returns none unless the bytes have a page's form. `traffic` comes from the link to the page.
+pub fn Page.decode(bytes: [u8], traffic: Traffic) -> Page? {
+  var page = Page(try bytes.le16(0))
+  count = try bytes.le16(2)
+  cells = bytes[header_size..]
+  page.bounds.reserve(count)
+  var end = 0
+  for _ in 0..count {
+    end += 1 + Int(try cells.get(end)) + page.payload_size()
+    page.bounds.push(u32(end))
+  }
+
+  if count == 0 or end > cells.size { return none }
+
+  page.cells.extend(cells[..end])
+  if page.is_leaf() { page.leaf_traffic = traffic }
+  page
+}
