@@ -1,0 +1,172 @@
+// A file of pages that never writes over a page which the last commit uses.
+//
+// To change a page, take it out and add it again as a draft. It gets a new place when it's written,
+// and its old one is only reused after `finish_commit`. So a crash needs no repair.
+import bitset { BitSet }
+import crc
+import io
+import lru { Lru }
+import system
+import ./page { Link, Page, PageSize }
+
+const cached_branches = 8192
+
+// The system caches the file too, so this only has to bridge a read and the edit that follows it.
+const cached_leaves = 8
+
+// Neighboring pages are written together, up to this many bytes.
+const max_write_size = 1 << 20
+
+pub data Damaged { file: Text, problem: Text }
+
+pub Damaged is Shown {
+  fn text(self) -> LogLine { "{@file} is damaged: {system.unquoted_line(@problem)}" }
+}
+
+pub type PageFile {
+  file: io.File,
+  pub readonly page_size: PageSize,
+  pub readonly length: Size,  // in pages, whether they're used or free
+  free: BitSet = BitSet.new(),
+  free_floor: Size = 0,                    // No page below this is free.
+  pub readonly released: List<Size> = [],  // These will be free after the next commit.
+  drafts: List<Page?> = [],
+  empty_slots: List<Size> = [],
+  branches: Lru<Size, Page>,
+  leaves: Lru<Size, Page>,
+  unwritten: List<u8> = [],
+  unwritten_offset: Size = 0,
+  needs_sync: Bool = false,
+}
+
+// No page is free until `reclaim` is called.
+pub fn PageFile.new(take file: io.File, page_size: PageSize) -> PageFile {
+  length = file.size().ceil_div(page_size)
+  PageFile {
+    file,
+    page_size,
+    length,
+    branches: Lru.new(cached_branches, 0),
+    leaves: Lru.new(cached_leaves, 0),
+  }
+}
+
+pub fn PageFile.damaged(self, problem: Str) -> Damaged { Damaged { file: @file.name, problem } }
+
+// Frees every page that isn't in use, and cuts off whatever an earlier run left after them.
+pub fn PageFile.reclaim(edit self, in_use: BitSet) {
+  if in_use.last() is some(last) and last >= @length { fail @damaged("it's cut short") }
+
+  @free = in_use.complement(@length)
+  @truncate()
+}
+
+// Gives the free pages at the end of the file back to the disk.
+pub fn PageFile.truncate(edit self) {
+  before = @length
+  while @free.remove(@length - 1) { @length -= 1 }
+  if @length < before {
+    @file.resize(@length * @page_size)
+    @needs_sync = true
+  }
+}
+
+fn PageFile.cache(self, level: u16) -> edit Lru<Size, Page> {
+  if level == 0 { @leaves } else { @branches }
+}
+
+// Reads a page from the file. Its checksum is in the link, so that a page which is whole but out of
+// date, as in a file that was restored by itself, is caught too.
+fn PageFile.load(self, link: Link) -> Page {
+  :saved(number, checksum) = link.place else panic("a draft isn't in the file")
+  bytes = @file.read_exact(number * @page_size, @page_size) else fail @damaged("it's cut short")
+  if crc.crc32c(0, bytes) != checksum { fail @damaged("page {number} has the wrong checksum") }
+
+  if Page.decode(bytes, link.summary.traffic) is some(page) and page.level == link.level {
+    return page
+  }
+
+  fail @damaged("page {number} is malformed")
+}
+
+// The result is only for reading. To change a page, use `take_page`.
+pub fn PageFile.read(edit self, link: Link) -> edit Page fails Damaged | io.Error {
+  match link.place {
+    :draft(slot) => @drafts[slot] else panic("a draft's link is dropped when it's taken")
+    :saved(number, _) => {
+      if @cache(link.level).peek_index(number) is none {
+        page = @load(link)
+        _ = @cache(link.level).put(number, page, 0)
+      }
+
+      @cache(link.level).lookup(number) else panic("the page was just cached")
+    }
+  }
+}
+
+// Takes a page out, in order to change it or drop it. The link can't be used again.
+pub fn PageFile.take_page(edit self, link: Link) -> Page {
+  match link.place {
+    :draft(slot) => {
+      @empty_slots.push(slot)
+      @drafts[slot].take() else panic("a draft is taken only once")
+    }
+    :saved(number, _) => {
+      @released.push(number)
+      copy @read(link)
+    }
+  }
+}
+
+pub fn PageFile.add_draft(edit self, take page: Page) -> Link {
+  slot = @empty_slots.pop() else @drafts.size
+  link = Link { place: :draft(slot), level: page.level, summary: page.summary() }
+  if slot == @drafts.size { @drafts.push(page) } else { @drafts[slot] = page }
+  link
+}
+
+// Where the next page will be written.
+pub fn PageFile.lowest_free(edit self) -> Size {
+  @free_floor = @free.first_from(@free_floor) else @length
+  @free_floor
+}
+
+// Writes a page whose children are all saved. It can't be read until after `sync`.
+pub fn PageFile.write(edit self, take page: Page) -> Link {
+  number = @lowest_free()
+  if not @free.remove(number) { @length += 1 }
+
+  offset = number * @page_size
+  if offset != @unwritten_offset + @unwritten.size or @unwritten.size >= max_write_size {
+    @write_out()
+    @unwritten_offset = offset
+  }
+
+  page.encode_to(edit @unwritten, @page_size)
+  checksum = crc.crc32c(0, @unwritten.last_items(@page_size))
+  link = Link { place: :saved(number, checksum), level: page.level, summary: page.summary() }
+  _ = @cache(link.level).put(number, page, 0)
+  link
+}
+
+fn PageFile.write_out(edit self) {
+  if @unwritten.is_empty() { return }
+
+  @needs_sync = true
+  @file.write_at(@unwritten_offset, @unwritten)
+  @unwritten.clear()
+}
+
+pub fn PageFile.sync(edit self) {
+  @write_out()
+  if @needs_sync { @file.sync() }
+  @needs_sync = false
+}
+
+// Call this once it's durable that nothing links to the released pages.
+pub fn PageFile.finish_commit(edit self) {
+  for number in @released.take() {
+    if not @free.add(number) { panic("a page was released twice") }
+    @free_floor = min(@free_floor, number)
+  }
+}
