@@ -1,0 +1,176 @@
+// A copy-on-write B+ tree in one file. Its root is kept elsewhere, so a commit has three steps:
+// `flush`, saving `root` durably, and `finish_commit`. After any failure, open the tree again.
+import bitset { BitSet }
+import ./page { Link, Page, Summary }
+import ./page_file { PageFile }
+
+// An empty tree has no root, and no page in a tree is empty.
+pub type Tree { pub pages: PageFile, pub readonly root: Link? }
+
+pub fn Tree.open_to_read(take pages: PageFile, root: Link?) -> Tree { Tree { pages, root } }
+
+// There's no saved list of free pages for a crash to spoil. They're the ones that no branch names.
+pub fn Tree.open_to_edit(take pages: PageFile, root: Link?) -> Tree {
+  var tree = Tree { pages, root }, in_use = BitSet.new()
+  if root is some(link) { tree.mark_pages(link, edit in_use) }
+  tree.pages.reclaim(in_use)
+  tree
+}
+
+fn Tree.mark_pages(edit self, link: Link, edit in_use: BitSet) {
+  :saved(number, _) = link.place else fail @pages.damaged("it links to a page that wasn't saved")
+  if not in_use.add(number) { fail @pages.damaged("page {number} is used twice") }
+  if link.level == 0 { return }
+
+  branch = copy @pages.read(link)
+  for index in 0..branch.count() { @mark_pages(branch.link(index), edit in_use) }
+}
+
+pub fn Tree.summary(self) -> Summary { @root?.summary else Summary {} }
+
+pub fn Tree.get(edit self, key: [u8]) -> Int? {
+  var link = try @root
+  while link.level > 0 {
+    branch = @pages.read(link)
+    link = branch.link(branch.child_index(key))
+  }
+
+  @pages.read(link).get(key)
+}
+
+// Visits the items in key order.
+pub fn Tree.each_item<E>(edit self, visit: fn([u8], Int) fails E) {
+  var pending: List<Link> = [@root else return]
+  while pending.pop() is some(link) {
+    page = @pages.read(link)
+    if page.is_leaf() {
+      for index in 0..page.count() { visit(page.key(index), page.value(index)) }
+    } else {
+      for index in reverse 0..page.count() { pending.push(page.link(index)) }
+    }
+  }
+}
+
+// Sets a key's value, or removes the key if `value` is none. The edit counts as traffic in
+// `period`.
+pub fn Tree.set(edit self, key: [u8], value: Int?, period: Size) {
+  var root = if @root is some(link) { @pages.take_page(link) } else { Page(0) }
+  @set_under(edit root, key, value, period)
+  @set_root(root)
+}
+
+fn Tree.set_under(edit self, edit page: Page, key: [u8], value: Int?, period: Size) {
+  if page.is_leaf() { return page.set(key, value, period) }
+
+  index = page.child_index(key)
+  var child = @take_child(edit page, index)
+  @set_under(edit child, key, value, period)
+
+  is_sparse = 4 * child.used_bytes() < @pages.page_size
+  if value is none and is_sparse and child.count() > 0 and page.count() > 0 {
+    @merge_child(edit page, index, child)
+  } else {
+    @add_child(edit page, index, child)
+  }
+}
+
+fn Tree.take_child(edit self, edit parent: Page, index: Int) -> Page {
+  link = parent.link(index)
+  parent.remove(index)
+  @pages.take_page(link)
+}
+
+// Links a page into its parent at `index`, as however many pages it needs, which may be none.
+fn Tree.add_child(edit self, edit parent: Page, index: Int, take child: Page) {
+  if child.used_bytes() > @pages.page_size {
+    @add_child(edit parent, index, child.split_off(child.middle()))
+    @add_child(edit parent, index, child)
+  } else if child.count() > 0 {
+    first_key = copy child.key(0)
+    parent.insert_link(index, first_key, @pages.add_draft(child))
+  }
+}
+
+// Like `add_child`, but first pools the page's cells with a neighbor's.
+fn Tree.merge_child(edit self, edit parent: Page, index: Int, take child: Page) {
+  if index == 0 {
+    child.append(@take_child(edit parent, 0))
+    @add_child(edit parent, 0, child)
+  } else {
+    var neighbor = @take_child(edit parent, index - 1)
+    neighbor.append(child)
+    @add_child(edit parent, index - 1, neighbor)
+  }
+}
+
+// Makes a page the root. The tree gains a level if it's too large, and loses one if it has a single
+// child.
+fn Tree.set_root(edit self, take page: Page) {
+  if page.count() == 0 {
+    @root = none
+  } else if page.used_bytes() > @pages.page_size {
+    var parent = Page(page.level + 1)
+    @add_child(edit parent, 0, page)
+    @set_root(parent)
+  } else if page.count() == 1 and not page.is_leaf() {
+    @set_root(@pages.take_page(page.link(0)))
+  } else {
+    @root = @pages.add_draft(page)
+  }
+}
+
+// Writes and syncs the changed pages. The last committed tree is still whole afterward.
+pub fn Tree.flush(edit self) {
+  if @root is some(link) { @root = @write_drafts(link) }
+  @pages.sync()
+}
+
+fn Tree.write_drafts(edit self, link: Link) -> Link {
+  if link.place is :saved(_, _) { return link }
+
+  var page = @pages.take_page(link)
+  if not page.is_leaf() {
+    for index in 0..page.count() { page.set_link(index, @write_drafts(page.link(index))) }
+  }
+
+  @pages.write(page)
+}
+
+pub fn Tree.finish_commit(edit self) { @pages.finish_commit() }
+
+// Reads every page, and fails unless the keys rise, each link is true to its page, and `owns`
+// accepts every key.
+pub fn Tree.check(edit self, owns: fn([u8]) -> Bool) {
+  root = @root else return
+  var in_use = BitSet.new()
+  @mark_pages(root, edit in_use)
+  _ = @check_links(root)
+
+  var previous: List<u8>? = none, is_ordered = true, is_in_range = true
+  @each_item((key, _) => {
+    if previous is some(before) and before >= key { is_ordered = false }
+    if not owns(key) { is_in_range = false }
+    previous = copy key
+  })
+
+  if not is_ordered { fail @pages.damaged("its keys are out of order") }
+  if not is_in_range {
+    fail @pages.damaged("it has a key that belongs to another file")
+  }
+}
+
+// Returns the lowest key under the link.
+fn Tree.check_links(edit self, link: Link) -> List<u8> {
+  page = copy @pages.read(link)
+  if page.summary() != link.summary { fail @pages.damaged("a page's totals are wrong") }
+
+  if not page.is_leaf() {
+    for index in 0..page.count() {
+      if @check_links(page.link(index)) != page.key(index) {
+        fail @pages.damaged("a branch has the wrong key for a page")
+      }
+    }
+  }
+
+  page.key(0)
+}

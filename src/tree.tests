@@ -1,0 +1,88 @@
+import io
+import random
+import system { FakeDisk }
+import ./page_file { Damaged }
+import ./samples { Model, commit, empty_tree, model_of, sample_key, saved_items, tree_of }
+
+with Fs, Disk, FileInfo, FileControl = FakeDisk.new()
+
+test "a tree agrees with a map as it grows and shrinks" (seed: u32) {
+  var rng = random.new(seed), tree = empty_tree("tree"), model = Model {}
+  for percent_removed in [10, 10, 50, 95, 100, 30] {
+    for _ in 0..80 {
+      key = sample_key(rng.below(100))
+      value: Int? = if rng.below(100) < percent_removed { none } else { rng.below(1000) }
+      expect tree.get(key) == model.items.get(key)
+      tree.set(key, value, 0)
+      model.set(key, value)
+    }
+
+    commit(edit tree)
+    expect saved_items("tree", tree.root) == model.sorted()
+    expect tree.summary().items == model.items.size
+  }
+}
+
+test "the last commit is whole until the next one is finished" {
+  var tree = tree_of("tree", 0, 60)
+  committed = tree.root
+  for number in 0..90 { tree.set(sample_key(number), -1, 0) }
+  tree.flush()
+  expect saved_items("tree", committed) == model_of(0, 60).sorted()
+}
+
+test "steady edits reuse pages, even after the file is opened again" {
+  var root = tree_of("tree", 0, 60).root
+  first_size = io.read("tree").size
+  for number in 0..60 {
+    var tree = Tree.open_to_edit(PageFile(io.open_to_write("tree"), 1024), root)
+    tree.set(sample_key(number), 0, 0)
+    commit(edit tree)
+    root = tree.root
+  }
+
+  expect root is some(link) and io.read("tree").size <= first_size + 1024 * (Int(link.level) + 1)
+}
+
+test "sparse pages are merged, and an emptied tree has none" {
+  var tree = empty_tree("tree")
+  for number in 0..1000 { tree.set(number.zero_pad(4), number, 0) }
+  for number in 0..1000 {
+    if number % 100 != 0 { tree.set(number.zero_pad(4), none, 0) }
+  }
+
+  expect tree.summary() is Summary { items: 10, pages: 1, .. }
+
+  for number in 0..1000 by 100 { tree.set(number.zero_pad(4), none, 0) }
+  expect tree.root is none
+}
+
+test "check finds a key that's out of range" {
+  var tree = tree_of("tree", 0, 20)
+  expect tree.check(key => key < sample_key(19).bytes) fails Damaged {
+    problem: "it has a key that belongs to another file",
+    ..,
+  }
+}
+
+table Fault | problem: Str {
+  order     | "its keys are out of order"
+  key       | "a branch has the wrong key for a page"
+  totals    | "a page's totals are wrong"
+  repeat    | "page 0 is used twice"
+}
+
+test "check finds a wrong branch whose checksum is right" {
+  var tree = tree_of("tree", 0, 7)
+  var root = tree.pages.take_page(tree.root else panic("it has items"))
+  var link = root.link(0)
+  fault = each(Fault.all)
+  if fault is not :repeat { root.remove(0) }
+  if fault is :totals { link.summary.items += 1 }
+  index = if fault is :order { root.count() } else { 0 }
+  root.insert_link(index, if fault is :key { "a" } else { sample_key(0) }, link)
+  tree.set_root(root)
+  commit(edit tree)
+
+  expect tree.check(_ => true) fails Damaged { file: "tree", problem: fault.problem }
+}
