@@ -1,0 +1,85 @@
+// The one small file that says what the store is: who owns each range, and each file's root.
+// Replacing it commits edits to any number of files, or a change of owner, all at once.
+import bytes { Bytes }
+import crc
+import io
+import ./ownership { FileNumber, Ownership }
+import ./page { Link, PageSize, Summary }
+import ./page_file { Damaged }
+import ./traffic { Period }
+
+pub data FileEntry {
+  folder: Text? = none,  // a folder inside the store's, which may be on another disk
+  root: Link? = none,
+}
+
+pub data Catalog {
+  page_size: PageSize,
+  period: Period,
+  ownership: Ownership,
+  files: Map<FileNumber, FileEntry>,
+}
+
+Catalog is Bytes { is_saved = true }
+
+pub const first_file: FileNumber = 1
+
+pub fn Catalog.new(page_size: PageSize, now: Moment) -> Catalog {
+  Catalog {
+    page_size,
+    period: Period { number: 0, began: now },
+    ownership: Ownership(first_file),
+    files: Map.of_pairs([(first_file, FileEntry {})]),
+  }
+}
+
+pub fn Catalog.entry(self, file: FileNumber) -> edit FileEntry {
+  @files.get(file) else panic("every file in use is listed")
+}
+
+pub fn Catalog.summary(self, file: FileNumber) -> Summary {
+  @entry(file).root?.summary else Summary {}
+}
+
+// The size of the pages that are in use. The file also has some free ones.
+pub fn Catalog.size(self, file: FileNumber) -> Int { @summary(file).pages * @page_size }
+
+pub fn Catalog.recent_edits(self, file: FileNumber) -> Size {
+  @summary(file).traffic.edits_in(@period.number)
+}
+
+fn base_name(file: FileNumber) -> Text { "{file.zero_pad(4)}.pages" }
+
+pub fn Catalog.name(self, file: FileNumber) -> Text {
+  if @entry(file).folder is some(folder) { "{folder}/{base_name(file)}" } else { base_name(file) }
+}
+
+pub fn Catalog.path(self, store: Path, file: FileNumber) -> Path {
+  match @entry(file).folder {
+    some(folder) => "{store}/{folder}/{base_name(file)}"
+    none => "{store}/{base_name(file)}"
+  }
+}
+
+pub fn catalog_path(store: Path) -> Path { "{store}/catalog" }
+
+pub fn Catalog.save(self, store: Path) {
+  body = bytes.encode(self)
+  io.save(catalog_path(store), concat([crc.crc32c(0, body).le_bytes(), body]))
+}
+
+pub fn Catalog.load(store: Path) -> Catalog {
+  path = catalog_path(store)
+  var catalog = decode(io.read(path))
+    else fail Damaged { file: path.display(), problem: "it isn't a whole catalog" }
+  catalog.period.advance_to(Clock.now())
+  catalog
+}
+
+fn decode(saved: [u8]) -> Catalog? {
+  checksum = try saved.le32(0)
+  if checksum != crc.crc32c(0, saved[4..]) { return none }
+
+  catalog = try bytes.try_decode<Catalog>(saved[4..])
+  if catalog.ownership.ranges.all(range => catalog.files.has(range.file)) { catalog } else { none }
+}

@@ -1,0 +1,116 @@
+// The engine: a folder of page trees that act as one sorted map.
+//
+// Edits are durable once `commit` returns. After a failure, drop the Store and open it again.
+import io
+import ./catalog { Catalog, catalog_path, first_file }
+import ./ownership { FileNumber }
+import ./page { PageSize }
+import ./page_file { Damaged, PageFile }
+import ./tree { Tree }
+
+// This bounds memory and file handles. A store may have more files.
+const max_open_files = 128
+
+pub type Access = reading | editing
+
+pub type Store {
+  folder: Path,
+  access: Access,
+  lock: io.Lock,
+  pub readonly catalog: Catalog,  // Its roots are those of the last commit.
+  trees: Map<FileNumber, Tree> = Map(),
+  has_changes: Bool = false,
+}
+
+pub fn Store.create(folder: Path, page_size: PageSize) {
+  io.make_folders(folder)
+  _lock = io.lock("{folder}/")
+  if io.exists(catalog_path(folder)) {
+    io.sync(folder)  // The run that made it may have been killed first.
+    fail io.error(catalog_path(folder), :exists)
+  }
+
+  // An empty file is from a run that was stopped here. Any other may be somebody's stock.
+  catalog = Catalog(page_size, Clock.now())
+  file = io.open_to_write(catalog.path(folder, first_file))
+  if file.size() > 0 { fail file.error(:exists) }
+
+  catalog.save(folder)
+}
+
+// Waits for its turn. A store has one editor, or any number of readers.
+pub fn Store.open(folder: Path, access: Access) -> Store {
+  lock = io.lock("{folder}/", shared: access is :reading)
+
+  // A run may have been killed before its last catalog was durable. A power cut would then bring
+  // back the one before, whose pages this run is about to reuse.
+  if access is :editing { io.sync(folder) }
+
+  Store { folder, access, lock, catalog: Catalog.load(folder) }
+}
+
+fn Store.tree(edit self, file: FileNumber) -> edit Tree fails io.Error | Damaged {
+  if not @trees.has(file) {
+    if @trees.size >= max_open_files { @close_idle_trees() }
+    @trees[file] = @open_tree(file)
+  }
+
+  @trees.get(file) else panic("the tree is open")
+}
+
+fn Store.open_tree(self, file: FileNumber) -> Tree {
+  path = @catalog.path(@folder, file)
+  root = @catalog.entry(file).root
+  match @access {
+    :reading => Tree.open_to_read(PageFile(io.open(path), @catalog.page_size), root)
+    :editing => {
+      Tree.open_to_edit(PageFile(io.open_to_write(path, create: false), @catalog.page_size), root)
+    }
+  }
+}
+
+fn Store.close_idle_trees(edit self) {
+  @commit()
+  @trees.clear()
+}
+
+pub fn Store.get(edit self, key: [u8]) -> Int? { @tree(@catalog.ownership.owner(key)).get(key) }
+
+// Sets a key's value, or removes the key if `value` is none.
+pub fn Store.set(edit self, key: [u8], value: Int?) {
+  require @access is :editing
+
+  period = @catalog.period.number
+  @tree(@catalog.ownership.owner(key)).set(key, value, period)
+  @has_changes = true
+}
+
+// Lets traffic fade. Call it now and then while the store stays open.
+pub fn Store.advance_to(edit self, now: Moment) { @catalog.period.advance_to(now) }
+
+pub fn Store.commit(edit self) {
+  if not @has_changes { return }
+
+  for file, edit tree in @trees {
+    tree.flush()
+    @catalog.entry(file).root = tree.root
+  }
+
+  @catalog.save(@folder)
+  for _, edit tree in @trees { tree.finish_commit() }
+  @has_changes = false
+}
+
+// Visits the items in key order.
+pub fn Store.each_item<E>(edit self, visit: fn([u8], Int) fails E) {
+  for range in copy @catalog.ownership.ranges { @tree(range.file).each_item(visit) }
+}
+
+// Reads every page, and fails unless each file is sound and has only keys that it owns.
+pub fn Store.check(edit self) {
+  @commit()
+  ownership = copy @catalog.ownership
+  for range in ownership.ranges {
+    @tree(range.file).check(key => ownership.owner(key) == range.file)
+  }
+}
