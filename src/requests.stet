@@ -1,0 +1,34 @@
+// The lines that `run` accepts.
+import ./stock { Edit, Quantity, Sku }
+
+pub type Request = change(Sku, Edit) | get(Sku)
+
+pub table Mistake | message: Str {
+  not_utf8        | "the line isn't UTF-8"
+  unknown         | "not a request"
+  bad_key         | "a key is one printable word of at most 255 bytes"
+  bad_quantity    | "a quantity is a whole number from 0 to 9223372036854775807"
+  unfinished      | "the input ends in the middle of a line"
+}
+
+// Reads a line with its line break. Returns none for a blank line or a comment.
+pub fn parse(line: [u8]) -> Request? {
+  if line.trim().is_empty() or line.trim().starts_with("#") { return none }
+
+  // If the sender died, "set masa 12" may be all that came of "set masa 1200".
+  if not line.ends_with("\n") { fail Mistake.unfinished }
+
+  text = line.utf8() else fail Mistake.not_utf8
+  match text.words().list() {
+    ["set", key, count] => :change(parse_key(key), :set(parse_quantity(count)))
+    ["receive", key, count] => :change(parse_key(key), :receive(parse_quantity(count)))
+    ["sell", key, count] => :change(parse_key(key), :sell(parse_quantity(count)))
+    ["remove", key] => :change(parse_key(key), :remove)
+    ["get", key] => :get(parse_key(key))
+    else => fail Mistake.unknown
+  }
+}
+
+fn parse_key(word: Str) -> Sku { Sku.of(word) else fail Mistake.bad_key }
+
+fn parse_quantity(word: Str) -> Quantity { word.parse_digits(10) else fail Mistake.bad_quantity }
