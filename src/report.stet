@@ -1,0 +1,22 @@
+// How the store is shown to people.
+import printf
+import unicode
+import ./catalog { Catalog }
+
+// A table of which file holds each range.
+pub fn ranges(catalog: Catalog) -> Text {
+  var rows: List<List<Text>> = [["FROM", "BELOW", "FILE", "ITEMS", "SIZE", "TRAFFIC"]]
+  for index, range in catalog.ownership.ranges {
+    next = catalog.ownership.ranges.get(index + 1)
+    rows.push([
+      if index == 0 { "(start)" } else { range.from.utf8_lossy() },
+      next?.from.utf8_lossy() else "(end)",
+      catalog.name(range.file),
+      "{catalog.summary(range.file).items}",
+      printf.format_size(catalog.size(range.file), :binary),
+      "{catalog.recent_edits(range.file)}",
+    ])
+  }
+
+  unicode.format_table(rows, [:left, :left, :left, :right, :right, :right])
+}
