@@ -83,6 +83,8 @@ fn Page.payload_size(self) -> Size {
   if @is_leaf() { value_size } else { link_size }
 }
 
+pub fn Page.cell_size(self, index: Int) -> u32 { @bounds[index + 1] - @bounds[index] }
+
 pub fn Page.key(self, index: Int) -> [u8] {
   @cells[Int(@bounds[index]) + 1..Int(@bounds[index + 1]) - @payload_size()]
 }
@@ -155,7 +157,7 @@ fn Page.insert(edit self, index: Int, key: [u8], payload: [u8]) {
 }
 
 pub fn Page.remove(edit self, index: Int) {
-  size = @bounds[index + 1] - @bounds[index]
+  size = @cell_size(index)
   @cells.remove_range(@bounds[index], @bounds[index + 1])
   @bounds.remove(index)
   for edit bound in @bounds[index..] { bound -= size }
