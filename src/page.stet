@@ -26,6 +26,11 @@ pub data Summary {
 pub type Place = saved(number: Size, checksum: u32) | draft(slot: Size)
 pub data Link { place: Place, level: u16, summary: Summary }
 
+pub fn Link.number(self) -> Size {
+  :saved(number, _) = @place else panic("a draft has no page number")
+  number
+}
+
 const draft_flag: u64 = 1 << 63
 
 fn Link.decode(bytes: [u8], level: u16) -> Link {

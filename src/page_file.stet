@@ -111,12 +111,15 @@ pub fn PageFile.take_page(edit self, link: Link) -> Page {
       @empty_slots.push(slot)
       @drafts[slot].take() else panic("a draft is taken only once")
     }
-    :saved(number, _) => {
-      @released.push(number)
+    :saved(_, _) => {
+      @release(link)
       copy @read(link)
     }
   }
 }
+
+// Drops a saved page without reading it.
+pub fn PageFile.release(edit self, link: Link) { @released.push(link.number()) }
 
 pub fn PageFile.add_draft(edit self, take page: Page) -> Link {
   slot = @empty_slots.pop() else @drafts.size
@@ -125,8 +128,10 @@ pub fn PageFile.add_draft(edit self, take page: Page) -> Link {
   link
 }
 
+pub fn PageFile.free_count(self) -> Size { @free.count() }
+
 // Where the next page will be written.
-pub fn PageFile.lowest_free(edit self) -> Size {
+fn PageFile.lowest_free(edit self) -> Size {
   @free_floor = @free.first_from(@free_floor) else @length
   @free_floor
 }

@@ -1,11 +1,17 @@
 // A copy-on-write B+ tree in one file. Its root is kept elsewhere, so a commit has three steps:
 // `flush`, saving `root` durably, and `finish_commit`. After any failure, open the tree again.
+part cutting
+
 import bitset { BitSet }
 import ./page { Link, Page, Summary }
 import ./page_file { PageFile }
 
 // An empty tree has no root, and no page in a tree is empty.
-pub type Tree { pub pages: PageFile, pub readonly root: Link? }
+pub type Tree {
+  pub pages: PageFile,
+  pub readonly root: Link?,
+  trimmed: List<Link> = [],  // subtrees that were cut off, and whose pages aren't released yet
+}
 
 pub fn Tree.open_to_read(take pages: PageFile, root: Link?) -> Tree { Tree { pages, root } }
 

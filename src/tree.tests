@@ -86,3 +86,35 @@ test "check finds a wrong branch whose checksum is right" {
 
   expect tree.check(_ => true) fails Damaged { file: "tree", problem: fault.problem }
 }
+
+fn Tree.height(self) -> Int {
+  if @root is some(link) { Int(link.level) + 1 } else { 0 }
+}
+
+test "a trim changes one page on each level, and later releases the rest" {
+  var tree = tree_of("tree", 0, 40)
+  (height, pages) = (tree.height(), tree.summary().pages)
+  cut = each(0..=40)
+  tree.trim(sample_key(cut))
+  expect height >= 3 and tree.pages.released.size <= height + (height - tree.height())
+
+  commit(edit tree)
+  expect saved_items("tree", tree.root) == model_of(0, cut).sorted()
+
+  for _ in 0..pages { tree.release_trimmed(1) }
+  commit(edit tree)
+  expect tree.pages.free_count() == tree.pages.length - tree.summary().pages
+}
+
+test "trees of any heights are grafted, on either side" {
+  (middle, extra) = (each(0, 1, 6, 40), each(1, 6, 40))
+  (own, other) =
+    each(((0, middle), (middle, middle + extra)), ((extra, middle + extra), (0, extra)))
+  var tree = tree_of("tree", other.0, other.1)
+  other_root = tree.root.take() else panic("it has items")
+  for number in own.0..own.1 { tree.set(sample_key(number), number, 0) }
+
+  tree.graft(tree.pages.take_page(other_root))
+  commit(edit tree)
+  expect saved_items("tree", tree.root) == model_of(0, middle + extra).sorted()
+}
