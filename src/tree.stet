@@ -87,7 +87,7 @@ fn Tree.take_child(edit self, edit parent: Page, index: Int) -> Page {
 }
 
 // Links a page into its parent at `index`, as however many pages it needs, which may be none.
-fn Tree.add_child(edit self, edit parent: Page, index: Int, take child: Page) {
+pub fn Tree.add_child(edit self, edit parent: Page, index: Int, take child: Page) {
   if child.used_bytes() > @pages.page_size {
     @add_child(edit parent, index, child.split_off(child.middle()))
     @add_child(edit parent, index, child)
