@@ -39,6 +39,6 @@ test "only the pages that changed are copied again" {
   expect mirror.step(edit source, edit target, 1000) == source.summary().pages
 
   mirror.edit_source(edit source, edit target, sample_key(30), 0)
-  height = Int(source.root?.level else panic("it has items")) + 1
+  height = source.height()
   expect mirror.outdated == height and mirror.step(edit source, edit target, 1000) == height
 }

@@ -8,6 +8,7 @@ import io
 import lru { Lru }
 import system
 import ./page { Link, Page, PageSize }
+import ./traffic { Traffic }
 
 const cached_branches = 8192
 
@@ -75,11 +76,20 @@ fn PageFile.cache(self, level: u16) -> edit Lru<Size, Page> {
   if level == 0 { @leaves } else { @branches }
 }
 
+fn PageFile.read_bytes(self, number: Size) -> List<u8> {
+  @file.read_exact(number * @page_size, @page_size) else fail @damaged("it's cut short")
+}
+
+// Reads a page without its link, and so without its checksum. Use it only to find that link.
+pub fn PageFile.read_unchecked(self, number: Size) -> Page {
+  Page.decode(@read_bytes(number), Traffic {}) else fail @damaged("page {number} is malformed")
+}
+
 // Reads a page from the file. Its checksum is in the link, so that a page which is whole but out of
 // date, as in a file that was restored by itself, is caught too.
 fn PageFile.load(self, link: Link) -> Page {
   :saved(number, checksum) = link.place else panic("a draft isn't in the file")
-  bytes = @file.read_exact(number * @page_size, @page_size) else fail @damaged("it's cut short")
+  bytes = @read_bytes(number)
   if crc.crc32c(0, bytes) != checksum { fail @damaged("page {number} has the wrong checksum") }
 
   if Page.decode(bytes, link.summary.traffic) is some(page) and page.level == link.level {
@@ -128,6 +138,7 @@ pub fn PageFile.add_draft(edit self, take page: Page) -> Link {
   link
 }
 
+pub fn PageFile.is_free(self, number: Size) -> Bool { @free.has(number) }
 pub fn PageFile.free_count(self) -> Size { @free.count() }
 
 // Where the next page will be written.

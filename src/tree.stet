@@ -1,6 +1,6 @@
 // A copy-on-write B+ tree in one file. Its root is kept elsewhere, so a commit has three steps:
 // `flush`, saving `root` durably, and `finish_commit`. After any failure, open the tree again.
-part cutting
+part cutting, shrinking
 
 import bitset { BitSet }
 import ./page { Link, Page, Summary }
@@ -11,6 +11,7 @@ pub type Tree {
   pub pages: PageFile,
   pub readonly root: Link?,
   trimmed: List<Link> = [],  // subtrees that were cut off, and whose pages aren't released yet
+  ceiling: Size? = none,     // While the file shrinks, the pages from here on have been moved down.
 }
 
 pub fn Tree.open_to_read(take pages: PageFile, root: Link?) -> Tree { Tree { pages, root } }
@@ -33,6 +34,10 @@ fn Tree.mark_pages(edit self, link: Link, edit in_use: BitSet) {
 }
 
 pub fn Tree.summary(self) -> Summary { @root?.summary else Summary {} }
+
+pub fn Tree.height(self) -> Int {
+  if @root is some(link) { Int(link.level) + 1 } else { 0 }
+}
 
 pub fn Tree.get(edit self, key: [u8]) -> Int? {
   var link = try @root

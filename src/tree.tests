@@ -87,10 +87,6 @@ test "check finds a wrong branch whose checksum is right" {
   expect tree.check(_ => true) fails Damaged { file: "tree", problem: fault.problem }
 }
 
-fn Tree.height(self) -> Int {
-  if @root is some(link) { Int(link.level) + 1 } else { 0 }
-}
-
 test "a trim changes one page on each level, and later releases the rest" {
   var tree = tree_of("tree", 0, 40)
   (height, pages) = (tree.height(), tree.summary().pages)
@@ -117,4 +113,39 @@ test "trees of any heights are grafted, on either side" {
   tree.graft(tree.pages.take_page(other_root))
   commit(edit tree)
   expect saved_items("tree", tree.root) == model_of(0, middle + extra).sorted()
+}
+
+test "a trimmed file shrinks to its tree's size, even on a full disk" {
+  var tree = tree_of("tree", 0, 90)
+  for number in 0..each(0, 70) { tree.set(sample_key(number), number, 0) }  // These go to the end.
+  commit(edit tree)
+  cut = each(0, 1, 45, 80)
+  tree.trim(sample_key(cut))
+  commit(edit tree)
+
+  Fs.free_bytes = 0
+  budget = each(1, 1000)
+  while not tree.shrink_step(budget) { commit(edit tree) }
+  expect io.read("tree").size <= 1024 * (tree.summary().pages + tree.height())
+  expect saved_items("tree", tree.root) == model_of(0, cut).sorted()
+}
+
+test "shrinking ends although edits go on" (seed: u32) {
+  var rng = random.new(seed), tree = tree_of("tree", 0, 90), model = model_of(0, 40), steps = 0
+  most_steps = 2 * tree.pages.length
+  tree.trim(sample_key(40))
+  commit(edit tree)
+  while not tree.shrink_step(1) {
+    steps += 1
+    expect steps <= most_steps
+    for _ in 0..5 {
+      key = sample_key(rng.below(40))
+      tree.set(key, steps, 0)
+      model.set(key, steps)
+    }
+
+    commit(edit tree)
+  }
+
+  expect saved_items("tree", tree.root) == model.sorted()
 }

@@ -1,0 +1,42 @@
+// Giving a file's free pages back to the disk, by moving the pages at its end down into them.
+part of tree
+
+// Moves at most `budget` pages, and returns true once there's no more to gain. It takes no new
+// room on the disk. Commit before each step.
+pub fn Tree.shrink_step(edit self, budget: Size) -> Bool {
+  require budget > 0
+
+  if not @trimmed.is_empty() {
+    @release_trimmed(budget)
+    return false
+  }
+
+  @pages.truncate()
+
+  // The ceiling only falls, so edits between the steps can't keep this going.
+  var ceiling = min(@ceiling else @pages.length, @pages.length), moved = 0
+
+  // A page moves along with its ancestors, and they all need free pages under the ceiling.
+  while moved < budget and ceiling - @summary().pages > (moved + 1) * @height() {
+    ceiling -= 1
+    if @pages.is_free(ceiling) { continue }
+
+    page = @pages.read_unchecked(ceiling)
+    @root = @redraft_path(@root else panic("a page is in use"), page)
+    moved += 1
+  }
+
+  @ceiling = if moved == 0 { none } else { ceiling }
+  moved == 0
+}
+
+// Makes drafts of the pages from `link` down to `wanted`, so that they're written to new places.
+fn Tree.redraft_path(edit self, link: Link, wanted: Page) -> Link {
+  var page = @pages.take_page(link)
+  if page.level > wanted.level {
+    index = page.child_index(wanted.key(0))
+    page.set_link(index, @redraft_path(page.link(index), wanted))
+  }
+
+  @pages.add_draft(page)
+}
