@@ -11,12 +11,16 @@ import ./traffic { Period }
 pub data FileEntry {
   folder: Text? = none,  // a folder inside the store's, which may be on another disk
   root: Link? = none,
+  needs_shrinking: Bool = false,
 }
 
 pub data Catalog {
   page_size: PageSize,
   period: Period,
   ownership: Ownership,
+
+  // This lists a new file before it's made, and a retired one until it's removed. So after a crash,
+  // those that own no range are the ones to remove.
   files: Map<FileNumber, FileEntry>,
 }
 
@@ -55,8 +59,12 @@ pub fn Catalog.name(self, file: FileNumber) -> Text {
 }
 
 pub fn Catalog.path(self, store: Path, file: FileNumber) -> Path {
-  match @entry(file).folder {
-    some(folder) => "{store}/{folder}/{base_name(file)}"
+  file_path(store, @entry(file).folder, file)
+}
+
+pub fn file_path(store: Path, folder: Str?, file: FileNumber) -> Path {
+  match folder {
+    some(name) => "{store}/{name}/{base_name(file)}"
     none => "{store}/{base_name(file)}"
   }
 }

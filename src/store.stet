@@ -1,9 +1,14 @@
 // The engine: a folder of page trees that act as one sorted map.
 //
 // Edits are durable once `commit` returns. After a failure, drop the Store and open it again.
+part moving
+
 import io
-import ./catalog { Catalog, catalog_path, first_file }
+import ./catalog { Catalog, FileEntry, catalog_path, file_path, first_file }
+import ./divide
+import ./mirror { Mirror }
 import ./ownership { FileNumber }
+import ./pace { Pace }
 import ./page { PageSize }
 import ./page_file { Damaged, PageFile }
 import ./tree { Tree }
@@ -20,6 +25,7 @@ pub type Store {
   pub readonly catalog: Catalog,  // Its roots are those of the last commit.
   trees: Map<FileNumber, Tree> = Map(),
   has_changes: Bool = false,
+  move: Move? = none,
 }
 
 pub fn Store.create(folder: Path, page_size: PageSize) {
@@ -46,7 +52,26 @@ pub fn Store.open(folder: Path, access: Access) -> Store {
   // back the one before, whose pages this run is about to reuse.
   if access is :editing { io.sync(folder) }
 
-  Store { folder, access, lock, catalog: Catalog.load(folder) }
+  var store = Store { folder, access, lock, catalog: Catalog.load(folder) }
+  if access is :editing { store.remove_unowned_files() }
+  store
+}
+
+fn Store.remove_unowned_files(edit self) {
+  for file in @catalog.files.keys() {
+    if @catalog.ownership.ranges.any(range => range.file == file) { continue }
+
+    // A broken disk that holds no stock mustn't stop the store. The next run tries again.
+    io.remove(@catalog.path(@folder, file)) catch e {
+      Log.line("couldn't remove a file that's no longer needed: {e}")
+      continue
+    }
+
+    @catalog.files.swap_remove(file)
+    @has_changes = true
+  }
+
+  @commit()
 }
 
 fn Store.tree(edit self, file: FileNumber) -> edit Tree fails io.Error | Damaged {
@@ -71,17 +96,26 @@ fn Store.open_tree(self, file: FileNumber) -> Tree {
 
 fn Store.close_idle_trees(edit self) {
   @commit()
-  @trees.clear()
+  for file in @trees.keys() {
+    is_moving = @move is some(move) and (file == move.plan.source or file == move.plan.target)
+    if not is_moving and not @catalog.entry(file).needs_shrinking { _ = @trees.swap_remove(file) }
+  }
 }
 
 pub fn Store.get(edit self, key: [u8]) -> Int? { @tree(@catalog.ownership.owner(key)).get(key) }
 
 // Sets a key's value, or removes the key if `value` is none.
 pub fn Store.set(edit self, key: [u8], value: Int?) {
-  require @access is :editing
+  require @access is :editing, @admits_edit(key)
 
+  file = @catalog.ownership.owner(key)
   period = @catalog.period.number
-  @tree(@catalog.ownership.owner(key)).set(key, value, period)
+  if @move?.plan.source == file {
+    @set_in_source(key, value)
+  } else {
+    @tree(file).set(key, value, period)
+  }
+
   @has_changes = true
 }
 

@@ -1,5 +1,6 @@
+import random
 import system { FakeDisk }
-import ./samples { checked_items, model_of, sample_key, store_of }
+import ./samples { Model, checked_items, model_of, sample_key, store_of }
 
 with Fs, Disk, FileInfo, FileControl = FakeDisk.new()
 
@@ -52,4 +53,125 @@ test "a file that's missing or out of date is reported" {
 
   io.remove("store/0001.pages")
   expect items_after_opening() fails io.Error { reason: :missing, .. }
+}
+
+fn Store.finish_work(edit self) {
+  while @has_work() { @step(1000) }
+}
+
+fn Store.item_counts(self) -> List<Int> {
+  @catalog.ownership.ranges.map(range => Int(@catalog.summary(range.file).items))
+}
+
+fn page_files() -> List<Text> {
+  io.list_names("store").filter(name => name.ends_with(".pages"))
+}
+
+test "a split moves one side to a new file, and shrinks the old one" {
+  var store = store_of(0, 60)
+  size_before = io.read("store/0001.pages").size
+  store.start_split(sample_key(20))
+  store.finish_work()
+
+  expect store.item_counts() == [20, 40] and page_files() == ["0001.pages", "0002.pages"]
+  expect checked_items(edit store) == model_of(0, 60).sorted()
+  expect 2 * io.read("store/0001.pages").size < size_before
+  expect store.start_split(sample_key(20)) fails Obstacle.already_split
+}
+
+test "a split leaves alone a file that isn't the store's" {
+  var store = store_of(0, 4)
+  io.save("store/0002.pages", "somebody's")
+  expect store.start_split(sample_key(2)).target == 3
+  _ = take store
+  expect items_after_opening().size == 4 and page_files() == ["0001.pages", "0002.pages"]
+}
+
+type Flood = scattered | one_key | new_keys | beside_the_cut
+
+test "a split finishes however fast the edits come" {
+  var rng = random.new(1), store = store_of(0, 50), model = model_of(0, 50), edits = 0, waits = 0
+  most_steps = 2 * store.catalog.summary(first_file).pages
+  store.start_split(sample_key(20))
+  flood = each(Flood.all)
+  for steps in 1..=most_steps {
+    // Each step copies one page, while the edits would like to change a hundred.
+    for _ in 0..25 {
+      (key, value) = match flood {
+        :scattered => (sample_key(rng.below(50)), some(edits))
+        :one_key => (sample_key(25), some(edits))
+        :new_keys => (sample_key(50 + edits), some(edits))
+        :beside_the_cut => (sample_key(16 + edits % 4), if edits % 8 < 4 { none } else { some(1) })
+      }
+
+      if not store.admits_edit(key) {
+        waits += 1
+        break
+      }
+
+      store.set(key, value)
+      model.set(key, value)
+      edits += 1
+    }
+
+    if store.step(1) is not none { break }
+    expect steps < most_steps
+  }
+
+  expect edits > 10 and (waits > 0 or flood is :one_key | :beside_the_cut)
+  expect checked_items(edit store) == model.sorted()
+}
+
+// What has been committed, and what would be if the commit that's under way got through.
+data History { confirmed: Model, attempted: Model }
+
+fn Store.finish_work_with_edits(edit self, edit history: History) {
+  var rng = random.new(7)
+  while @has_work() {
+    for _ in 0..2 {
+      key = sample_key(rng.below(30))
+      value: Int? = if rng.below(4) == 0 { none } else { rng.below(1000) }
+      if not @admits_edit(key) { break }
+      @set(key, value)
+      history.attempted.set(key, value)
+    }
+
+    @commit()
+    history.confirmed = history.attempted
+    @step(5)
+  }
+}
+
+// Cuts the power after that many changes to the disk, and checks what the next run finds. Returns
+// whether the work had finished by then.
+fn survives_power_cut<E>(changes: Int, work: fn(edit History) fails E) -> Bool {
+  var history = History { confirmed: model_of(0, 24), attempted: model_of(0, 24) }
+  var has_finished = true
+  Disk.garbles_torn_writes = true
+  Disk.power_loss_after = changes
+  work(edit history) catch _ { has_finished = false }
+  Disk.restart(each(0, changes + 1))  // All that wasn't synced is lost, or some of it.
+
+  var store = Store.open("store", :editing)
+  items = checked_items(edit store)
+  expect items == history.confirmed.sorted() or items == history.attempted.sorted()
+  expect page_files().size == store.catalog.ownership.ranges.size
+
+  store.finish_work()
+  expect checked_items(edit store) == items
+  has_finished
+}
+
+const most_changes = 130
+
+test "a power cut anywhere in a split loses no confirmed edit, and leaves each key one owner" {
+  _ = store_of(0, 24)
+  changes = each(0..=most_changes)
+  has_finished = survives_power_cut(changes, (edit history) => {
+    var store = Store.open("store", :editing)
+    store.start_split(sample_key(9))
+    store.finish_work_with_edits(edit history)
+  })
+
+  expect has_finished or changes < most_changes
 }

@@ -1,0 +1,124 @@
+// Moving keys from one file to another while edits go on. The caller starts a move, and then calls
+// `step` between its edits for as long as `has_work`.
+//
+// The source owns the keys, and takes their edits, until one commit switches them to the target.
+part of store
+
+// The source's keys from `boundary` on go to a new file.
+pub data Plan { source: FileNumber, target: FileNumber, boundary: List<u8> }
+
+type Move { plan: Plan, mirror: Mirror, pace: Pace }
+
+// A finished move. The counts are of pages.
+pub data Switch { plan: Plan, copied: Int, outdated: Int }
+
+pub table Obstacle | message: Str {
+  too_few_items    | "the file has fewer than two items"
+  already_split    | "a range already begins at that key"
+}
+
+pub fn Store.has_work(self) -> Bool { @move is not none or @file_to_shrink() is not none }
+
+fn Store.file_to_shrink(self) -> FileNumber? {
+  @catalog.ownership.ranges.first_where(range => @catalog.entry(range.file).needs_shrinking)?.file
+}
+
+// If this is false, edits have outpaced the copy, and this one has to wait for more steps.
+pub fn Store.admits_edit(self, key: [u8]) -> Bool {
+  move = @move else return true
+  move.pace.admits_edit() or @catalog.ownership.owner(key) != move.plan.source
+}
+
+pub fn Store.dividing_key(edit self, file: FileNumber) -> List<u8> {
+  divide.dividing_key(edit @tree(file)) else fail Obstacle.too_few_items
+}
+
+// Starts to split the file that owns `cut`. The new file goes in `folder`, inside the store's.
+pub fn Store.start_split(edit self, cut: [u8], folder: Str? = none) -> ignorable Plan {
+  require @access is :editing, not @has_work()
+
+  if @catalog.ownership.ranges.any(range => range.from == cut) { fail Obstacle.already_split }
+
+  plan = Plan { source: @catalog.ownership.owner(cut), target: @create_file(folder), boundary: cut }
+  @start(plan, Mirror(cut))
+  plan
+}
+
+fn Store.create_file(edit self, folder: Str?) -> FileNumber {
+  // A file that isn't listed isn't ours, so it mustn't be listed and later removed.
+  var file = 1 + (@catalog.files.keys().max() else panic("a store has a file"))
+  while io.exists(file_path(@folder, folder, file)) { file += 1 }
+
+  @catalog.files[file] = FileEntry { folder }
+  @has_changes = true
+  @commit()
+
+  path = @catalog.path(@folder, file)
+  _ = io.create_new(path, replacing: none)
+  io.sync_parent(path)
+  file
+}
+
+fn Store.start(edit self, plan: Plan, take mirror: Mirror) {
+  backlog = mirror.backlog(edit @tree(plan.source))
+  @move = Move { plan, mirror, pace: Pace(backlog) }
+  _ = @tree(plan.target).root  // Both trees stay open from here on.
+}
+
+// Calls `work` with the move, its source and its target.
+fn Store.with_move<E>(edit self, work: fn(edit Move, edit Tree, edit Tree) fails E) {
+  edit move = @move else panic("a move is under way")
+  var source = @trees.swap_remove(move.plan.source) else panic("a move's source is open")
+  edit target = @trees.get(move.plan.target) else panic("a move's target is open")
+  work(edit move, edit source, edit target)
+  @trees[move.plan.source] = source
+}
+
+fn Store.set_in_source(edit self, key: [u8], value: Int?) {
+  period = @catalog.period.number
+  @with_move((edit move, edit source, edit target) => {
+    released_before = source.pages.released.size
+    source.set(key, value, period)
+    move.mirror.forget(source.pages.released[released_before..], edit target)
+    move.pace.record_edit(move.mirror.backlog(edit source))
+  })
+}
+
+// Commits, and then copies or moves up to `budget` pages. If the copy catches up, the same step
+// switches owners, so that no edit can come between.
+pub fn Store.step(edit self, budget: Size) -> ignorable Switch? {
+  require @access is :editing, budget > 0
+
+  @commit()
+  if @move is none {
+    if @file_to_shrink() is some(file) { @shrink_step(file, budget) }
+    return none
+  }
+
+  @with_move((edit move, edit source, edit target) => {
+    move.pace.record_copies(move.mirror.step(edit source, edit target, budget))
+  })
+
+  if @move?.pace.backlog == 0 { @switch_owner() } else { none }
+}
+
+fn Store.switch_owner(edit self) -> Switch {
+  @with_move((edit move, edit source, edit target) => {
+    move.mirror.attach(edit source, edit target)
+    source.trim(move.plan.boundary)
+  })
+
+  Move { plan, mirror, pace } = @move.take() else panic("a move is under way")
+  @catalog.ownership.split(plan.boundary, plan.target)
+  @catalog.entry(plan.source).needs_shrinking = true
+  @has_changes = true
+  @commit()
+  Switch { plan, copied: pace.copied, outdated: mirror.outdated }
+}
+
+fn Store.shrink_step(edit self, file: FileNumber, budget: Size) {
+  is_done = @tree(file).shrink_step(budget)
+  @catalog.entry(file).needs_shrinking = not is_done
+  @has_changes = true
+  @commit()
+}
