@@ -4,8 +4,10 @@
 // The source owns the keys, and takes their edits, until one commit switches them to the target.
 part of store
 
-// The source's keys from `boundary` on go to a new file.
-pub data Plan { source: FileNumber, target: FileNumber, boundary: List<u8> }
+// A split moves the source's keys from `boundary` on to a new file. A join moves all of them to the
+// neighbor on the other side of `boundary`.
+pub type Kind = split | join
+pub data Plan { kind: Kind, source: FileNumber, target: FileNumber, boundary: List<u8> }
 
 type Move { plan: Plan, mirror: Mirror, pace: Pace }
 
@@ -15,6 +17,7 @@ pub data Switch { plan: Plan, copied: Int, outdated: Int }
 pub table Obstacle | message: Str {
   too_few_items    | "the file has fewer than two items"
   already_split    | "a range already begins at that key"
+  only_file        | "the store has only one file"
 }
 
 pub fn Store.has_work(self) -> Bool { @move is not none or @file_to_shrink() is not none }
@@ -39,8 +42,29 @@ pub fn Store.start_split(edit self, cut: [u8], folder: Str? = none) -> ignorable
 
   if @catalog.ownership.ranges.any(range => range.from == cut) { fail Obstacle.already_split }
 
-  plan = Plan { source: @catalog.ownership.owner(cut), target: @create_file(folder), boundary: cut }
+  source = @catalog.ownership.owner(cut)
+  plan = Plan { kind: :split, source, target: @create_file(folder), boundary: cut }
   @start(plan, Mirror(cut))
+  plan
+}
+
+// Starts to join the file that owns `key` with the one before it, or if it's the first, with the
+// next. The smaller is copied into the larger.
+pub fn Store.start_join(edit self, key: [u8]) -> ignorable Plan {
+  require @access is :editing, not @has_work()
+
+  index = max(@catalog.ownership.index_of(key), 1)
+  upper = @catalog.ownership.ranges.get(index) else fail Obstacle.only_file
+  lower = @catalog.ownership.ranges[index - 1]
+  is_lower_smaller = @catalog.size(lower.file) < @catalog.size(upper.file)
+  (source, target) = if is_lower_smaller {
+    (lower.file, upper.file)
+  } else {
+    (upper.file, lower.file)
+  }
+
+  plan = Plan { kind: :join, source, target, boundary: upper.from }
+  @start(plan, Mirror([]))
   plan
 }
 
@@ -105,14 +129,25 @@ pub fn Store.step(edit self, budget: Size) -> ignorable Switch? {
 fn Store.switch_owner(edit self) -> Switch {
   @with_move((edit move, edit source, edit target) => {
     move.mirror.attach(edit source, edit target)
-    source.trim(move.plan.boundary)
+    if move.plan.kind is :split { source.trim(move.plan.boundary) }
   })
 
   Move { plan, mirror, pace } = @move.take() else panic("a move is under way")
-  @catalog.ownership.split(plan.boundary, plan.target)
-  @catalog.entry(plan.source).needs_shrinking = true
+  match plan.kind {
+    :split => {
+      @catalog.ownership.split(plan.boundary, plan.target)
+      @catalog.entry(plan.source).needs_shrinking = true
+    }
+    :join => {
+      @catalog.ownership.join(@catalog.ownership.index_of(plan.boundary) - 1, plan.target)
+      @catalog.entry(plan.target).needs_shrinking = true
+      _ = @trees.swap_remove(plan.source)
+    }
+  }
+
   @has_changes = true
   @commit()
+  @remove_unowned_files()
   Switch { plan, copied: pace.copied, outdated: mirror.outdated }
 }
 

@@ -175,3 +175,77 @@ test "a power cut anywhere in a split loses no confirmed edit, and leaves each k
 
   expect has_finished or changes < most_changes
 }
+
+// A store with the items below `count`, and a file that begins at each of `cuts`.
+fn split_store(count: Int, cuts: [Int]) -> Store {
+  var store = store_of(0, count)
+  for cut in cuts {
+    store.start_split(sample_key(cut))
+    store.finish_work()
+  }
+
+  store
+}
+
+test "a join copies the smaller file into the larger, and removes it" {
+  (cut, kept) = each((10, "0002.pages"), (50, "0001.pages"), (0, "0002.pages"), (99, "0001.pages"))
+  var store = split_store(60, [cut])
+  store.start_join(each("a", "z"))
+  store.finish_work()
+
+  expect page_files() == [kept] and checked_items(edit store) == model_of(0, 60).sorted()
+  expect store.start_join("a") fails Obstacle.only_file
+}
+
+test "a power cut anywhere in a join loses no confirmed edit, and leaves each key one owner" {
+  _ = split_store(24, [each(9, 15)])
+  changes = each(0..=most_changes)
+  has_finished = survives_power_cut(changes, (edit history) => {
+    var store = Store.open("store", :editing)
+    store.start_join("a")
+    store.finish_work_with_edits(edit history)
+  })
+
+  expect has_finished or changes < most_changes
+}
+
+test "a store agrees with a map through edits, splits, joins and restarts" (seed: u32) {
+  var rng = random.new(seed), model = model_of(0, 30)
+  _ = store_of(0, 30)
+  for percent_removed in [10, 50, 100, 20] {
+    var store = Store.open("store", :editing)
+    for _ in 0..150 {
+      key = sample_key(rng.below(60))
+      expect store.get(key) == model.items.get(key)
+      match rng.below(8) {
+        0 if not store.has_work() => _ = store.start_split(key) catch :already_split { continue }
+        1 if not store.has_work() => _ = store.start_join(key) catch :only_file { continue }
+        2 | 3 => _ = store.step(1 + rng.below(5))
+        else => if store.admits_edit(key) {
+          value: Int? = if rng.below(100) < percent_removed { none } else { rng.below(1000) }
+          store.set(key, value)
+          model.set(key, value)
+        }
+      }
+    }
+
+    expect checked_items(edit store) == model.sorted()
+  }
+}
+
+test "a split goes on while edits reach more files than are kept open" {
+  set_time_limit(120s)
+  count = max_open_files + 30
+  var store = split_store(count, List.filled_by(max_open_files + 5, index => index + 1))
+  var model = model_of(0, count)
+  store.start_split(sample_key(count - 20))
+  store.step(4)
+  for number in 0..max_open_files + 5 {
+    store.set(sample_key(number), -1)
+    model.set(sample_key(number), -1)
+    expect store.trees.size <= max_open_files
+  }
+
+  store.finish_work()
+  expect store.item_counts().last() == 20 and checked_items(edit store) == model.sorted()
+}
