@@ -48,6 +48,11 @@ pub fn Catalog.summary(self, file: FileNumber) -> Summary {
 // The size of the pages that are in use. The file also has some free ones.
 pub fn Catalog.size(self, file: FileNumber) -> Int { @summary(file).pages * @page_size }
 
+pub fn Catalog.largest_file(self) -> FileNumber {
+  largest = @ownership.ranges.max_by(range => (@size(range.file), @summary(range.file).items))
+  largest?.file else panic("a store has a file")
+}
+
 pub fn Catalog.recent_edits(self, file: FileNumber) -> Size {
   @summary(file).traffic.edits_in(@period.number)
 }

@@ -13,6 +13,7 @@ pub type Input {
 }
 
 pub fn Input.new() -> Input { Input {} }
+pub fn Input.empty() -> Input { Input { is_closed: true } }
 
 pub fn Input.is_finished(self) -> Bool { @is_closed and @lines.is_empty() }
 

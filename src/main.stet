@@ -3,30 +3,46 @@ import io
 import ./catalog { Catalog }
 import ./page { PageSize }
 import ./report
+import ./requests { Job }
 import ./session { Settings }
 import ./stock { Sku }
 import ./store { Store }
 
 // Keeps stock in files that can be split and joined while edits go on.
 type Command =
-  | init(store: cli.File, Layout)   // make an empty store in a folder
-  | run(store: cli.File, Settings)  // run the requests on standard input
-  | get(store: cli.File, key: Sku)  // print an item's quantity
-  | list(store: cli.File)           // print every item, in key order
-  | ranges(store: cli.File)         // show which file holds each range of keys
-  | check(store: cli.File)          // read every page, and report any damage
+  | init(store: cli.File, Layout)    // make an empty store in a folder
+  | run(store: cli.File, Settings)   // run the requests on standard input
+  | split(store: cli.File, Split)    // divide a file in two, by default the largest
+  | join(store: cli.File, key: Sku)  // join the file that holds a key with the one before it
+  | get(store: cli.File, key: Sku)   // print an item's quantity
+  | list(store: cli.File)            // print every item, in key order
+  | ranges(store: cli.File)          // show which file holds each range of keys
+  | check(store: cli.File)           // read every page, and report any damage
 
 data Layout {
   page_size: PageSize = 4096,  // in bytes
 }
 
+data Split {
+  holding: Sku?,  // split the file that holds this key
+  at: Sku?,       // divide at exactly this key
+} where holding is none or at is none, "give --holding or --at, but not both"
+
 Command is cli.Cli
+Split is cli.Cli { holding as "--holding KEY", at as "--at KEY" }
+
+fn Split.job(self) -> Job {
+  if @at is some(key) { return :split_at(key.bytes) }
+  if @holding is some(key) { :split_holding(key.bytes) } else { :split_largest }
+}
 
 // Returns false if a request was refused, or an item wasn't found.
 fn perform(command: Command) -> Bool {
   match command {
     :init(folder, layout) => Store.create(folder.path(), layout.page_size)
     :run(folder, settings) => return session.run(Store.open(folder.path(), :editing), settings)
+    :split(folder, split) => return run_job(folder.path(), split.job())
+    :join(folder, key) => return run_job(folder.path(), :join(key.bytes))
     :get(folder, key) => return print_quantity(folder.path(), key)
     :list(folder) => print_items(folder.path())
     :check(folder) => check(folder.path())
@@ -36,6 +52,10 @@ fn perform(command: Command) -> Bool {
   }
 
   true
+}
+
+fn run_job(folder: Path, job: Job) -> Bool {
+  session.run_job(Store.open(folder, :editing), Settings {}, job)
 }
 
 fn print_quantity(folder: Path, key: Sku) -> Bool {

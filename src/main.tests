@@ -1,7 +1,7 @@
 // These tests run the real main on a simulated machine.
 import server/scenarios {
   CommandResult, becomes_true, check_all_or_nothing, check_concurrent, read_file_bytes, run_command,
-  start_command, write_file,
+  main_host, power_loss, start_command, write_file,
 }
 
 // Runs a scene on a machine that has an empty store in the folder s.
@@ -102,5 +102,112 @@ test "two commands at once act as if one ran after the other" (
       first_input: first.input,
       second_input: second.input,
     )
+  })
+}
+
+fn sku(number: Int) -> Text { "sku-{number.zero_pad(4)}" }
+
+// Adds the items below `count`, with 100 of each.
+fn add_stock(count: Size) {
+  input = lines(List.filled_by(count, number => "set {sku(number)} 100"))
+  expect run_command("run s", input: input).exit_code == 0
+}
+
+// The first key, the file and the number of items in each row of a table of ranges.
+fn layout(table: Str) -> List<Text> {
+  rows = table.lines().filter(row => row.contains(".pages ") and not row.contains(":"))
+  rows.map(row => {
+    cells = row.words().list()
+    "{cells[0]} {cells[2]} {cells[3]}"
+  })
+}
+
+fn current_layout() -> List<Text> { layout(run_command("ranges s").stdout) }
+
+fn page_files() -> List<Text> {
+  main_host().edit_disk(disk => disk.files.keys()).filter(name => name.ends_with(".pages")).sorted()
+}
+
+test "the commands split and join, and ranges shows the result" with scenarios {
+  with_store(() => {
+    expect run_command("split s")
+      == CommandResult { exit_code: 1, stdout: "1: refused: the file has fewer than two items\n" }
+    expect run_command("join s a")
+      == CommandResult { exit_code: 1, stdout: "1: refused: the store has only one file\n" }
+    expect run_command("split s --at a --holding b").exit_code == 2
+
+    add_stock(400)
+    items = run_command("list s")
+    for command in ["split s", "split s --holding sku-0399", "split s --at sku-0010"] {
+      expect run_command(command).exit_code == 0
+    }
+
+    expect current_layout() == [
+      "(start) 0001.pages 10",
+      "sku-0010 0004.pages 190",
+      "sku-0200 0002.pages 100",
+      "sku-0300 0003.pages 100",
+    ]
+
+    expect run_command("join s sku-0010").stdout == lines([
+      "1: started join 0001.pages into 0004.pages",
+      "1: ok join 0001.pages into 0004.pages: copied 1 page, 0 went stale, edits waited 0 times",
+    ])
+    expect current_layout()[0] == "(start) 0004.pages 200" and run_command("list s") == items
+  })
+}
+
+test "edits are confirmed during a split, and slowed so that it ends before they do"
+    with scenarios {
+  with_store(() => {
+    add_stock(1000)
+    sales = List.filled_by(500, number => "sell {sku(500 + number * 37 % 500)} 1")
+    replies =
+      run_command("run s --batch 20 --step 2", input: "split\n{lines(sales)}").stdout.lines()
+
+    started = replies.find("1: started split 0001.pages at sku-0500 into 0002.pages")
+    finished = replies.find_where(reply => reply.starts_with("1: ok split"))
+    expect started == 0 and finished is some(index) and 5 < index < 400
+    expect not replies.any(reply => reply.contains(" 0 went stale") or reply.contains("waited 0"))
+    expect run_command("list s").stdout == lines(
+      List.filled_by(1000, number => "{sku(number)} {if number < 500 { 100 } else { 99 }}")
+    )
+  })
+}
+
+test "jobs go on while no input comes, and wait holds later lines back" with scenarios {
+  with_store(() => {
+    add_stock(400)
+    process = start_command("run s --step 1")
+    process.type_text(lines([
+      "split at sku-0100", "split holding a", "join sku-0100", "wait", "ranges",
+    ]))
+    expect becomes_true(1m, () => process.stdout().contains("5: ok"))
+    expect layout(process.stdout()) == ["(start) 0001.pages 50", "sku-0050 0002.pages 350"]
+  })
+}
+
+test "whatever fails during a split or a join, every confirmed edit is kept" with scenarios {
+  set_time_limit(120s)
+  with_store(() => {
+    add_stock(200)
+    job = each("split at sku-0100", "join sku-0100")
+    if job.starts_with("join") { expect run_command("split s --at sku-0100").exit_code == 0 }
+
+    sold = [110, 20, 111, 190, 99, 100, 21, 112]
+    input = lines([job] + sold.map(number => "sell {sku(number)} 1"))
+    replies = simulate(() => run_command("run s --batch 2 --step 2", input: input)).stdout
+
+    // The next run builds on whatever was left, and that has to last too.
+    expect run_command("run s", input: "set z 1\n").exit_code == 0
+    power_loss()
+
+    // The edits that were kept are the first ones, and include all that were confirmed.
+    items = run_command("list s").stdout
+    kept = items.count(" 99\n")
+    expect kept >= replies.count(" 99\n")
+    expected = List.filled_by(200, number => "{sku(number)} {100 - Int(sold[..kept].has(number))}")
+    expect items == lines(expected + ["z 1"])
+    expect run_command("check s").exit_code == 0 and page_files().size == current_layout().size
   })
 }

@@ -2,6 +2,7 @@
 import printf
 import unicode
 import ./catalog { Catalog }
+import ./store { Plan, Switch }
 
 // A table of which file holds each range.
 pub fn ranges(catalog: Catalog) -> Text {
@@ -19,4 +20,19 @@ pub fn ranges(catalog: Catalog) -> Text {
   }
 
   unicode.format_table(rows, [:left, :left, :left, :right, :right, :right])
+}
+
+// Call this when the move starts, since the catalog forgets a join's source at its end.
+pub fn plan(catalog: Catalog, planned: Plan) -> Text {
+  source = catalog.name(planned.source)
+  target = catalog.name(planned.target)
+  match planned.kind {
+    :split => "split {source} at {planned.boundary.utf8_lossy()} into {target}"
+    :join => "join {source} into {target}"
+  }
+}
+
+pub fn effort(switch: Switch, waits: Int) -> Text {
+  pages = switch.copied.with_noun("page", "pages")
+  "copied {pages}, {switch.outdated} went stale, edits waited {waits.with_noun("time", "times")}"
 }

@@ -1,7 +1,10 @@
 // The lines that `run` accepts.
 import ./stock { Edit, Quantity, Sku }
 
-pub type Request = change(Sku, Edit) | get(Sku)
+pub type Request = change(Sku, Edit) | get(Sku) | job(Job) | wait | ranges
+
+// A split or a join. Unless a split is at a key, the engine picks the key.
+pub type Job = split_largest | split_holding(List<u8>) | split_at(List<u8>) | join(List<u8>)
 
 pub table Mistake | message: Str {
   not_utf8        | "the line isn't UTF-8"
@@ -25,6 +28,12 @@ pub fn parse(line: [u8]) -> Request? {
     ["sell", key, count] => :change(parse_key(key), :sell(parse_quantity(count)))
     ["remove", key] => :change(parse_key(key), :remove)
     ["get", key] => :get(parse_key(key))
+    ["split"] => :job(:split_largest)
+    ["split", "holding", key] => :job(:split_holding(parse_key(key).into_bytes()))
+    ["split", "at", key] => :job(:split_at(parse_key(key).into_bytes()))
+    ["join", key] => :job(:join(parse_key(key).into_bytes()))
+    ["wait"] => :wait
+    ["ranges"] => :ranges
     else => fail Mistake.unknown
   }
 }

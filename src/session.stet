@@ -1,56 +1,101 @@
-// Runs requests against a store, a batch at a time, and confirms each batch once it's durable.
+// Runs requests against a store. Each turn answers a batch of lines, confirms them once they're
+// durable, and then takes one step of any split or join.
 import io
 import ./input { Input }
-import ./requests { Request }
-import ./stock { Edit, Refusal, Sku }
-import ./store { Store }
+import ./report
+import ./requests { Job, Request }
+import ./stock { Edit, Sku }
+import ./store { Obstacle, Plan, Store }
 
-pub type Count = Int where it >= 1
+pub type Count = Size where it >= 1
 
 pub data Settings {
   batch: Count = 4096,  // commit at most this many lines together
+  step: Count = 1024,   // copy at most this many pages between two batches
 }
+
+data Ticket { line_number: Int, job: Job }
+
+// The job that's being copied. `waits` counts the turns in which it held an edit back.
+data Running { line_number: Int, title: Text, waits: Int = 0 }
 
 type Session {
   store: Store,
   settings: Settings,
-  input: Input = Input(),
+  input: Input,
   line_number: Int = 1,  // of the first line that's still in `input`
-  replies: Text = "",    // These aren't printed until what they say is durable.
+  queue: Deque<Ticket> = Deque(),
+  running: Running? = none,
+  replies: Text = "",  // These aren't printed until what they say is durable.
   has_refused: Bool = false,
 }
 
 // Runs the requests on standard input, and returns false if any was refused.
 pub fn run(take store: Store, settings: Settings) -> Bool {
-  var session = Session { store, settings }
-  while not session.input.is_finished() {
-    session.input.wait_for_line()
-    session.input.collect(settings.batch)
-    session.store.advance_to(Clock.now())
-    session.answer_batch()
-    session.confirm()
-  }
-
-  not session.has_refused
+  var session = Session { store, settings, input: Input() }
+  session.run_to_end()
 }
 
+// Runs one job by itself, and returns false if it was refused.
+pub fn run_job(take store: Store, settings: Settings, job: Job) -> Bool {
+  var session = Session { store, settings, input: Input.empty() }
+  session.answer(:job(job))
+  session.run_to_end()
+}
+
+fn Session.run_to_end(edit self) -> Bool {
+  while @has_work() or not @input.is_finished() {
+    if not @has_work() { @input.wait_for_line() }
+    @input.collect(@settings.batch)
+    @store.advance_to(Clock.now())
+
+    @answer_batch()
+    @confirm()
+    @work()
+    @confirm()
+  }
+
+  not @has_refused
+}
+
+fn Session.has_work(self) -> Bool { @store.has_work() or not @queue.is_empty() }
+
+// Answers lines in order. It stops at one that has to wait, and after a job, so that it can start.
 fn Session.answer_batch(edit self) {
   for _ in 0..@settings.batch {
-    line = @input.lines.pop_front() else return
-    request = requests.parse(line) catch mistake {
+    request = requests.parse(@input.lines.first() else return) catch mistake {
       @refuse(@line_number, mistake.message)
       none
     }
 
-    if request is some(asked) { @answer(asked) }
+    if request is some(asked) {
+      if @holds_back(asked) { return }
+      @answer(asked)
+    }
+
+    @input.lines.pop_front()
     @line_number += 1
+    if request is some(:job(_)) { return }
   }
+}
+
+fn Session.holds_back(edit self, request: Request) -> Bool {
+  is_slowed = request is :change(key, _) and not @store.admits_edit(key)
+  if is_slowed and edit @running is some(running) { running.waits += 1 }
+  is_slowed or (request is :wait and @has_work())
 }
 
 fn Session.answer(edit self, request: Request) {
   match request {
     :change(key, change) => @change_item(key, change)
     :get(key) => @reply_with_item(key, @store.get(key))
+    :job(job) => @queue.push_back(Ticket { line_number: @line_number, job })
+    :wait => @replies.add("{@line_number}: ok\n")
+    :ranges => {
+      @store.commit()
+      @replies.add("{@line_number}: ok\n")
+      for row in report.ranges(@store.catalog).lines() { @replies.add("  {row}\n") }
+    }
   }
 }
 
@@ -66,6 +111,36 @@ fn Session.reply_with_item(edit self, key: Sku, held: Int?) {
     some(quantity) => @replies.add("{@line_number}: ok {key} {quantity}\n")
     none => @replies.add("{@line_number}: ok {key} none\n")
   }
+}
+
+// Takes a step of the store's work, or else starts the next job.
+fn Session.work(edit self) {
+  if not @store.has_work() { return @start(@queue.pop_front() else return) }
+
+  switch = @store.step(@settings.step) else return
+  Running { line_number, title, waits } = @running.take() else panic("`start` began the move")
+  @replies.add("{line_number}: ok {title}: {report.effort(switch, waits)}\n")
+}
+
+fn Session.start(edit self, ticket: Ticket) {
+  plan = @start_move(ticket.job) catch Obstacle(obstacle) {
+    return @refuse(ticket.line_number, obstacle.message)
+  }
+
+  title = report.plan(@store.catalog, plan)
+  @replies.add("{ticket.line_number}: started {title}\n")
+  @running = Running { line_number: ticket.line_number, title }
+}
+
+fn Session.start_move(edit self, job: Job) -> Plan {
+  cut = match job {
+    :join(key) => return @store.start_join(key)
+    :split_at(key) => copy key
+    :split_holding(key) => @store.dividing_key(@store.catalog.ownership.owner(key))
+    :split_largest => @store.dividing_key(@store.catalog.largest_file())
+  }
+
+  @store.start_split(cut)
 }
 
 fn Session.refuse(edit self, line_number: Int, reason: Str) {
