@@ -17,16 +17,14 @@ pub fn Input.empty() -> Input { Input { is_closed: true } }
 
 pub fn Input.is_finished(self) -> Bool { @is_closed and @lines.is_empty() }
 
-pub fn Input.wait_for_line(edit self) {
-  while @lines.is_empty() and not @is_closed {
-    if not @read_chunk() { fail io.Error { path: "standard input", reason: :canceled } }
-  }
-}
+pub fn Input.wait_for_line(edit self, patience: Duration) { @read_until(1, patience) }
 
 // Reads what has arrived, until there are `wanted` lines.
-pub fn Input.collect(edit self, wanted: Int) {
+pub fn Input.collect(edit self, wanted: Int) { @read_until(wanted, glance) }
+
+fn Input.read_until(edit self, wanted: Int, patience: Duration) {
   while @lines.size < wanted and not @is_closed {
-    if not tasks.limit_waits(glance, () => @read_chunk()) { return }
+    if not tasks.limit_waits(patience, () => @read_chunk()) { return }
   }
 }
 

@@ -1,17 +1,18 @@
 import cli
 import io
 import ./catalog { Catalog }
+import ./options { Options }
 import ./page { PageSize }
 import ./report
 import ./requests { Job }
-import ./session { Settings }
+import ./session
 import ./stock { Sku }
 import ./store { Store }
 
 // Keeps stock in files that can be split and joined while edits go on.
 type Command =
   | init(store: cli.File, Layout)    // make an empty store in a folder
-  | run(store: cli.File, Settings)   // run the requests on standard input
+  | run(store: cli.File, Options)    // run the requests on standard input
   | split(store: cli.File, Split)    // divide a file in two, by default the largest
   | join(store: cli.File, key: Sku)  // join the file that holds a key with the one before it
   | get(store: cli.File, key: Sku)   // print an item's quantity
@@ -40,7 +41,7 @@ fn Split.job(self) -> Job {
 fn perform(command: Command) -> Bool {
   match command {
     :init(folder, layout) => Store.create(folder.path(), layout.page_size)
-    :run(folder, settings) => return session.run(Store.open(folder.path(), :editing), settings)
+    :run(folder, options) => return session.run(Store.open(folder.path(), :editing), options)
     :split(folder, split) => return run_job(folder.path(), split.job())
     :join(folder, key) => return run_job(folder.path(), :join(key.bytes))
     :get(folder, key) => return print_quantity(folder.path(), key)
@@ -55,7 +56,7 @@ fn perform(command: Command) -> Bool {
 }
 
 fn run_job(folder: Path, job: Job) -> Bool {
-  session.run_job(Store.open(folder, :editing), Settings {}, job)
+  session.run_job(Store.open(folder, :editing), Options {}, job)
 }
 
 fn print_quantity(folder: Path, key: Sku) -> Bool {

@@ -1,7 +1,7 @@
 // These tests run the real main on a simulated machine.
 import server/scenarios {
   CommandResult, becomes_true, check_all_or_nothing, check_concurrent, read_file_bytes, run_command,
-  main_host, power_loss, start_command, write_file,
+  main_host, power_loss, start_command, wait, write_file,
 }
 
 // Runs a scene on a machine that has an empty store in the folder s.
@@ -209,5 +209,28 @@ test "whatever fails during a split or a join, every confirmed edit is kept" wit
     expected = List.filled_by(200, number => "{sku(number)} {100 - Int(sold[..kept].has(number))}")
     expect items == lines(expected + ["z 1"])
     expect run_command("check s").exit_code == 0 and page_files().size == current_layout().size
+  })
+}
+
+test "a run splits files as they grow, and joins them again once they're quiet" with scenarios {
+  with_store(() => {
+    process = start_command("run s --max-size 8K")
+    process.type_text(lines(List.filled_by(1000, number => "set {sku(number)} 100")))
+    wait(1m)
+    grown = current_layout().size
+    expect grown >= 4 and process.stdout().count("auto: ok split") == grown - 1
+
+    // Each file keeps an item, and with it a page that remembers these edits.
+    removed = List.filled_by(1000, number => number).filter(number => number % 50 != 0)
+    process.type_text(lines(removed.map(number => "remove {sku(number)}")))
+    wait(1m)
+    expect current_layout().size == grown
+
+    wait(1h)
+    process.close_input()
+    expect process.wait_for_exit(1m) == 0
+    expect process.stdout().count("auto: ok join") == grown - 1 and page_files().size == 1
+    expect run_command("list s").stdout
+      == lines(List.filled_by(20, index => "{sku(50 * index)} 100"))
   })
 }

@@ -2,26 +2,22 @@
 // durable, and then takes one step of any split or join.
 import io
 import ./input { Input }
+import ./options { Options }
 import ./report
 import ./requests { Job, Request }
 import ./stock { Edit, Sku }
 import ./store { Obstacle, Plan, Store }
+import ./traffic { half_life }
 
-pub type Count = Size where it >= 1
-
-pub data Settings {
-  batch: Count = 4096,  // commit at most this many lines together
-  step: Count = 1024,   // copy at most this many pages between two batches
-}
-
-data Ticket { line_number: Int, job: Job }
+// A label begins each reply. It's the number of the line that asked, or "auto".
+data Ticket { label: Text, job: Job }
 
 // The job that's being copied. `waits` counts the turns in which it held an edit back.
-data Running { line_number: Int, title: Text, waits: Int = 0 }
+data Running { label: Text, title: Text, waits: Int = 0 }
 
 type Session {
   store: Store,
-  settings: Settings,
+  options: Options,
   input: Input,
   line_number: Int = 1,  // of the first line that's still in `input`
   queue: Deque<Ticket> = Deque(),
@@ -31,22 +27,28 @@ type Session {
 }
 
 // Runs the requests on standard input, and returns false if any was refused.
-pub fn run(take store: Store, settings: Settings) -> Bool {
-  var session = Session { store, settings, input: Input() }
+pub fn run(take store: Store, options: Options) -> Bool {
+  var session = Session { store, options, input: Input() }
   session.run_to_end()
 }
 
 // Runs one job by itself, and returns false if it was refused.
-pub fn run_job(take store: Store, settings: Settings, job: Job) -> Bool {
-  var session = Session { store, settings, input: Input.empty() }
+pub fn run_job(take store: Store, options: Options, job: Job) -> Bool {
+  var session = Session { store, options, input: Input.empty() }
   session.answer(:job(job))
   session.run_to_end()
 }
 
 fn Session.run_to_end(edit self) -> Bool {
-  while @has_work() or not @input.is_finished() {
-    if not @has_work() { @input.wait_for_line() }
-    @input.collect(@settings.batch)
+  loop {
+    if not @has_work() { @queue_own_job() }
+
+    if not @has_work() {
+      if @input.is_finished() { return not @has_refused }
+      @input.wait_for_line(half_life)  // By then, some files may have gone quiet.
+    }
+
+    @input.collect(@options.batch)
     @store.advance_to(Clock.now())
 
     @answer_batch()
@@ -54,17 +56,20 @@ fn Session.run_to_end(edit self) -> Bool {
     @work()
     @confirm()
   }
+}
 
-  not @has_refused
+fn Session.queue_own_job(edit self) {
+  job = @options.limits()?.next_job(@store.catalog) else return
+  @queue.push_back(Ticket { label: "auto", job })
 }
 
 fn Session.has_work(self) -> Bool { @store.has_work() or not @queue.is_empty() }
 
 // Answers lines in order. It stops at one that has to wait, and after a job, so that it can start.
 fn Session.answer_batch(edit self) {
-  for _ in 0..@settings.batch {
+  for _ in 0..@options.batch {
     request = requests.parse(@input.lines.first() else return) catch mistake {
-      @refuse(@line_number, mistake.message)
+      @refuse("{@line_number}", mistake.message)
       none
     }
 
@@ -89,7 +94,7 @@ fn Session.answer(edit self, request: Request) {
   match request {
     :change(key, change) => @change_item(key, change)
     :get(key) => @reply_with_item(key, @store.get(key))
-    :job(job) => @queue.push_back(Ticket { line_number: @line_number, job })
+    :job(job) => @queue.push_back(Ticket { label: "{@line_number}", job })
     :wait => @replies.add("{@line_number}: ok\n")
     :ranges => {
       @store.commit()
@@ -101,7 +106,7 @@ fn Session.answer(edit self, request: Request) {
 
 fn Session.change_item(edit self, key: Sku, change: Edit) {
   before = @store.get(key)
-  after = change.apply(before) catch refusal { return @refuse(@line_number, "{refusal}") }
+  after = change.apply(before) catch refusal { return @refuse("{@line_number}", "{refusal}") }
   @store.set(key, after)
   @reply_with_item(key, after)
 }
@@ -117,19 +122,19 @@ fn Session.reply_with_item(edit self, key: Sku, held: Int?) {
 fn Session.work(edit self) {
   if not @store.has_work() { return @start(@queue.pop_front() else return) }
 
-  switch = @store.step(@settings.step) else return
-  Running { line_number, title, waits } = @running.take() else panic("`start` began the move")
-  @replies.add("{line_number}: ok {title}: {report.effort(switch, waits)}\n")
+  switch = @store.step(@options.step) else return
+  Running { label, title, waits } = @running.take() else panic("`start` began the move")
+  @replies.add("{label}: ok {title}: {report.effort(switch, waits)}\n")
 }
 
 fn Session.start(edit self, ticket: Ticket) {
   plan = @start_move(ticket.job) catch Obstacle(obstacle) {
-    return @refuse(ticket.line_number, obstacle.message)
+    return @refuse(ticket.label, obstacle.message)
   }
 
   title = report.plan(@store.catalog, plan)
-  @replies.add("{ticket.line_number}: started {title}\n")
-  @running = Running { line_number: ticket.line_number, title }
+  @replies.add("{ticket.label}: started {title}\n")
+  @running = Running { label: ticket.label, title }
 }
 
 fn Session.start_move(edit self, job: Job) -> Plan {
@@ -143,8 +148,8 @@ fn Session.start_move(edit self, job: Job) -> Plan {
   @store.start_split(cut)
 }
 
-fn Session.refuse(edit self, line_number: Int, reason: Str) {
-  @replies.add("{line_number}: refused: {reason}\n")
+fn Session.refuse(edit self, label: Str, reason: Str) {
+  @replies.add("{label}: refused: {reason}\n")
   @has_refused = true
 }
 

@@ -1,0 +1,29 @@
+// The options of a run. Each field's comment is its line in --help.
+import settings
+import ./balance { Limits }
+
+pub data Options {
+  max_size: ByteSize? = none,  // split files over this size, such as 2G, and join quiet ones
+  quiet_traffic: Size = 100,   // neighbors are quiet with at most this many recent edits
+  batch: Count = 4096,         // commit at most this many lines together
+  step: Count = 1024,          // copy at most this many pages between two batches
+}
+
+pub type Count = Size where it >= 1
+
+pub data ByteSize { bytes: Int }
+
+pub ByteSize is Shown, FromText {
+  misfit = "must be a size, such as 500K or 2G"
+
+  fn text(self) -> Text { "{@bytes}" }
+
+  fn read(text: Str) -> ByteSize? {
+    bytes = try settings.SizeBase.binary.parse_size(text)
+    if bytes > 0 { ByteSize { bytes } } else { none }
+  }
+}
+
+pub fn Options.limits(self) -> Limits? {
+  Limits { max_size: try @max_size?.bytes, quiet_traffic: @quiet_traffic }
+}
