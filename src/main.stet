@@ -1,7 +1,7 @@
 import cli
 import io
 import ./catalog { Catalog }
-import ./options { Options }
+import ./options { FolderName, Options }
 import ./page { PageSize }
 import ./report
 import ./requests { Job }
@@ -25,12 +25,16 @@ data Layout {
 }
 
 data Split {
-  holding: Sku?,  // split the file that holds this key
-  at: Sku?,       // divide at exactly this key
+  holding: Sku?,    // split the file that holds this key
+  at: Sku?,         // divide at exactly this key
+  to: FolderName?,  // put the new file in this folder of the store
 } where holding is none or at is none, "give --holding or --at, but not both"
 
 Command is cli.Cli
-Split is cli.Cli { holding as "--holding KEY", at as "--at KEY" }
+
+Split is cli.Cli {
+  holding as "--holding KEY", at as "--at KEY", to as "--to FOLDER"
+}
 
 fn Split.job(self) -> Job {
   if @at is some(key) { return :split_at(key.bytes) }
@@ -41,8 +45,8 @@ fn Split.job(self) -> Job {
 fn perform(command: Command) -> Bool {
   match command {
     :init(folder, layout) => Store.create(folder.path(), layout.page_size)
-    :run(folder, options) => return session.run(Store.open(folder.path(), :editing), options)
-    :split(folder, split) => return run_job(folder.path(), split.job())
+    :run(folder, options) => return session.run(open_for_run(folder.path(), options), options)
+    :split(folder, split) => return run_job(folder.path(), split.job(), Options { to: split.to })
     :join(folder, key) => return run_job(folder.path(), :join(key.bytes))
     :get(folder, key) => return print_quantity(folder.path(), key)
     :list(folder) => print_items(folder.path())
@@ -55,8 +59,14 @@ fn perform(command: Command) -> Bool {
   true
 }
 
-fn run_job(folder: Path, job: Job) -> Bool {
-  session.run_job(Store.open(folder, :editing), Options {}, job)
+fn run_job(folder: Path, job: Job, options: Options = Options {}) -> Bool {
+  session.run_job(open_for_run(folder, options), options, job)
+}
+
+// A wrong --to fails now, and not hours later at the first split.
+fn open_for_run(folder: Path, options: Options) -> Store {
+  if options.to is some(name) { _ = io.list_names("{folder}/{name}") }
+  Store.open(folder, :editing)
 }
 
 fn print_quantity(folder: Path, key: Sku) -> Bool {

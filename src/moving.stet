@@ -36,14 +36,16 @@ pub fn Store.dividing_key(edit self, file: FileNumber) -> List<u8> {
   divide.dividing_key(edit @tree(file)) else fail Obstacle.too_few_items
 }
 
-// Starts to split the file that owns `cut`. The new file goes in `folder`, inside the store's.
+// Starts to split the file that owns `cut`. The new file goes in `folder`, inside the store's, or
+// by default beside the old one.
 pub fn Store.start_split(edit self, cut: [u8], folder: Str? = none) -> ignorable Plan {
   require @access is :editing, not @has_work()
 
   if @catalog.ownership.ranges.any(range => range.from == cut) { fail Obstacle.already_split }
 
   source = @catalog.ownership.owner(cut)
-  plan = Plan { kind: :split, source, target: @create_file(folder), boundary: cut }
+  destination: Text? = if folder is some(name) { name } else { @catalog.entry(source).folder }
+  plan = Plan { kind: :split, source, target: @create_file(destination), boundary: cut }
   @start(plan, Mirror(cut))
   plan
 }
@@ -74,8 +76,7 @@ fn Store.create_file(edit self, folder: Str?) -> FileNumber {
   while io.exists(file_path(@folder, folder, file)) { file += 1 }
 
   @catalog.files[file] = FileEntry { folder }
-  @has_changes = true
-  @commit()
+  @commit_with_spare_room()
 
   path = @catalog.path(@folder, file)
   _ = io.create_new(path, replacing: none)
@@ -145,8 +146,7 @@ fn Store.switch_owner(edit self) -> Switch {
     }
   }
 
-  @has_changes = true
-  @commit()
+  @commit_with_spare_room()
   @remove_unowned_files()
   Switch { plan, copied: pace.copied, outdated: mirror.outdated }
 }
@@ -154,6 +154,5 @@ fn Store.switch_owner(edit self) -> Switch {
 fn Store.shrink_step(edit self, file: FileNumber, budget: Size) {
   is_done = @tree(file).shrink_step(budget)
   @catalog.entry(file).needs_shrinking = not is_done
-  @has_changes = true
-  @commit()
+  @commit_with_spare_room()
 }

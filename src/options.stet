@@ -3,11 +3,16 @@ import settings
 import ./balance { Limits }
 
 pub data Options {
+  to: FolderName? = none,      // put new files in this folder of the store
   max_size: ByteSize? = none,  // split files over this size, such as 2G, and join quiet ones
   quiet_traffic: Size = 100,   // neighbors are quiet with at most this many recent edits
   batch: Count = 4096,         // commit at most this many lines together
   step: Count = 1024,          // copy at most this many pages between two batches
 }
+
+pub type FolderName = Text where is_one_name(it), "must name a folder in the store"
+
+fn is_one_name(text: Str) -> Bool { text is not "" | "." | ".." and not text.contains("/") }
 
 pub type Count = Size where it >= 1
 

@@ -145,7 +145,7 @@ fn Session.start_move(edit self, job: Job) -> Plan {
     :split_largest => @store.dividing_key(@store.catalog.largest_file())
   }
 
-  @store.start_split(cut)
+  @store.start_split(cut, @options.to)
 }
 
 fn Session.refuse(edit self, label: Str, reason: Str) {

@@ -11,6 +11,7 @@ import ./ownership { FileNumber }
 import ./pace { Pace }
 import ./page { PageSize }
 import ./page_file { Damaged, PageFile }
+import ./spare
 import ./tree { Tree }
 
 // This bounds memory and file handles. A store may have more files.
@@ -53,7 +54,11 @@ pub fn Store.open(folder: Path, access: Access) -> Store {
   if access is :editing { io.sync(folder) }
 
   var store = Store { folder, access, lock, catalog: Catalog.load(folder) }
-  if access is :editing { store.remove_unowned_files() }
+  if access is :editing {
+    spare.reserve(folder)
+    store.remove_unowned_files()
+  }
+
   store
 }
 
@@ -68,10 +73,8 @@ fn Store.remove_unowned_files(edit self) {
     }
 
     @catalog.files.swap_remove(file)
-    @has_changes = true
+    @commit_with_spare_room()
   }
-
-  @commit()
 }
 
 fn Store.tree(edit self, file: FileNumber) -> edit Tree fails io.Error | Damaged {
@@ -133,6 +136,14 @@ pub fn Store.commit(edit self) {
   @catalog.save(@folder)
   for _, edit tree in @trees { tree.finish_commit() }
   @has_changes = false
+}
+
+// Commits a step of a split or a join, which has to get through even if the disk is full.
+fn Store.commit_with_spare_room(edit self) {
+  spare.release(@folder)
+  @has_changes = true
+  @commit()
+  spare.reserve(@folder)
 }
 
 // Visits the items in key order.

@@ -249,3 +249,27 @@ test "a split goes on while edits reach more files than are kept open" {
   store.finish_work()
   expect store.item_counts().last() == 20 and checked_items(edit store) == model.sorted()
 }
+
+test "a split gets through when the old file's disk is full" {
+  var store = store_of(0, 60)
+  io.make_folders("store/annex")
+  size_before = io.read("store/0001.pages").size
+
+  // The fake has just one disk, so it's given room only for the copy.
+  Fs.free_bytes = 0
+  store.start_split(sample_key(20), "annex")
+  Fs.free_bytes = 1024 * (store.move?.pace.backlog else panic("it has started"))
+  store.finish_work()
+
+  expect 2 * io.read("store/0001.pages").size < size_before and io.exists("store/annex/0002.pages")
+  expect checked_items(edit store) == model_of(0, 60).sorted()
+}
+
+test "a new file goes beside the old one by default" {
+  var store = store_of(0, 4)
+  io.make_folders("store/annex")
+  store.start_split(sample_key(1), "annex")
+  store.finish_work()
+  plan = store.start_split(sample_key(2))
+  expect store.catalog.name(plan.target) == "annex/0003.pages"
+}

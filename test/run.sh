@@ -11,3 +11,18 @@ printf '1: ok masa 10\n2: ok sal 4\n3: ok masa 7\n' | diff - replies
 "$PROGRAM" list store > items
 printf 'masa 7\nsal 4\n' | diff - items
 "$PROGRAM" ranges store | grep -q 0001.pages
+
+# A split may put its new file on another disk, which is linked into the store and allowed by name.
+mkdir other-disk
+ln -s "$PWD/other-disk" store/annex
+if "$PROGRAM" split store --to annex 2> error; then exit 1; fi
+
+export STOCK_DISKS="$PWD/other-disk"
+"$PROGRAM" split store --to annex > replies
+grep -q 'ok split 0001.pages at sal into annex/0002.pages' replies
+[ -s other-disk/0002.pages ]
+"$PROGRAM" list store | diff - items
+
+"$PROGRAM" join store sal > replies
+[ ! -e other-disk/0002.pages ]
+"$PROGRAM" list store | diff - items
