@@ -234,3 +234,14 @@ test "a run splits files as they grow, and joins them again once they're quiet" 
       == lines(List.filled_by(20, index => "{sku(50 * index)} 100"))
   })
 }
+
+test "options are explained, and wrong ones are refused" with scenarios {
+  with_store(() => {
+    expect run_command("run --help").stdout.contains("split files over this size")
+    for options in ["--max-size 0", "--max-size big", "--step 0", "--to ..", "--to nowhere"] {
+      expect run_command("run s {options}").exit_code == 2
+    }
+
+    expect run_command("init t --page-size 1500").exit_code == 2
+  })
+}

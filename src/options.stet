@@ -1,4 +1,5 @@
 // The options of a run. Each field's comment is its line in --help.
+import cli
 import settings
 import ./balance { Limits }
 
@@ -10,11 +11,13 @@ pub data Options {
   step: Count = 1024,          // copy at most this many pages between two batches
 }
 
+pub Options is cli.Cli { to as "--to FOLDER", max_size as "--max-size SIZE" }
+
 pub type FolderName = Text where is_one_name(it), "must name a folder in the store"
 
 fn is_one_name(text: Str) -> Bool { text is not "" | "." | ".." and not text.contains("/") }
 
-pub type Count = Size where it >= 1
+pub type Count = Int where 1 <= it <= 1 << 56
 
 pub data ByteSize { bytes: Int }
 

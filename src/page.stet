@@ -11,8 +11,10 @@ const header_size = 4
 const value_size = 8
 const link_size = 52
 
-// The smallest page holds three of the largest cells, so a branch can always be split.
-pub type PageSize = Int where 1024 <= it <= 32768
+// The smallest page holds three of the largest cells, so a branch can always be split. A power of
+// two keeps pages from sharing a sector, which a torn write could spoil for both.
+pub type PageSize = Int
+  where 1024 <= it <= 32768 and it.is_power_of_two(), "must be a power of two from 1024 to 32768"
 
 // The totals of a page and all that's under it. `bytes` counts the leaves' cells.
 pub data Summary {
