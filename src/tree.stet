@@ -66,16 +66,30 @@ pub fn Tree.each_item<E>(edit self, visit: fn([u8], Int) fails E) {
 // `period`.
 pub fn Tree.set(edit self, key: [u8], value: Int?, period: Size) {
   var root = if @root is some(link) { @pages.take_page(link) } else { Page(0) }
-  @set_under(edit root, key, value, period)
+  @set_under(edit root, key, value, period, is_rightmost: true)
   @set_root(root)
 }
 
-fn Tree.set_under(edit self, edit page: Page, key: [u8], value: Int?, period: Size) {
+fn Tree.set_under(
+  edit self,
+  edit page: Page,
+  key: [u8],
+  value: Int?,
+  period: Size,
+  is_rightmost: Bool,
+) {
   if page.is_leaf() { return page.set(key, value, period) }
 
   index = page.child_index(key)
+  is_child_rightmost = is_rightmost and index == page.count() - 1
   var child = @take_child(edit page, index)
-  @set_under(edit child, key, value, period)
+  @set_under(edit child, key, value, period, is_child_rightmost)
+
+  // A new highest key starts its own page, so that keys loaded in order leave full pages behind.
+  last = child.count() - 1
+  if is_child_rightmost and child.used_bytes() > @pages.page_size and child.key(last) == key {
+    @add_child(edit page, index, child.split_off(last))
+  }
 
   is_sparse = 4 * child.used_bytes() < @pages.page_size
   if value is none and is_sparse and child.count() > 0 and page.count() > 0 {

@@ -149,3 +149,9 @@ test "shrinking ends although edits go on" (seed: u32) {
 
   expect saved_items("tree", tree.root) == model.sorted()
 }
+
+test "keys that are loaded in order fill their pages" {
+  var tree = empty_tree("tree")
+  for number in 0..5000 { tree.set(number.zero_pad(4), number, 0) }
+  expect 100 * tree.summary().bytes > 85 * 1024 * tree.summary().pages
+}
