@@ -136,6 +136,7 @@ fn Store.switch_owner(edit self) -> Switch {
   Move { plan, mirror, pace } = @move.take() else panic("a move is under way")
   match plan.kind {
     :split => {
+      // allow(slow-guard): it's one pass over the ranges for each split.
       @catalog.ownership.split(plan.boundary, plan.target)
       @catalog.entry(plan.source).needs_shrinking = true
     }

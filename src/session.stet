@@ -40,6 +40,11 @@ pub fn run_job(take store: Store, options: Options, job: Job) -> Bool {
 }
 
 fn Session.run_to_end(edit self) -> Bool {
+  // No reply is printed until every edit so far has been followed by a commit that succeeded.
+  claim before io.write_stdout(_) {
+    after Store.set returned _ { Store.commit returned _ }
+  }
+
   loop {
     if not @has_work() { @queue_own_job() }
 
@@ -107,6 +112,8 @@ fn Session.answer(edit self, request: Request) {
 fn Session.change_item(edit self, key: Sku, change: Edit) {
   before = @store.get(key)
   after = change.apply(before) catch refusal { return @refuse("{@line_number}", "{refusal}") }
+
+  // allow(slow-guard): it's a binary search of the ranges.
   @store.set(key, after)
   @reply_with_item(key, after)
 }
@@ -139,12 +146,14 @@ fn Session.start(edit self, ticket: Ticket) {
 
 fn Session.start_move(edit self, job: Job) -> Plan {
   cut = match job {
+    // allow(slow-guard): it's one pass over the ranges for each join.
     :join(key) => return @store.start_join(key)
     :split_at(key) => copy key
     :split_holding(key) => @store.dividing_key(@store.catalog.ownership.owner(key))
     :split_largest => @store.dividing_key(@store.catalog.largest_file())
   }
 
+  // allow(slow-guard): it's one pass over the ranges for each split.
   @store.start_split(cut, @options.to)
 }
 
