@@ -87,6 +87,7 @@ test "whatever fails, a batch is kept whole or not at all" with scenarios {
 table Concurrent | arguments: Str | input: Str {
   sell           | "run s"        | "sell masa 7\n"
   list           | "list s"       | ""
+  split          | "split s"      | ""
 }
 
 test "two commands at once act as if one ran after the other" (

@@ -273,3 +273,36 @@ test "a new file goes beside the old one by default" {
   plan = store.start_split(sample_key(2))
   expect store.catalog.name(plan.target) == "annex/0003.pages"
 }
+
+test "the final step of a split writes only a few pages for each level" {
+  var store = store_of(0, 1000), writes_before = 0
+  height = store.tree(first_file).height()
+  store.start_split(store.dividing_key(first_file))
+  loop {
+    writes_before = Disk.write_at.calls.size
+    if store.step(1) is some(switch) {
+      expect switch.copied > 100
+      break
+    }
+  }
+
+  // The spare room is written as zeros.
+  writes = Disk.write_at.calls.map(call => if call.args.data.any(byte => byte != 0) {
+    call.args.data.size
+  } else {
+    0
+  })
+
+  expect 0 < writes[writes_before..].sum() <= 1024 * (2 * height + 2)
+}
+
+test "a stopped split's file that can't be removed doesn't stop the store" {
+  var store = store_of(0, 9)
+  store.start_split(sample_key(4))
+  _ = take store
+
+  Fs.denied = ["store/0002.pages"]
+  expect items_after_opening() == model_of(0, 9).sorted() and page_files().size == 2
+  Fs.denied = []
+  expect items_after_opening() == model_of(0, 9).sorted() and page_files().size == 1
+}
