@@ -1,6 +1,6 @@
 import random
 import system { FakeDisk }
-import ./samples { commit, empty_tree, model_of, sample_key, saved_items, tree_of }
+import ./samples { commit, empty_tree, leaked_pages, model_of, sample_key, saved_items, tree_of }
 
 with Fs, Disk, FileInfo, FileControl = FakeDisk.new()
 
@@ -31,7 +31,7 @@ test "the copy has every edit that was made meanwhile, and leaks no page" (seed:
   mirror.attach(edit source, edit target)
   commit(edit target)
   expect saved_items("target", target.root) == model.sorted().filter(((key, _)) => key >= cut)
-  expect target.pages.free_count() == target.pages.length - target.summary().pages
+  expect leaked_pages(target) == 0
 }
 
 test "only the pages that changed are copied again" {

@@ -12,7 +12,7 @@ pub data Plan { kind: Kind, source: FileNumber, target: FileNumber, boundary: Li
 type Move { plan: Plan, mirror: Mirror, pace: Pace }
 
 // A finished move. The counts are of pages.
-pub data Switch { plan: Plan, copied: Int, outdated: Int }
+pub data Switch { copied: Int, outdated: Int }
 
 pub table Obstacle | message: Str {
   too_few_items    | "the file has fewer than two items"
@@ -149,7 +149,7 @@ fn Store.switch_owner(edit self) -> Switch {
 
   @commit_with_spare_room()
   @remove_unowned_files()
-  Switch { plan, copied: pace.copied, outdated: mirror.outdated }
+  Switch { copied: pace.copied, outdated: mirror.outdated }
 }
 
 fn Store.shrink_step(edit self, file: FileNumber, budget: Size) {

@@ -139,7 +139,6 @@ pub fn PageFile.add_draft(edit self, take page: Page) -> Link {
 }
 
 pub fn PageFile.is_free(self, number: Size) -> Bool { @free.has(number) }
-pub fn PageFile.free_count(self) -> Size { @free.count() }
 
 // Where the next page will be written.
 fn PageFile.lowest_free(edit self) -> Size {

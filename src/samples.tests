@@ -44,6 +44,12 @@ pub fn commit(edit tree: Tree) {
   tree.finish_commit()
 }
 
+// The pages that are neither free nor in the tree.
+pub fn leaked_pages(tree: Tree) -> Int {
+  is_free = List.filled_by(tree.pages.length, number => tree.pages.is_free(number))
+  is_free.count(free => not free) - tree.summary().pages
+}
+
 // Opens the file afresh, checks the tree at `root`, and returns its items.
 pub fn saved_items(path: Path, root: Link?) -> List<(Text, Int)> {
   var tree = Tree.open_to_read(PageFile(io.open(path), 1024), root), items = List<(Text, Int)>()

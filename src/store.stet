@@ -9,7 +9,7 @@ import ./divide
 import ./mirror { Mirror }
 import ./ownership { FileNumber }
 import ./pace { Pace }
-import ./page { PageSize }
+import ./page { PageSize, max_key_size }
 import ./page_file { Damaged, PageFile }
 import ./spare
 import ./tree { Tree }
@@ -109,7 +109,7 @@ pub fn Store.get(edit self, key: [u8]) -> Int? { @tree(@catalog.ownership.owner(
 
 // Sets a key's value, or removes the key if `value` is none.
 pub fn Store.set(edit self, key: [u8], value: Int?) {
-  require @access is :editing, @admits_edit(key)
+  require @access is :editing, key.size <= max_key_size, @admits_edit(key)
 
   file = @catalog.ownership.owner(key)
   period = @catalog.period.number

@@ -2,7 +2,9 @@ import io
 import random
 import system { FakeDisk }
 import ./page_file { Damaged }
-import ./samples { Model, commit, empty_tree, model_of, sample_key, saved_items, tree_of }
+import ./samples {
+  Model, commit, empty_tree, leaked_pages, model_of, sample_key, saved_items, tree_of,
+}
 
 with Fs, Disk, FileInfo, FileControl = FakeDisk.new()
 
@@ -99,7 +101,7 @@ test "a trim changes one page on each level, and later releases the rest" {
 
   for _ in 0..pages { tree.release_trimmed(1) }
   commit(edit tree)
-  expect tree.pages.free_count() == tree.pages.length - tree.summary().pages
+  expect leaked_pages(tree) == 0
 }
 
 test "trees of any heights are grafted, on either side" {
