@@ -14,3 +14,25 @@
 5. A split gives disk space back, and a stopped one leaves no file behind for good.
 6. Nobody takes more than is in stock, and a refused edit changes nothing.
 7. A damaged file is reported, and never read as stock.
+
+## Other rules that a user would notice
+- A key is one printable word of at most 255 bytes, so that it fits in a page. Keys are compared
+  byte by byte, so case and accents matter.
+- `receive` adds an unknown item. `sell` and `remove` refuse one. An item with 0 stays listed.
+- `run` skips blank lines and those that begin with #. It refuses a last line that has no line
+  break, since that may have been cut short.
+- Lines take effect in order, so a slowed edit holds up those behind it. After a crash, edits that
+  weren't confirmed may have been kept, but only along with all the earlier ones.
+- One split or join runs at a time. One that's stopped before its switch is dropped, and the next
+  `run`, `split` or `join` removes its new file. That command also finishes any shrinking.
+- A stopped split's file stays behind if its disk isn't mounted at that next command.
+- The upper side of a split moves. Without `--to`, its file goes beside the old one.
+- In picking a key, size counts twice as much as traffic. Traffic is a count of edits that halves
+  every ten minutes. It's kept with the pages, so an emptied file has none.
+- Neighbors are joined automatically if they're in one folder, and together have at most half of
+  `--max-size` and at most `--quiet-traffic`. That includes files that were split by hand.
+- Sizes count the pages in use. A file reuses its free pages, but only a split or a join packs it.
+- The file `spare` holds 256 KB, so that `split --to` works on a full disk. An edit that finds the
+  disk full ends the run.
+- Commands other than `ranges` wait while another is editing the store.
+- Back up or restore a store's files together. One from another time is reported as damaged.
