@@ -67,10 +67,12 @@ pub fn store_of(from: Int, to: Int) -> Store {
   store
 }
 
-// Checks the store, and returns its items.
+// Checks the store, and returns its items. It doesn't take `check`'s word for who owns them: a key
+// that's in two files is listed twice, and `get` misses one that's only in the wrong file.
 pub fn checked_items(edit store: Store) -> List<(Text, Int)> {
   var items = List<(Text, Int)>()
   store.check()
   store.each_item((key, value) => items.push((key.utf8_lossy(), value)))
+  for (key, value) in items { expect store.get(key) == value }
   items
 }

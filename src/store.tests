@@ -187,6 +187,23 @@ fn split_store(count: Int, cuts: [Int]) -> Store {
   store
 }
 
+test "check accepts a key in the file that owns it, and in no other" {
+  var store = split_store(30, [10, 20])
+  (number, owner) = each((0, 1), (9, 1), (10, 2), (19, 2), (20, 3), (99, 3))
+  file = each(1, 2, 3)
+  store.tree(file).set(sample_key(number), 1, 0)
+  store.has_changes = true
+
+  if file == owner {
+    expect store.check() succeeds
+  } else {
+    expect store.check() fails Damaged {
+      file: "store/000{file}.pages",
+      problem: "it has a key that belongs to another file",
+    }
+  }
+}
+
 test "a join copies the smaller file into the larger, and removes it" {
   (cut, kept) = each((10, "0002.pages"), (50, "0001.pages"), (0, "0002.pages"), (99, "0001.pages"))
   var store = split_store(60, [cut])
