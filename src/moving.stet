@@ -71,6 +71,12 @@ pub fn Store.start_join(edit self, key: [u8]) -> ignorable Plan {
 }
 
 fn Store.create_file(edit self, folder: Str?) -> FileNumber {
+  // The catalog is saved first, and the file's name is durable on its own disk before it's used.
+  claim before io.create_new(_, _) { Catalog.save returned _ }
+  claim if succeeds {
+    after io.create_new(made, _) returned _ { io.sync_parent(made) returned _ }
+  }
+
   // A file that isn't listed isn't ours, so it mustn't be listed and later removed.
   var file = 1 + (@catalog.files.keys().max() else panic("a store has a file"))
   while io.exists(file_path(@folder, folder, file)) { file += 1 }

@@ -64,7 +64,17 @@ fn Store.item_counts(self) -> List<Int> {
 }
 
 fn page_files() -> List<Text> {
-  io.list_names("store").filter(name => name.ends_with(".pages"))
+  paths = Fs.files.keys().filter(path => path.ends_with(".pages"))
+  paths.map(path => copy path.trim_prefix("store/")).sorted()
+}
+
+// Where a split puts its new file: beside the old one, or on another disk, which this mounts.
+fn each_destination() -> Text? {
+  if each(true, false) { return none }
+
+  io.make_folders("store/annex")
+  Fs.mount("store/annex")
+  "annex"
 }
 
 test "a split moves one side to a new file, and shrinks the old one" {
@@ -166,10 +176,11 @@ const most_changes = 130
 
 test "a power cut anywhere in a split loses no confirmed edit, and leaves each key one owner" {
   _ = store_of(0, 24)
+  folder = each_destination()
   changes = each(0..=most_changes)
   has_finished = survives_power_cut(changes, (edit history) => {
     var store = Store.open("store", :editing)
-    store.start_split(sample_key(9))
+    store.start_split(sample_key(9), folder)
     store.finish_work_with_edits(edit history)
   })
 
@@ -177,10 +188,10 @@ test "a power cut anywhere in a split loses no confirmed edit, and leaves each k
 }
 
 // A store with the items below `count`, and a file that begins at each of `cuts`.
-fn split_store(count: Int, cuts: [Int]) -> Store {
+fn split_store(count: Int, cuts: [Int], folder: Str? = none) -> Store {
   var store = store_of(0, count)
   for cut in cuts {
-    store.start_split(sample_key(cut))
+    store.start_split(sample_key(cut), folder)
     store.finish_work()
   }
 
@@ -215,7 +226,7 @@ test "a join copies the smaller file into the larger, and removes it" {
 }
 
 test "a power cut anywhere in a join loses no confirmed edit, and leaves each key one owner" {
-  _ = split_store(24, [each(9, 15)])
+  _ = split_store(24, [each(9, 15)], each_destination())
   changes = each(0..=most_changes)
   has_finished = survives_power_cut(changes, (edit history) => {
     var store = Store.open("store", :editing)
