@@ -47,6 +47,9 @@ pub fn Store.create(folder: Path, page_size: PageSize) {
 
 // Waits for its turn. A store has one editor, or any number of readers.
 pub fn Store.open(folder: Path, access: Access) -> Store {
+  // An editor builds only on a catalog that's durable.
+  claim before Catalog.load(_) { access is :reading or io.sync(folder) returned _ }
+
   lock = io.lock("{folder}/", shared: access is :reading)
 
   // A run may have been killed before its last catalog was durable. A power cut would then bring

@@ -97,21 +97,49 @@ test "a split leaves alone a file that isn't the store's" {
   expect items_after_opening().size == 4 and page_files() == ["0001.pages", "0002.pages"]
 }
 
+// A split, or a join that copies the upper file or the lower one.
+type Direction = split | join_down | join_up
+
+// A store with the items below `count`, which has started to move two fifths of them or more.
+// Returns it with the number of the first key above the boundary.
+fn moving_store(direction: Direction, count: Int) -> (Store, Int) {
+  cut = if direction is :join_down { 3 * count / 5 } else { 2 * count / 5 }
+  var store = split_store(count, if direction is :split { [] } else { [cut] })
+  plan = if direction is :split {
+    store.start_split(sample_key(cut))
+  } else {
+    store.start_join("a")
+  }
+
+  expect plan.source == if direction is :join_down { 2 } else { 1 }
+  (store, cut)
+}
+
+fn Store.current_move(self) -> read Move { @move else panic("it has started") }
+
 type Flood = scattered | one_key | new_keys | beside_the_cut
 
-test "a split finishes however fast the edits come" {
-  var rng = random.new(1), store = store_of(0, 50), model = model_of(0, 50), edits = 0, waits = 0
-  most_steps = 2 * store.catalog.summary(first_file).pages
-  store.start_split(sample_key(20))
+test "a split or a join finishes however fast the edits come" {
+  direction = each(Direction.all)
+  var (store, cut) = moving_store(direction, 50)
+  var rng = random.new(1), model = model_of(0, 50), edits = 0, waits = 0
+
+  // A join copies every page of its source, and the last edit may undo one more on each level.
+  source = store.tree(store.current_move().plan.source)
+  most_steps = 2 * (source.summary().pages + if direction is :split { 0 } else { source.height() })
+  is_upward = direction is :join_up
   flood = each(Flood.all)
   for steps in 1..=most_steps {
     // Each step copies one page, while the edits would like to change a hundred.
     for _ in 0..25 {
       (key, value) = match flood {
         :scattered => (sample_key(rng.below(50)), some(edits))
-        :one_key => (sample_key(25), some(edits))
+        :one_key => (sample_key(if is_upward { cut - 5 } else { cut + 5 }), some(edits))
+        :new_keys if is_upward => (sample_key(edits).replace("k", "a"), some(edits))
         :new_keys => (sample_key(50 + edits), some(edits))
-        :beside_the_cut => (sample_key(16 + edits % 4), if edits % 8 < 4 { none } else { some(1) })
+        :beside_the_cut => {
+          (sample_key(cut - 4 + edits % 4), if edits % 8 < 4 { none } else { some(1) })
+        }
       }
 
       if not store.admits_edit(key) {
@@ -237,6 +265,55 @@ test "a power cut anywhere in a join loses no confirmed edit, and leaves each ke
   expect has_finished or changes < most_changes
 }
 
+// Kills the program after that many changes to the disk, and returns the disk. What wasn't synced
+// is still there, but a power cut may yet lose it.
+fn disk_after_kill<E>(changes: Int, work: fn() fails E) -> FakeDisk {
+  Disk.snapshot_at = changes
+  work()
+  Disk.at_snapshot()
+}
+
+// The next run writes over every free page, so nothing may bring back a catalog that uses one.
+fn next_run_survives_power_cut() {
+  changes = 3 * each(0..=10)
+  has_finished = survives_power_cut(changes, (edit history) => {
+    var store = Store.open("store", :editing)
+    for number in 0..24 {
+      store.set(sample_key(number), -1)
+      history.attempted.set(sample_key(number), -1)
+    }
+
+    store.commit()
+    history.confirmed = history.attempted
+  })
+
+  expect has_finished or changes < 30
+}
+
+test "a kill anywhere in a split or a join, and then a power cut in the next run, loses nothing" {
+  kind = each(Kind.all)
+  var store = split_store(24, if kind is :split { [] } else { [9] })
+  changes = each(0..=most_changes)
+  disk = disk_after_kill(changes, () => {
+    if kind is :split { store.start_split(sample_key(9)) } else { store.start_join("a") }
+    store.finish_work()
+  })
+
+  expect not Disk.has_snapshot() or changes < most_changes
+  with Fs, Disk, FileInfo, FileControl = take disk { next_run_survives_power_cut() }
+}
+
+test "a store that's said to exist lasts, even if the run that made it was killed" {
+  changes = each(0..=15)
+  disk = disk_after_kill(changes, () => Store.create("store", 1024))
+  expect not Disk.has_snapshot() or changes < 15
+  with Fs, Disk, FileInfo, FileControl = take disk {
+    Store.create("store", 1024) catch io.Error { reason: :exists, .. } {}
+    Disk.restart(0)
+    expect items_after_opening().is_empty()
+  }
+}
+
 test "a store agrees with a map through edits, splits, joins and restarts" (seed: u32) {
   var rng = random.new(seed), model = model_of(0, 30)
   _ = store_of(0, 30)
@@ -286,7 +363,7 @@ test "a split gets through when the old file's disk is full" {
   // The fake has just one disk, so it's given room only for the copy.
   Fs.free_bytes = 0
   store.start_split(sample_key(20), "annex")
-  Fs.free_bytes = 1024 * (store.move?.pace.backlog else panic("it has started"))
+  Fs.free_bytes = 1024 * store.current_move().pace.backlog
   store.finish_work()
 
   expect 2 * io.read("store/0001.pages").size < size_before and io.exists("store/annex/0002.pages")
@@ -302,12 +379,12 @@ test "a new file goes beside the old one by default" {
   expect store.catalog.name(plan.target) == "annex/0003.pages"
 }
 
-test "the final step of a split writes only a few pages for each level" {
-  var store = store_of(0, 1000), writes_before = 0
-  height = store.tree(first_file).height()
-  store.start_split(store.dividing_key(first_file))
+test "the final step of a split or a join reads and writes only a few pages for each level" {
+  var (store, _) = moving_store(each(Direction.all), 1000)
+  var writes_before = 0, reads_before = 0
+  height = max(store.tree(1).height(), store.tree(2).height())
   loop {
-    writes_before = Disk.write_at.calls.size
+    (writes_before, reads_before) = (Disk.write_at.calls.size, Disk.read_at.calls.size)
     if store.step(1) is some(switch) {
       expect switch.copied > 100
       break
@@ -322,6 +399,7 @@ test "the final step of a split writes only a few pages for each level" {
   })
 
   expect 0 < writes[writes_before..].sum() <= 1024 * (2 * height + 2)
+  expect 0 < reads_before and Disk.read_at.calls.size - reads_before <= 2 * height + 2
 }
 
 test "a stopped split's file that can't be removed doesn't stop the store" {
