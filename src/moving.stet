@@ -28,6 +28,12 @@ fn Store.file_to_shrink(self) -> FileNumber? {
 
 // If this is false, edits have outpaced the copy, and this one has to wait for more steps.
 pub fn Store.admits_edit(self, key: [u8]) -> Bool {
+  // An edit waits just when its own file is being copied, and the pacer says so.
+  claim (not result)
+    == (@move is some(move)
+      and @catalog.ownership.owner(key) == move.plan.source
+      and not move.pace.admits_edit())
+
   move = @move else return true
   move.pace.admits_edit() or @catalog.ownership.owner(key) != move.plan.source
 }

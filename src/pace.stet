@@ -16,6 +16,9 @@ pub fn Pace.admits_edit(self) -> Bool {
   // Edits wait only if they've undone more than half of the copying.
   claim result == (2 * (@backlog + @copied - @first_backlog) <= @copied)
 
+  // Edits are never held back by a copy that's ahead of them.
+  claim if @backlog + @copied <= @first_backlog { result }
+
   @copied + 2 * @backlog <= 2 * @first_backlog
 }
 

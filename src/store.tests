@@ -160,6 +160,32 @@ test "a split or a join finishes however fast the edits come" {
   expect checked_items(edit store) == model.sorted()
 }
 
+test "only edits to the file that's being copied have to wait" {
+  var store = split_store(90, [40, 60]), model = model_of(0, 90)
+  if each(Kind.all) is :split {
+    store.start_split(sample_key(45))
+  } else {
+    expect store.start_join(sample_key(each(40, 60))).source == 2
+  }
+
+  // These edits undo all that has been copied.
+  store.step(3)
+  for number in 40..60 {
+    if store.admits_edit(sample_key(number)) { store.set(sample_key(number), number) }
+  }
+
+  for number in 0..90 {
+    key = sample_key(number)
+    expect store.admits_edit(key) == (number < 40 or number >= 60)
+    if not store.admits_edit(key) { continue }
+    store.set(key, -1)
+    model.set(key, -1)
+  }
+
+  store.finish_work()
+  expect store.admits_edit(sample_key(50)) and checked_items(edit store) == model.sorted()
+}
+
 // What has been committed, and what would be if the commit that's under way got through.
 data History { confirmed: Model, attempted: Model }
 
