@@ -65,7 +65,11 @@ fn Mirror.copy_under(edit self, link: Link, edit source: Tree, edit target: Tree
 
   if left == 0 or page.key(0) < @from or not @link_to_copies(edit page) { return }
 
-  if page.is_leaf() { @cursor = page.key(0) }
+  if page.is_leaf() {
+    if page.key(0) < @cursor { return }
+    @cursor = page.key(0) + [0]  // That's the very next key, so this pass is done with the leaf.
+  }
+
   @copies[link.number()] = target.pages.write(page)
   left -= 1
 }

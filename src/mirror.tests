@@ -42,3 +42,13 @@ test "only the pages that changed are copied again" {
   height = source.height()
   expect mirror.outdated == height and mirror.step(edit source, edit target, 1000) == height
 }
+
+test "a page that's always busy doesn't hold up the others" {
+  var source = tree_of("source", 0, 60), target = empty_tree("target"), mirror = Mirror("")
+  for value in 0..source.summary().pages {
+    _ = mirror.step(edit source, edit target, 1)
+    mirror.edit_source(edit source, edit target, sample_key(0), value)
+  }
+
+  expect mirror.backlog(edit source) == source.height()
+}

@@ -63,6 +63,15 @@ fn Store.item_counts(self) -> List<Int> {
   @catalog.ownership.ranges.map(range => Int(@catalog.summary(range.file).items))
 }
 
+fn Store.unused_pages(self, file: FileNumber) -> Int {
+  (io.read(@catalog.path(@folder, file)).size - @catalog.size(file)) / 1024
+}
+
+fn reopened(take store: Store) -> Store {
+  _ = take store
+  Store.open("store", :editing)
+}
+
 fn page_files() -> List<Text> {
   paths = Fs.files.keys().filter(path => path.ends_with(".pages"))
   paths.map(path => copy path.trim_prefix("store/")).sorted()
@@ -279,6 +288,21 @@ test "a join copies the smaller file into the larger, and removes it" {
   expect store.start_join("a") fails Obstacle.only_file
 }
 
+test "a split or a join packs the file that stays, even if its run stops at the switch" {
+  var store = split_store(90, [80])
+
+  // This writes every page again, and so leaves half of the file free.
+  for number in 0..80 { store.set(sample_key(number), number) }
+  if each(Kind.all) is :split { store.start_split(sample_key(70)) } else { store.start_join("a") }
+  while store.step(5) is none {}
+  expect store.unused_pages(first_file) > 3 * store.tree(first_file).height()
+
+  var next = if each(true, false) { store } else { reopened(store) }
+  next.finish_work()
+  expect next.unused_pages(first_file) <= next.tree(first_file).height()
+  expect checked_items(edit next) == model_of(0, 90).sorted()
+}
+
 test "a power cut anywhere in a join loses no confirmed edit, and leaves each key one owner" {
   _ = split_store(24, [each(9, 15)], each_destination())
   changes = each(0..=most_changes)
@@ -379,6 +403,14 @@ test "a split goes on while edits reach more files than are kept open" {
 
   store.finish_work()
   expect store.item_counts().last() == 20 and checked_items(edit store) == model.sorted()
+}
+
+test "a file that's shrinking stays open, so that it doesn't lose its place" {
+  var store = store_of(0, 60)
+  store.start_split(sample_key(20))
+  while store.step(5) is none {}
+  store.close_idle_trees()
+  expect store.trees.keys() == [first_file]
 }
 
 test "a split gets through when the old file's disk is full" {

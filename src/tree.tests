@@ -132,6 +132,22 @@ test "a trimmed file shrinks to its tree's size, even on a full disk" {
   expect saved_items("tree", tree.root) == model_of(0, cut).sorted()
 }
 
+test "a step of shrinking does no more than its budget allows" {
+  var tree = tree_of("tree", 0, 200)
+  for number in 0..200 { tree.set(sample_key(number), number, 0) }  // These go to the end.
+  commit(edit tree)
+  tree.trim(sample_key(100))
+  commit(edit tree)
+
+  // A step drops one branch and its leaves, which are at most 17, or moves a page on each level.
+  loop {
+    most_pages = if tree.trimmed.is_empty() { tree.height() } else { 1 + 17 }
+    if tree.shrink_step(1) { break }
+    expect tree.pages.released.size <= most_pages
+    commit(edit tree)
+  }
+}
+
 test "shrinking ends although edits go on" (seed: u32) {
   var rng = random.new(seed), tree = tree_of("tree", 0, 90), model = model_of(0, 40), steps = 0
   most_steps = 2 * tree.pages.length
