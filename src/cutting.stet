@@ -9,7 +9,7 @@ pub fn Tree.trim(edit self, cut: [u8]) {
 }
 
 fn Tree.trim_under(edit self, edit page: Page, cut: [u8]) {
-  upper = page.split_off(page.count_below(cut))
+  upper = page.cut_off(cut)
   if page.is_leaf() { return }
 
   for index in 0..upper.count() { @trimmed.push(upper.link(index)) }

@@ -99,7 +99,7 @@ pub fn Mirror.attach(self, edit source: Tree, edit target: Tree) {
 // Returns the upper part of a page that the cut runs through.
 fn Mirror.copy_along_cut(self, link: Link, edit source: Tree, edit target: Tree) -> Page {
   var lower = copy source.pages.read(link)
-  var upper = lower.split_off(lower.count_below(@from))
+  var upper = lower.cut_off(@from)
   if not @link_to_copies(edit upper) { panic("the copy is attached only when it has no backlog") }
 
   if not lower.is_leaf() and lower.count() > 0 {

@@ -80,19 +80,28 @@ pub type Page {
   bounds: List<u32> = [0],             // Cell i is `cells[bounds[i]..bounds[i + 1]]`.
   leaf_traffic: Traffic = Traffic {},  // This is saved in the link to the leaf.
 }
+  // The cells lie end to end, and each has room for its key's size and its payload.
+  claim @bounds.size > 0 and @bounds[0] == 0 and @bounds[@bounds.size - 1] == @cells.size
+  claim every j in 0..@bounds.size {
+    every i in 0..j { @bounds[i] + payload_size_at(@level) < @bounds[j] }
+  }
 
 pub fn Page.new(level: u16) -> Page { Page { level } }
 pub fn Page.is_leaf(self) -> Bool { @level == 0 }
 pub fn Page.count(self) -> Size { @bounds.size - 1 }
 pub fn Page.used_bytes(self) -> Int { header_size + @cells.size }
 
-fn Page.payload_size(self) -> Size {
-  if @is_leaf() { value_size } else { link_size }
+fn payload_size_at(level: u16) -> Size {
+  if level == 0 { value_size } else { link_size }
 }
+
+fn Page.payload_size(self) -> Size { payload_size_at(@level) }
 
 pub fn Page.cell_size(self, index: Int) -> u32 { @bounds[index + 1] - @bounds[index] }
 
 pub fn Page.key(self, index: Int) -> [u8] {
+  claim result == @entries()[index].key
+
   @cells[Int(@bounds[index]) + 1..Int(@bounds[index + 1]) - @payload_size()]
 }
 
@@ -103,10 +112,53 @@ fn Page.payload(self, index: Int) -> edit [u8] {
 pub fn Page.value(self, index: Int) -> Int { Int.wrap(@payload(index).load_le64(0)) }
 pub fn Page.link(self, index: Int) -> Link { Link.decode(@payload(index), @level - 1) }
 
+pub spec data Entry { key: List<u8>, payload: List<u8> }
+
+spec fn Page.entry(self, index: Int) -> Entry {
+  if index < 0 or index + 1 >= @bounds.size { return Entry { key: [], payload: [] } }
+
+  (start, end) = (@bounds[index] + 1, @bounds[index + 1])
+  middle = end - payload_size_at(@level)
+  if not (start <= middle and end <= @cells.size) { return Entry { key: [], payload: [] } }
+
+  Entry { key: @cells[start..middle], payload: @cells[middle..end] }
+}
+
+// What the page holds, however that's laid out in bytes.
+pub spec fn Page.entries(self) -> [Entry] {
+  claim result.size == max(@bounds.size - 1, 0)
+  claim every index, entry in result { entry == @entry(index) }
+
+  range_list(0, max(@bounds.size - 1, 0)).map(index => @entry(index))
+}
+
+// The keys rise, so none is there twice.
+pub spec fn is_ordered(entries: [Entry]) -> Bool {
+  every j in 0..entries.size {
+    every i in 0..j { entries[i].key < entries[j].key }
+  }
+}
+
+// Each is in order, and the lower one ends before the upper one begins.
+pub spec fn are_neighbors(lower: [Entry], upper: [Entry]) -> Bool {
+  is_ordered(lower)
+    and is_ordered(upper)
+    and (lower.size == 0 or upper.size == 0 or lower[lower.size - 1].key < upper[0].key)
+}
+
 // The number of cells whose keys are below `key`.
 pub fn Page.count_below(self, key: [u8]) -> Size {
+  claim result <= @count()
+  claim if is_ordered(@entries()) {
+    every index, entry in @entries() { (index < result) == (entry.key < key) }
+  }
+
   var low = 0, high = Int(@count())
   while low < high {
+    invariant 0 <= low <= high <= @count()
+    invariant low == 0 or @entries()[low - 1].key < key
+    invariant high == @count() or key <= @entries()[high].key
+
     middle = (low + high) / 2
     if @key(middle) < key { low = middle + 1 } else { high = middle }
   }
@@ -148,7 +200,7 @@ pub fn Page.insert_link(edit self, index: Int, first_key: [u8], link: Link) {
 }
 
 fn Page.insert(edit self, index: Int, key: [u8], payload: [u8]) {
-  require key.size <= max_key_size
+  require key.size <= max_key_size, payload.size == @payload_size()
 
   start = Int(@bounds[index])
   size = 1 + key.size + payload.size
@@ -172,6 +224,9 @@ pub fn Page.remove(edit self, index: Int) {
 
 // Moves the cells from `index` on to a new page, with their share of the traffic.
 pub fn Page.split_off(edit self, index: Size) -> Page {
+  claim @level == old @level and result.level == @level
+  claim @count() == index and @entries() + result.entries() == old @entries()
+
   start = @bounds[index]
   leaf_traffic = @leaf_traffic.take_share(@count() - index, @count())
   bounds = @bounds[index..].map(bound => bound - start)
@@ -179,9 +234,31 @@ pub fn Page.split_off(edit self, index: Size) -> Page {
   Page { level: @level, cells: @cells.split_off(start), bounds, leaf_traffic }
 }
 
+// Moves the cells whose keys are `cut` or above to a new page.
+pub fn Page.cut_off(edit self, cut: [u8]) -> Page {
+  // No cell is lost, repeated or changed.
+  claim @level == old @level and result.level == @level
+  claim @entries() + result.entries() == old @entries()
+
+  // Each key ends up on its own side of the cut, and only once.
+  claim if is_ordered(old @entries()) {
+    is_ordered(@entries()) and every entry in @entries() { entry.key < cut }
+  }
+
+  claim if is_ordered(old @entries()) {
+    is_ordered(result.entries()) and every entry in result.entries() { entry.key >= cut }
+  }
+
+  @split_off(@count_below(cut))
+}
+
 // Adds the cells of `upper`, whose keys are all above this page's.
 pub fn Page.append(edit self, upper: Page) {
   require upper.level == @level
+  claim @level == old @level and @entries() == old @entries() + upper.entries()
+
+  // Pooling two neighbors keeps the keys in order, and so repeats none.
+  claim if are_neighbors(old @entries(), upper.entries()) { is_ordered(@entries()) }
 
   start = u32(@cells.size)
   @cells.extend(upper.cells)
@@ -223,19 +300,18 @@ pub fn Page.encode_to(self, edit out: List<u8>, page_size: PageSize) {
 
 // Returns none unless the bytes have a page's form. `traffic` comes from the link to the page.
 pub fn Page.decode(bytes: [u8], traffic: Traffic) -> Page? {
-  var page = Page(try bytes.le16(0))
+  level = try bytes.le16(0)
   count = try bytes.le16(2)
   cells = bytes[header_size..]
-  page.bounds.reserve(count)
-  var end = 0
+  var bounds: List<u32> = [0], end = 0
+  bounds.reserve(count)
   for _ in 0..count {
-    end += 1 + Int(try cells.get(end)) + page.payload_size()
-    page.bounds.push(u32(end))
+    end += 1 + Int(try cells.get(end)) + payload_size_at(level)
+    bounds.push(u32(end))
   }
 
   if count == 0 or end > cells.size { return none }
 
-  page.cells.extend(cells[..end])
-  if page.is_leaf() { page.leaf_traffic = traffic }
-  page
+  leaf_traffic = if level == 0 { traffic } else { Traffic {} }
+  Page { level, cells: cells[..end], bounds, leaf_traffic }
 }
