@@ -146,6 +146,18 @@ pub spec fn are_neighbors(lower: [Entry], upper: [Entry]) -> Bool {
     and (lower.size == 0 or upper.size == 0 or lower[lower.size - 1].key < upper[0].key)
 }
 
+// Whether a leaf with these entries gives the key this value. None means that it lacks the key.
+pub spec fn has_value(entries: [Entry], key: [u8], value: Int?) -> Bool {
+  match value {
+    some(number) => any entry in entries { entry.key == key and entry.value() == number }
+    none => every entry in entries { entry.key != key }
+  }
+}
+
+spec fn Entry.value(self) -> Int {
+  if @payload.size < value_size { 0 } else { Int.wrap(@payload[..value_size].load_le64(0)) }
+}
+
 // The number of cells whose keys are below `key`.
 pub fn Page.count_below(self, key: [u8]) -> Size {
   claim result <= @count()
@@ -170,28 +182,52 @@ fn Page.has_key_at(self, index: Size, key: [u8]) -> Bool { index < @count() and 
 
 // The child of this branch that holds `key`, or would hold it.
 pub fn Page.child_index(self, key: [u8]) -> Size {
+  // It's the last child whose keys don't begin above `key`, or else the first.
+  claim result == 0 or result < @count()
+  claim if is_ordered(@entries()) {
+    every child in 1..@count() { (child <= result) == (@entries()[child].key <= key) }
+  }
+
   index = @count_below(key)
   if index == 0 or @has_key_at(index, key) { index } else { index - 1 }
 }
 
 pub fn Page.get(self, key: [u8]) -> Int? {
+  claim if is_ordered(@entries()) { has_value(@entries(), key, result) }
+
   index = @count_below(key)
   if @has_key_at(index, key) { @value(index) } else { none }
 }
 
 // Sets a key's value in this leaf, or removes the key if `value` is none, and counts the edit.
 pub fn Page.set(edit self, key: [u8], value: Int?, period: Size) {
+  spec before = old @entries()
+  claim @level == old @level
+  claim if is_ordered(before) { is_ordered(@entries()) and has_value(@entries(), key, value) }
+
+  // No other item is lost, changed or added.
+  claim every entry in before { entry.key == key or @entries().has(entry) }
+  claim every entry in @entries() { entry.key == key or before.has(entry) }
+
   @leaf_traffic.add(Traffic.of_one_edit(period))
   index = @count_below(key)
   match (@has_key_at(index, key), value) {
-    (true, some(number)) => @payload(index).store_le64(0, u64.wrap(number))
+    (true, some(number)) => @set_payload(index, u64.wrap(number).le_bytes())
     (false, some(number)) => @insert(index, key, u64.wrap(number).le_bytes())
     (true, none) => @remove(index)
     (false, none) => {}
   }
 }
 
-pub fn Page.set_link(edit self, index: Int, link: Link) { @payload(index).copy_from(link.encode()) }
+pub fn Page.set_link(edit self, index: Int, link: Link) { @set_payload(index, link.encode()) }
+
+fn Page.set_payload(edit self, index: Int, payload: [u8]) {
+  spec before = old @entries()
+  claim @level == old @level
+  claim @entries() == before.with_item_at(index, Entry { key: before[index].key, payload })
+
+  @payload(index).copy_from(payload)
+}
 
 pub fn Page.insert_link(edit self, index: Int, first_key: [u8], link: Link) {
   require link.level + 1 == @level
@@ -201,6 +237,9 @@ pub fn Page.insert_link(edit self, index: Int, first_key: [u8], link: Link) {
 
 fn Page.insert(edit self, index: Int, key: [u8], payload: [u8]) {
   require key.size <= max_key_size, payload.size == @payload_size()
+  spec before = old @entries()
+  claim @level == old @level
+  claim @entries() == before[..index] + [Entry { key, payload }] + before[index..]
 
   start = Int(@bounds[index])
   size = 1 + key.size + payload.size
@@ -216,6 +255,8 @@ fn Page.insert(edit self, index: Int, key: [u8], payload: [u8]) {
 }
 
 pub fn Page.remove(edit self, index: Int) {
+  claim @level == old @level and @entries() == (old @entries()).without(index)
+
   size = @cell_size(index)
   @cells.remove_range(@bounds[index], @bounds[index + 1])
   @bounds.remove(index)
