@@ -56,6 +56,8 @@ fn Link.decode(bytes: [u8], level: u16) -> Link {
 }
 
 fn Link.encode(self) -> [u8; link_size] {
+  claim Link.decode(result, @level) == self
+
   var bytes = [u8(0); link_size]
   match @place {
     :saved(number, checksum) => {
@@ -84,6 +86,11 @@ pub type Page {
   claim @bounds.size > 0 and @bounds[0] == 0 and @bounds[@bounds.size - 1] == @cells.size
   claim every j in 0..@bounds.size {
     every i in 0..j { @bounds[i] + payload_size_at(@level) < @bounds[j] }
+  }
+  // Each cell begins with its key's size, which is how `decode` finds the next.
+  claim every i in 0..@bounds.size - 1 {
+    @cells.get(@bounds[i]) is some(size)
+      and @bounds[i] + 1 + size + payload_size_at(@level) == @bounds[i + 1]
   }
 
 pub fn Page.new(level: u16) -> Page { Page { level } }
@@ -330,8 +337,17 @@ pub fn Page.summary(self) -> Summary {
   total
 }
 
+pub spec fn Page.is_encoded_in(self, bytes: [u8]) -> Bool {
+  bytes.le16(0) == @level
+    and bytes.le16(2) is some(count)
+    and count == @bounds.size - 1
+    and appears_at(bytes, @cells, header_size)
+}
+
 pub fn Page.encode_to(self, edit out: List<u8>, page_size: PageSize) {
   require @used_bytes() <= page_size
+  claim out.size == old out.size + page_size and (old out).is_prefix_of(out)
+  claim @is_encoded_in(out[old out.size..])
 
   out.put_le16(@level)
   out.put_le16(u16(@count()))
@@ -341,12 +357,28 @@ pub fn Page.encode_to(self, edit out: List<u8>, page_size: PageSize) {
 
 // Returns none unless the bytes have a page's form. `traffic` comes from the link to the page.
 pub fn Page.decode(bytes: [u8], traffic: Traffic) -> Page? {
+  // A page that isn't empty reads back as it was written.
+  claim every page: Page {
+    if page.is_encoded_in(bytes) and page.count() > 0 {
+      result is some(found)
+        and found.level == page.level
+        and found.cells == page.cells
+        and found.bounds == page.bounds
+    }
+  }
+
   level = try bytes.le16(0)
   count = try bytes.le16(2)
   cells = bytes[header_size..]
   var bounds: List<u32> = [0], end = 0
   bounds.reserve(count)
-  for _ in 0..count {
+  for index in 0..count {
+    invariant every page: Page {
+      if page.is_encoded_in(bytes) {
+        bounds == page.bounds[..index + 1] and end == page.bounds[index]
+      }
+    }
+
     end += 1 + Int(try cells.get(end)) + payload_size_at(level)
     bounds.push(u32(end))
   }
