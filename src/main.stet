@@ -3,11 +3,19 @@ import io
 import ./catalog { Catalog }
 import ./options { FolderName, Options }
 import ./page { PageSize }
+import ./page_file { PageFile }
 import ./report
 import ./requests { Job }
 import ./session
 import ./stock { Sku }
 import ./store { Store }
+import ./tree { Tree }
+
+// The claims on these functions would be of no use if there were ways around them.
+claim never uses io.File.write_at except [PageFile.write, PageFile.sync]
+claim never uses io.File.resize except [PageFile.truncate]
+claim never uses PageFile.finish_commit except [Store.commit]
+claim never uses PageFile.reclaim except [Tree.open_to_edit]
 
 // Keeps stock in files that can be split and joined while edits go on.
 type Command =

@@ -39,6 +39,39 @@ pub type PageFile {
   unwritten_offset: Size = 0,
   needs_sync: Bool = false,
 }
+  claim every number: Size {
+    if @free.has(number) { @free_floor <= number < @length }
+  }
+  claim every number in @released { number < @length and not @free.has(number) }
+
+  // Only the first two of these give up a page that's stored. The others lend a page in memory.
+  claim every method except [reclaim, finish_commit, cache, read] {
+    every number: Size {
+      if (old self).is_stored(number) { @is_stored(number) }
+    }
+  }
+
+  // No byte of a page that's stored is written over.
+  claim every method except [cache, read] {
+    before io.File.write_at(_, offset, bytes) {
+      every number: Size {
+        if (old self).is_stored(number) { not (old self).overlaps(number, offset, bytes.size) }
+      }
+    }
+  }
+
+pub fn PageFile.is_free(self, number: Size) -> Bool { @free.has(number) }
+fn PageFile.is_in_use(self, number: Size) -> Bool { number < @length and not @free.has(number) }
+
+// Whether a page has any of the `size` bytes of the file from `offset` on.
+spec fn PageFile.overlaps(self, number: Int, offset: Int, size: Int) -> Bool {
+  size > 0 and offset < (number + 1) * @page_size and number * @page_size < offset + size
+}
+
+// Whether a page is in use, and is no longer waiting to be written. No write may touch it.
+spec fn PageFile.is_stored(self, number: Size) -> Bool {
+  @is_in_use(number) and not @overlaps(number, @unwritten_offset, @unwritten.size)
+}
 
 // No page is free until `reclaim` is called.
 pub fn PageFile.new(take file: io.File, page_size: PageSize) -> PageFile {
@@ -56,16 +89,41 @@ pub fn PageFile.damaged(self, problem: Str) -> Damaged { Damaged { file: @file.n
 
 // Frees every page that isn't in use, and cuts off whatever an earlier run left after them.
 pub fn PageFile.reclaim(edit self, in_use: BitSet) {
+  require @released.is_empty()
+  claim every number: Size {
+    if in_use.has(number) and (old self).is_stored(number) { @is_stored(number) }
+  }
+
+  claim every number: Size {
+    if succeeds and @is_in_use(number) { in_use.has(number) }
+  }
+
   if in_use.last() is some(last) and last >= @length { fail @damaged("it's cut short") }
 
   @free = in_use.complement(@length)
+  @free_floor = 0
   @truncate()
 }
 
 // Gives the free pages at the end of the file back to the disk.
 pub fn PageFile.truncate(edit self) {
+  claim every number: Size { @is_in_use(number) == (old self).is_in_use(number) }
+
+  // No part of a page that's in use is cut off.
+  claim before io.File.resize(_, size) {
+    every number: Size {
+      if (old self).is_in_use(number) { (number + 1) * old @page_size <= size }
+    }
+  }
+
   before = @length
-  while @free.remove(@length - 1) { @length -= 1 }
+  while @free.remove(@length - 1) {
+    invariant @page_size == old @page_size
+    invariant every number: Size { @is_in_use(number) == (old self).is_in_use(number) }
+
+    @length -= 1
+  }
+
   if @length < before {
     @file.resize(@length * @page_size)
     @needs_sync = true
@@ -129,7 +187,11 @@ pub fn PageFile.take_page(edit self, link: Link) -> Page {
 }
 
 // Drops a saved page without reading it.
-pub fn PageFile.release(edit self, link: Link) { @released.push(link.number()) }
+pub fn PageFile.release(edit self, link: Link) {
+  number = link.number()
+  if not @is_in_use(number) { panic("only a page that's in use is released") }
+  @released.push(number)
+}
 
 pub fn PageFile.add_draft(edit self, take page: Page) -> Link {
   slot = @empty_slots.pop() else @drafts.size
@@ -137,8 +199,6 @@ pub fn PageFile.add_draft(edit self, take page: Page) -> Link {
   if slot == @drafts.size { @drafts.push(page) } else { @drafts[slot] = page }
   link
 }
-
-pub fn PageFile.is_free(self, number: Size) -> Bool { @free.has(number) }
 
 // Where the next page will be written.
 fn PageFile.lowest_free(edit self) -> Size {
@@ -148,6 +208,14 @@ fn PageFile.lowest_free(edit self) -> Size {
 
 // Writes a page whose children are all saved. It can't be read until after `sync`.
 pub fn PageFile.write(edit self, take page: Page) -> Link {
+  // The page takes the lowest place that wasn't in use, so the file only grows when it's full.
+  claim if succeeds {
+    result.place is :saved(place, _)
+      and not (old self).is_in_use(place)
+      and @is_in_use(place)
+      and every lower in 0..place { (old self).is_in_use(lower) }
+  }
+
   number = @lowest_free()
   if not @free.remove(number) { @length += 1 }
 
@@ -173,6 +241,15 @@ fn PageFile.write_out(edit self) {
 }
 
 pub fn PageFile.sync(edit self) {
+  claim every number: Size {
+    if succeeds and (old self).is_in_use(number) { @is_stored(number) }
+  }
+
+  claim if succeeds and old @needs_sync { io.File.sync returned _ }
+  claim if succeeds {
+    after io.File.write_at returned _ { io.File.sync returned _ }
+  }
+
   @write_out()
   if @needs_sync { @file.sync() }
   @needs_sync = false
@@ -180,6 +257,11 @@ pub fn PageFile.sync(edit self) {
 
 // Call this once it's durable that nothing links to the released pages.
 pub fn PageFile.finish_commit(edit self) {
+  // It gives up the pages that were released, and no others.
+  claim every number: Size {
+    @is_stored(number) == ((old self).is_stored(number) and not (old @released).has(number))
+  }
+
   for number in @released.take() {
     if not @free.add(number) { panic("a page was released twice") }
     @free_floor = min(@free_floor, number)

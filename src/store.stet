@@ -130,7 +130,7 @@ pub fn Store.advance_to(edit self, now: Moment) { @catalog.period.advance_to(now
 
 pub fn Store.commit(edit self) {
   // The last commit's pages aren't freed until the new catalog is saved.
-  claim before Tree.finish_commit(_) { io.save returned _ }
+  claim before PageFile.finish_commit(_) { io.save returned _ }
   claim if succeeds and old @has_changes { io.save returned _ }
 
   if not @has_changes { return }
