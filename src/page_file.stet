@@ -146,6 +146,15 @@ pub fn PageFile.read_unchecked(self, number: Size) -> Page {
 // Reads a page from the file. Its checksum is in the link, so that a page which is whole but out of
 // date, as in a file that was restored by itself, is caught too.
 fn PageFile.load(self, link: Link) -> Page {
+  // The page comes from its link's place, and from bytes that have its link's checksum.
+  claim if succeeds {
+    any PageFile.read_bytes(_, from) returned found {
+      link.place == :saved(from, crc.crc32c(0, found))
+        and Page.decode(found, link.summary.traffic) == result
+        and result.level == link.level
+    }
+  }
+
   :saved(number, checksum) = link.place else panic("a draft isn't in the file")
   bytes = @read_bytes(number)
   if crc.crc32c(0, bytes) != checksum { fail @damaged("page {number} has the wrong checksum") }

@@ -61,3 +61,12 @@ test "a changed byte is reported" (position: u16) {
   var pages = open_pages()
   expect pages.read(links[0]) fails Damaged { problem: "page 0 has the wrong checksum", .. }
 }
+
+test "a page on the wrong level, or one that's cut short, is reported" {
+  link = write_leaves(1)[0]
+  var pages = open_pages()
+  expect pages.read(Link { ..link, level: 1 }) fails Damaged { problem: "page 0 is malformed", .. }
+
+  pages.file.resize(1023)
+  expect pages.read(link) fails Damaged { problem: "it's cut short", .. }
+}

@@ -39,6 +39,13 @@ test "a changed byte in the catalog is reported" (position: u16) {
   expect items_after_opening() fails Damaged { file: "store/catalog", .. }
 }
 
+test "a catalog that gives a range to a file which it doesn't list is reported" {
+  var catalog = copy store_of(0, 5).catalog
+  catalog.ownership.split("m", 2)
+  catalog.save("store")
+  expect items_after_opening() fails Damaged { file: "store/catalog", .. }
+}
+
 test "a file that's missing or out of date is reported" {
   var store = store_of(0, 3)
   older = io.read("store/0001.pages")
@@ -361,6 +368,30 @@ test "a store that's said to exist lasts, even if the run that made it was kille
     Store.create("store", 1024) catch io.Error { reason: :exists, .. } {}
     Disk.restart(0)
     expect items_after_opening().is_empty()
+  }
+}
+
+test "a split or a join never passes a damaged page off as stock" (position: u16) {
+  _ = split_store(60, [40])
+  path = each("store/0001.pages", "store/0002.pages")
+  var bytes = copy Fs.files[path]
+  bytes[Int(position) * 1031 % bytes.size] ^= 1  // This spreads small numbers over the pages.
+  Fs.write_file(path, bytes)
+  was_in_use = { items_after_opening() != model_of(0, 60).sorted() } catch Damaged(_) { true }
+
+  {
+    var store = Store.open("store", :editing)
+    if each(Kind.all) is :split { store.start_split(sample_key(15)) } else { store.start_join("a") }
+    store.finish_work()
+  } catch Damaged(_) {
+    expect was_in_use
+  }
+
+  var store = Store.open("store", :reading)
+  if was_in_use { expect store.check() fails Damaged { .. } } else { store.check() }
+  for number in 0..60 {
+    value = store.get(sample_key(number)) catch Damaged(_) { continue }
+    expect value == number
   }
 }
 

@@ -89,6 +89,16 @@ test "check finds a wrong branch whose checksum is right" {
   expect tree.check(_ => true) fails Damaged { file: "tree", problem: fault.problem }
 }
 
+test "check finds a key that's in two leaves" {
+  var tree = empty_tree("tree"), root = Page(1), leaf = Page(0)
+  leaf.set("masa", 1, 0)
+  for index in 0..2 { tree.add_child(edit root, index, leaf) }
+  tree.set_root(root)
+  commit(edit tree)
+
+  expect tree.check(_ => true) fails Damaged { problem: "its keys are out of order", .. }
+}
+
 test "a trim changes one page on each level, and later releases the rest" {
   var tree = tree_of("tree", 0, 40)
   (height, pages) = (tree.height(), tree.summary().pages)
