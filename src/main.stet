@@ -17,6 +17,7 @@ claim never uses io.File.resize except [PageFile.truncate]
 claim never uses PageFile.finish_commit except [Store.commit]
 claim never uses PageFile.reclaim except [Tree.open_to_edit]
 claim never uses PageFile.read_bytes except [PageFile.load, Tree.shrink_step]
+claim never uses Store.set except [session.Session.change_item]
 
 // Keeps stock in files that can be split and joined while edits go on.
 type Command =

@@ -188,6 +188,53 @@ test "jobs go on while no input comes, and wait holds later lines back" with sce
   })
 }
 
+type Verb = set | receive | sell | remove | get | split | join
+data Line { verb: Verb, item: u8, count: u8 }
+
+// Returns the reply that an edit or a `get` should have, from a plain map.
+fn Line.reply(self, key: Str, edit stock: Map<Text, Int>) -> Text {
+  held = copy stock.get(key)
+  match (@verb, held) {
+    (:sell | :remove, none) => return "refused: no such item"
+    (:sell, some(quantity)) if quantity < @count => return "refused: only {quantity} in stock"
+    (:sell, some(quantity)) => stock[key] = quantity - @count
+    (:receive, _) => stock[key] = (held else 0) + @count
+    (:set, _) => stock[key] = @count
+    (:remove, _) => _ = stock.swap_remove(key)
+    (:get | :split | :join, _) => {}
+  }
+
+  if stock.get(key) is some(quantity) { "ok {key} {quantity}" } else { "ok {key} none" }
+}
+
+test "splits and joins change no reply, and no item" (script: List<Line>) with scenarios {
+  with_store(() => {
+    add_stock(200)
+    var stock = Map.of_pairs(List.filled_by(200, number => (sku(number), 100)))
+    var input = "", expected = List<Text>()
+    for index, line in script {
+      key = sku(Int(line.item) % 8 * 30)
+      input.add(match line.verb {
+        :set | :receive | :sell => "{line.verb.name} {key} {line.count}\n"
+        :remove | :get | :join => "{line.verb.name} {key}\n"
+        :split => "split at {key}\n"
+      })
+
+      if line.verb is :split | :join { continue }
+      expected.push("{index + 1}: {line.reply(key, edit stock)}")
+    }
+
+    run = run_command("run s --batch 3 --step 1", input: input)
+    replies = run.stdout.lines().filter(reply => {
+      number = reply.cut(':').0.to_int() else panic("a reply begins with its line's number")
+      script[number - 1].verb is not :split | :join
+    })
+
+    expect run.stderr == "" and replies.join("\n") == expected.join("\n")
+    expect run_command("list s").stdout == lines(stock.map((key, held) => "{key} {held}").sorted())
+  })
+}
+
 test "whatever fails during a split or a join, every confirmed edit is kept" with scenarios {
   set_time_limit(120s)
   with_store(() => {

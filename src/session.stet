@@ -110,6 +110,21 @@ fn Session.answer(edit self, request: Request) {
 }
 
 fn Session.change_item(edit self, key: Sku, change: Edit) {
+  // It stores only what the edit makes of this item's quantity, and so nothing if that's refused.
+  claim before Store.set(_, stored_key, value) {
+    stored_key == key.bytes
+      and any Store.get(_, asked) returned held {
+        asked == key.bytes
+          and any Edit.apply(applied, from) returned to {
+            applied == change and from == held and to == value
+          }
+      }
+  }
+
+  claim if succeeds {
+    after Edit.apply returned _ { Store.set returned _ }
+  }
+
   before = @store.get(key)
   after = change.apply(before) catch refusal { return @refuse("{@line_number}", "{refusal}") }
 
