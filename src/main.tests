@@ -176,6 +176,33 @@ test "edits are confirmed during a split, and slowed so that it ends before they
   })
 }
 
+test "edits are confirmed during a join, and slowed only if they're to the file that's copied"
+    with scenarios {
+  with_store(() => {
+    add_stock(1000)
+    expect run_command("split s --at sku-0600").exit_code == 0
+    first = each(0, 600)
+    sales = List.filled_by(400, number => "sell {sku(first + number * 37 % 400)} 1")
+    replies =
+      run_command("run s --batch 20 --step 2", input: "join a\n{lines(sales)}").stdout.lines()
+
+    finished = replies.find_where(reply => reply.starts_with("1: ok join")) else panic("it ends")
+    expect 5 < finished < 300 and replies[finished].contains("waited 0 times") == (first == 0)
+    expect run_command("list s").stdout == lines(
+      List.filled_by(1000, number => "{sku(number)} {100 - Int(first <= number < first + 400)}")
+    )
+  })
+}
+
+test "ranges counts the edits before it, and their traffic fades between runs" with scenarios {
+  with_store(() => {
+    shown = run_command("run s", input: "set masa 1\n".repeat(8) + "ranges\n").stdout
+    expect layout(shown) == ["(start) 0001.pages 1"] and shown.ends_with(" 8\n")
+    wait(21m)
+    expect run_command("ranges s").stdout.ends_with(" 2\n")
+  })
+}
+
 test "jobs go on while no input comes, and wait holds later lines back" with scenarios {
   with_store(() => {
     add_stock(400)

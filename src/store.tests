@@ -501,3 +501,33 @@ test "a stopped split's file that can't be removed doesn't stop the store" {
   Fs.denied = []
   expect items_after_opening() == model_of(0, 9).sorted() and page_files().size == 1
 }
+
+test "a file that has been removed is forgotten, so that its name may be somebody else's" {
+  var store = split_store(9, [8])
+  store.start_join("a")
+  while store.step(5) is none {}
+  _ = take store
+  removed = if io.exists("store/0001.pages") { "0002.pages" } else { "0001.pages" }
+  expect page_files().size == 1
+
+  io.save("store/{removed}", "somebody's")
+  expect items_after_opening() == model_of(0, 9).sorted() and page_files().size == 2
+}
+
+test "a new edit counts in full as traffic, even during a copy" {
+  var store = store_of(0, 8)
+  store.advance_to(Clock.now() + 21m)
+  if each(true, false) { store.start_split(sample_key(4)) }
+  store.set(sample_key(0), 1)
+  store.commit()
+  expect store.catalog.recent_edits(first_file) == 8 / 4 + 1
+}
+
+test "readers don't wait for each other, and write nothing" {
+  _ = split_store(9, [4])
+  changes_before = Disk.changes_tried
+  var first = Store.open("store", :reading), second = Store.open("store", :reading)
+  expect checked_items(edit first) == model_of(0, 9).sorted()
+  expect checked_items(edit second) == model_of(0, 9).sorted()
+  expect Disk.changes_tried == changes_before
+}
