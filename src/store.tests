@@ -308,6 +308,11 @@ test "a split or a join packs the file that stays, even if its run stops at the 
   next.finish_work()
   expect next.unused_pages(first_file) <= next.tree(first_file).height()
   expect checked_items(edit next) == model_of(0, 90).sorted()
+
+  // A power cut doesn't take the space back.
+  packed_size = io.read("store/0001.pages").size
+  Disk.restart(0)
+  expect io.read("store/0001.pages").size == packed_size
 }
 
 test "a power cut anywhere in a join loses no confirmed edit, and leaves each key one owner" {
