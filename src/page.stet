@@ -174,7 +174,6 @@ pub fn Page.count_below(self, key: [u8]) -> Size {
 
   var low = 0, high = Int(@count())
   while low < high {
-    invariant 0 <= low <= high <= @count()
     invariant low == 0 or @entries()[low - 1].key < key
     invariant high == @count() or key <= @entries()[high].key
 

@@ -118,7 +118,6 @@ pub fn PageFile.truncate(edit self) {
 
   before = @length
   while @free.remove(@length - 1) {
-    invariant @page_size == old @page_size
     invariant every number: Size { @is_in_use(number) == (old self).is_in_use(number) }
 
     @length -= 1
