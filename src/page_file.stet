@@ -75,6 +75,14 @@ spec fn PageFile.is_stored(self, number: Size) -> Bool {
 
 // No page is free until `reclaim` is called.
 pub fn PageFile.new(take file: io.File, page_size: PageSize) -> PageFile {
+  claim if succeeds {
+    any io.File.size(_) returned size {
+      every number: Size {
+        if number * page_size < size { result.is_stored(number) }
+      }
+    }
+  }
+
   length = file.size().ceil_div(page_size)
   PageFile {
     file,
