@@ -21,6 +21,7 @@
 - `receive` adds an unknown item. `sell` and `remove` refuse one. An item with 0 stays listed.
 - `run` skips blank lines and those that begin with #. It refuses a last line that has no line
   break, since that may have been cut short.
+- Only edits to the file that's being copied are slowed, on either side of a split's cut.
 - Lines take effect in order, so a slowed edit holds up those behind it. After a crash, edits that
   weren't confirmed may have been kept, but only along with all the earlier ones.
 - One split or join runs at a time. One that's stopped before its switch is dropped, and the next
