@@ -1,4 +1,6 @@
 // These tests run the real main on a simulated machine.
+import file_details
+import io
 import server/scenarios {
   CommandResult, becomes_true, check_all_or_nothing, check_concurrent, read_file_bytes, run_command,
   main_host, power_loss, start_command, wait, write_file,
@@ -155,6 +157,31 @@ test "the commands split and join, and ranges shows the result" with scenarios {
       "1: ok join 0001.pages into 0004.pages: copied 1 page, 0 went stale, edits waited 0 times",
     ])
     expect current_layout()[0] == "(start) 0004.pages 200" and run_command("list s") == items
+  })
+}
+
+test "two stores that split onto one disk at the same time both keep their stock" with scenarios {
+  with_store(() => {
+    expect run_command("init t") == CommandResult {}
+    io.make_folders("big")
+    stores = ["s", "t"]
+    for name in stores {
+      file_details.make_symlink("../big", "./{name}/annex")
+      _ = run_command("run {name}", input: "set masa 10\nset sal 3\n")
+    }
+
+    splits = stores.map(name => start_command("STOCK_DISKS=big split {name} --to annex"))
+    exit_codes = splits.map(process => process.wait_for_exit(1m))
+    for name in stores {
+      expect run_command("STOCK_DISKS=big run {name}") == CommandResult {}
+    }
+
+    for name in stores {
+      expect run_command("STOCK_DISKS=big list {name}")
+        == CommandResult { stdout: "masa 10\nsal 3\n" }
+    }
+
+    expect exit_codes.all(code => code == 0)
   })
 }
 
