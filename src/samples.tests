@@ -58,10 +58,10 @@ pub fn saved_items(path: Path, root: Link?) -> List<(Text, Int)> {
   items
 }
 
-// A store in the folder "store", with the items that `tree_of` has.
-pub fn store_of(from: Int, to: Int) -> Store {
-  Store.create("store", 1024)
-  var store = Store.open("store", :editing)
+// A store with the items that `tree_of` has.
+pub fn store_of(from: Int, to: Int, folder: Path = "store") -> Store {
+  Store.create(folder, 1024)
+  var store = Store.open(folder, :editing)
   for number in from..to { store.set(sample_key(number), number) }
   store.commit()
   store

@@ -1,3 +1,4 @@
+import file_details
 import random
 import system { FakeDisk }
 import ./samples { Model, checked_items, model_of, sample_key, store_of }
@@ -75,8 +76,9 @@ fn Store.unused_pages(self, file: FileNumber) -> Int {
 }
 
 fn reopened(take store: Store) -> Store {
+  folder = copy store.folder
   _ = take store
-  Store.open("store", :editing)
+  Store.open(folder, :editing)
 }
 
 fn page_files() -> List<Text> {
@@ -363,6 +365,42 @@ test "a kill anywhere in a split or a join, and then a power cut in the next run
 
   expect not Disk.has_snapshot() or changes < most_changes
   with Fs, Disk, FileInfo, FileControl = take disk { next_run_survives_power_cut() }
+}
+
+// Returns the disk after a kill at each point of a split to the folder "annex", or of a join back
+// from it. The store has the items below 6.
+fn each_killed_move() -> FakeDisk {
+  kind = each(Kind.all)
+  var store = split_store(6, if kind is :split { [] } else { [4] }, "annex")
+  changes = each(0..=most_changes)
+  disk = disk_after_kill(changes, () => {
+    if kind is :split { store.start_split(sample_key(4), "annex") } else { store.start_join("a") }
+    store.finish_work()
+  })
+
+  expect not Disk.has_snapshot() or changes < most_changes
+  disk
+}
+
+test "wherever a move is killed, tidying up after it costs another store in that folder nothing" {
+  // The annex is the other store's own folder, or the one that it splits to.
+  destination: Text? = each(none, "annex")
+  io.make_folders("store/other/annex")
+  file_details.make_symlink(
+    if destination is none { "other" } else { "other/annex" },
+    "store/annex",
+  )
+
+  disk = each_killed_move()
+  with Fs, Disk, FileInfo, FileControl = take disk {
+    var other = store_of(10, 16, "store/other")
+    other.start_split(sample_key(12), destination)
+    other.finish_work()
+
+    expect items_after_opening() == model_of(0, 6).sorted()
+    var next = reopened(other)
+    expect checked_items(edit next) == model_of(10, 16).sorted()
+  }
 }
 
 test "a store that's said to exist lasts, even if the run that made it was killed" {
