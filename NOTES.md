@@ -14,6 +14,7 @@
 5. A split gives disk space back, and a stopped one leaves no file behind for good.
 6. Nobody takes more than is in stock, and a refused edit changes nothing.
 7. A damaged file is reported, and never read as stock.
+8. A store never changes or removes a file that isn't its own.
 
 ## Other rules that a user would notice
 - A key is one printable word of at most 255 bytes, so that it fits in a page. Keys are compared

@@ -12,6 +12,15 @@ pub data FileEntry {
   folder: Text? = none,  // a folder inside the store's, which may be on another disk
   root: Link? = none,
   needs_shrinking: Bool = false,
+
+  // A random part of the file's name, so that no other store which uses its folder has that name.
+  tag: u32? = none,
+}
+
+// The store's own folder is locked, so only a file in another one needs a tag.
+pub fn FileEntry.new(folder: Str?) -> FileEntry {
+  name = folder else return FileEntry {}
+  FileEntry { folder: name, tag: u32(Random.below(1 << 32)) }
 }
 
 pub data Catalog {
@@ -57,22 +66,24 @@ pub fn Catalog.recent_edits(self, file: FileNumber) -> Size {
   @summary(file).traffic.edits_in(@period.number)
 }
 
-fn base_name(file: FileNumber) -> Text { "{file.zero_pad(4)}.pages" }
-
-pub fn Catalog.name(self, file: FileNumber) -> Text {
-  if @entry(file).folder is some(folder) { "{folder}/{base_name(file)}" } else { base_name(file) }
+fn FileEntry.base_name(self, file: FileNumber) -> Text {
+  number = file.zero_pad(4)
+  if @tag is some(tag) { "{number}-{tag.hex(8)}.pages" } else { "{number}.pages" }
 }
 
-pub fn Catalog.path(self, store: Path, file: FileNumber) -> Path {
-  file_path(store, @entry(file).folder, file)
-}
-
-pub fn file_path(store: Path, folder: Str?, file: FileNumber) -> Path {
-  match folder {
-    some(name) => "{store}/{name}/{base_name(file)}"
-    none => "{store}/{base_name(file)}"
+pub fn FileEntry.path(self, store: Path, file: FileNumber) -> Path {
+  match @folder {
+    some(name) => "{store}/{name}/{@base_name(file)}"
+    none => "{store}/{@base_name(file)}"
   }
 }
+
+pub fn Catalog.name(self, file: FileNumber) -> Text {
+  name = @entry(file).base_name(file)
+  if @entry(file).folder is some(folder) { "{folder}/{name}" } else { name }
+}
+
+pub fn Catalog.path(self, store: Path, file: FileNumber) -> Path { @entry(file).path(store, file) }
 
 pub fn catalog_path(store: Path) -> Path { "{store}/catalog" }
 

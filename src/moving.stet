@@ -84,10 +84,11 @@ fn Store.create_file(edit self, folder: Str?) -> FileNumber {
   }
 
   // A file that isn't listed isn't ours, so it mustn't be listed and later removed.
+  entry = FileEntry(folder)
   var file = 1 + (@catalog.files.keys().max() else panic("a store has a file"))
-  while io.exists(file_path(@folder, folder, file)) { file += 1 }
+  while io.exists(entry.path(@folder, file)) { file += 1 }
 
-  @catalog.files[file] = FileEntry { folder }
+  @catalog.files[file] = entry
   @commit_with_spare_room()
 
   path = @catalog.path(@folder, file)

@@ -4,7 +4,7 @@
 part moving
 
 import io
-import ./catalog { Catalog, FileEntry, catalog_path, file_path, first_file }
+import ./catalog { Catalog, FileEntry, catalog_path, first_file }
 import ./divide
 import ./mirror { Mirror }
 import ./ownership { FileNumber }

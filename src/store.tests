@@ -75,6 +75,11 @@ fn Store.unused_pages(self, file: FileNumber) -> Int {
   (io.read(@catalog.path(@folder, file)).size - @catalog.size(file)) / 1024
 }
 
+fn Store.annex_name(self, file: FileNumber) -> Text {
+  tag = @catalog.entry(file).tag else panic("a file in another folder has a tag")
+  "annex/000{file}-{tag.hex(8)}.pages"
+}
+
 fn reopened(take store: Store) -> Store {
   folder = copy store.folder
   _ = take store
@@ -498,7 +503,8 @@ test "a split gets through when the old file's disk is full" {
   Fs.free_bytes = 1024 * store.current_move().pace.backlog
   store.finish_work()
 
-  expect 2 * io.read("store/0001.pages").size < size_before and io.exists("store/annex/0002.pages")
+  expect 2 * io.read("store/0001.pages").size < size_before
+  expect page_files() == ["0001.pages", store.annex_name(2)]
   expect checked_items(edit store) == model_of(0, 60).sorted()
 }
 
@@ -508,7 +514,18 @@ test "a new file goes beside the old one by default" {
   store.start_split(sample_key(1), "annex")
   store.finish_work()
   plan = store.start_split(sample_key(2))
-  expect store.catalog.name(plan.target) == "annex/0003.pages"
+  expect store.catalog.name(plan.target) == store.annex_name(3)
+}
+
+test "a file that an earlier version put in another folder keeps its name, which has no tag" {
+  io.make_folders("store/annex")
+  var store = split_store(9, [4], "annex")
+  io.rename(store.catalog.path("store", 2), "store/annex/0002.pages")
+  var catalog = copy store.catalog
+  _ = take store
+  catalog.entry(2).tag = none
+  catalog.save("store")
+  expect items_after_opening() == model_of(0, 9).sorted()
 }
 
 test "the final step of a split or a join reads and writes only a few pages for each level" {

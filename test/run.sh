@@ -19,10 +19,11 @@ if "$PROGRAM" split store --to annex 2> error; then exit 1; fi
 
 export STOCK_DISKS="$PWD/other-disk"
 "$PROGRAM" split store --to annex > replies
-grep -q 'ok split 0001.pages at sal into annex/0002.pages' replies
-[ -s other-disk/0002.pages ]
+name=$(ls other-disk | grep -x '0002-[0-9a-f]\{8\}\.pages')
+grep -q "ok split 0001.pages at sal into annex/$name" replies
+[ -s "other-disk/$name" ]
 "$PROGRAM" list store | diff - items
 
 "$PROGRAM" join store sal > replies
-[ ! -e other-disk/0002.pages ]
+[ -z "$(ls other-disk)" ]
 "$PROGRAM" list store | diff - items
