@@ -562,6 +562,25 @@ test "a stopped split's file that can't be removed doesn't stop the store" {
   expect items_after_opening() == model_of(0, 9).sorted() and page_files().size == 1
 }
 
+// Opens the store while the disk at "annex" isn't mounted, and then mounts it again.
+fn open_without_annex(leaves_folder: Bool) {
+  io.rename("store/annex", "store/away")
+  if leaves_folder { io.make_folders("store/annex") }
+  _ = Store.open("store", :editing)
+  io.remove("store/annex")
+  io.rename("store/away", "store/annex")
+}
+
+test "a stopped split's file is removed once its disk is mounted again" {
+  var store = store_of(0, 9)
+  io.make_folders("store/annex")
+  store.start_split(sample_key(4), "annex")
+  _ = take store
+
+  open_without_annex(leaves_folder: true)
+  expect items_after_opening() == model_of(0, 9).sorted() and page_files() == ["0001.pages"]
+}
+
 test "a file that has been removed is forgotten, so that its name may be somebody else's" {
   var store = split_store(9, [8])
   store.start_join("a")
