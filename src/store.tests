@@ -581,6 +581,18 @@ test "a stopped split's file is removed once its disk is mounted again" {
   expect items_after_opening() == model_of(0, 9).sorted() and page_files() == ["0001.pages"]
 }
 
+test "wherever a move is killed, and however its disk is missing, no file stays behind for good" {
+  io.make_folders("store/annex")
+  disk = each_killed_move()
+  with Fs, Disk, FileInfo, FileControl = take disk {
+    open_without_annex(leaves_folder: each(true, false))
+
+    var store = Store.open("store", :editing)
+    owners = store.catalog.ownership.ranges.map(range => store.catalog.name(range.file))
+    expect page_files() == owners.sorted() and checked_items(edit store) == model_of(0, 6).sorted()
+  }
+}
+
 test "a file that has been removed is forgotten, so that its name may be somebody else's" {
   var store = split_store(9, [8])
   store.start_join("a")
