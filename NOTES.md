@@ -27,7 +27,8 @@
   weren't confirmed may have been kept, but only along with all the earlier ones.
 - One split or join runs at a time. One that's stopped before its switch is dropped, and the next
   `run`, `split` or `join` removes its new file. That command also finishes any shrinking.
-- A stopped split's file stays behind if its disk isn't mounted at that next command.
+- If that file's disk isn't mounted, the first such command that finds it there removes it. A file
+  that an earlier version named, with no tag, is only looked for once.
 - The upper side of a split moves. Without `--to`, its file goes beside the old one.
 - In picking a key, size counts twice as much as traffic. Traffic is a count of edits that halves
   every ten minutes. It's kept with the pages, so an emptied file has none.

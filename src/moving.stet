@@ -92,7 +92,11 @@ fn Store.create_file(edit self, folder: Str?) -> FileNumber {
   @commit_with_spare_room()
 
   path = @catalog.path(@folder, file)
-  _ = io.create_new(path, replacing: none)
+  _ = io.create_new(path, replacing: none) catch e {
+    @forget_file(file)  // Nothing was made, so later runs needn't look for it.
+    fail e
+  }
+
   io.sync_parent(path)
   file
 }

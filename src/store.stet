@@ -70,14 +70,28 @@ fn Store.remove_unowned_files(edit self) {
     if @catalog.ownership.ranges.any(range => range.file == file) { continue }
 
     // A broken disk that holds no stock mustn't stop the store. The next run tries again.
-    io.remove(@catalog.path(@folder, file)) catch e {
+    is_gone = @remove_file(file) catch e {
       Log.line("couldn't remove a file that's no longer needed: {e}")
-      continue
+      false
     }
 
-    @catalog.files.swap_remove(file)
-    @commit_with_spare_room()
+    if is_gone { @forget_file(file) }
   }
+}
+
+// Returns false if the file may yet turn up, on a disk that isn't mounted now. It's only safe to go
+// on looking for one with a tag, since any other name may become somebody else's.
+fn Store.remove_file(self, file: FileNumber) -> Bool {
+  path = @catalog.path(@folder, file)
+  if @catalog.entry(file).tag is not none and not io.exists(path) { return false }
+
+  io.remove(path)
+  true
+}
+
+fn Store.forget_file(edit self, file: FileNumber) {
+  @catalog.files.swap_remove(file)
+  @commit_with_spare_room()
 }
 
 fn Store.tree(edit self, file: FileNumber) -> edit Tree fails io.Error | Damaged {

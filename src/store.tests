@@ -593,6 +593,12 @@ test "wherever a move is killed, and however its disk is missing, no file stays 
   }
 }
 
+test "splits that can't make their file don't pile up in the catalog" {
+  var store = store_of(0, 9)
+  expect store.start_split(sample_key(4), "nowhere") fails io.Error { reason: :missing, .. }
+  expect reopened(store).catalog.files.keys() == [first_file]
+}
+
 test "a file that has been removed is forgotten, so that its name may be somebody else's" {
   var store = split_store(9, [8])
   store.start_join("a")
