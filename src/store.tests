@@ -508,6 +508,17 @@ test "a split gets through when the old file's disk is full" {
   expect checked_items(edit store) == model_of(0, 60).sorted()
 }
 
+test "a join that fills the disk doesn't leave it full" {
+  var store = split_store(200, [120])
+  Fs.free_bytes = 12 * 1024
+  store.start_join("a")
+  expect store.finish_work() fails io.Error { reason: :full, .. }
+
+  var next = reopened(store)
+  next.set(sample_key(199), 0)
+  expect next.commit() succeeds
+}
+
 test "a new file goes beside the old one by default" {
   var store = store_of(0, 4)
   io.make_folders("store/annex")
