@@ -408,6 +408,32 @@ test "wherever a move is killed, tidying up after it costs another store in that
   }
 }
 
+test "wherever a move is killed, the next run gives back the room that it took" {
+  direction = each(Direction.all)
+  changes = 2 * each(0..=50)
+  var (store, _) = moving_store(direction, 60)
+  disk = disk_after_kill(changes, () => {
+    while store.step(4) is none {
+      // A join's target is edited too, which leaves pages in use after the copies.
+      if direction is :join_down { store.set(sample_key(0), 0) }
+    }
+  })
+
+  expect not Disk.has_snapshot() or changes < 100
+  with Fs, Disk, FileInfo, FileControl = take disk {
+    var next = Store.open("store", :editing)
+    next.finish_work()
+    files = next.catalog.ownership.ranges.map(range => range.file)
+    expect page_files().size == files.size
+    for file in files {
+      unused_pages = next.unused_pages(file)
+      expect unused_pages <= next.tree(file).height()
+    }
+
+    expect checked_items(edit next) == model_of(0, 60).sorted()
+  }
+}
+
 test "a store that's said to exist lasts, even if the run that made it was killed" {
   changes = each(0..=15)
   disk = disk_after_kill(changes, () => Store.create("store", 1024))
