@@ -11,7 +11,7 @@
 2. No confirmed edit is lost, even if it was made during a copy.
 3. Splitting and joining never change what's in stock.
 4. A split or a join finishes however fast the edits come, and its final step is short.
-5. A split gives disk space back, and a stopped one leaves no file behind for good.
+5. A split gives disk space back, and a stopped split or join doesn't keep any for good.
 6. Nobody takes more than is in stock, and a refused edit changes nothing.
 7. A damaged file is reported, and never read as stock.
 8. A store never changes or removes a file that isn't its own.
@@ -26,8 +26,9 @@
 - Lines take effect in order, so a slowed edit holds up those behind it. After a crash, edits that
   weren't confirmed may have been kept, but only along with all the earlier ones.
 - One split or join runs at a time. One that's stopped before its switch is dropped, and the next
-  `run`, `split` or `join` removes its new file. That command also finishes any shrinking.
-- If that file's disk isn't mounted, the first such command that finds it there removes it. A file
+  `run`, `split` or `join` removes what it copied. That command also finishes any shrinking, and
+  fails if the file that's to be shrunk is missing or damaged.
+- If a leftover file's disk isn't mounted, the first such command that finds the file removes it. One
   that an earlier version named, with no tag, is only looked for once.
 - The upper side of a split moves. Without `--to`, its file goes beside the old one.
 - In picking a key, size counts twice as much as traffic. Traffic is a count of edits that halves

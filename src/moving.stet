@@ -73,6 +73,10 @@ pub fn Store.start_join(edit self, key: [u8]) -> ignorable Plan {
 
   plan = Plan { kind: :join, source, target, boundary: upper.from }
   @start(plan, Mirror([]))
+
+  // This is saved before the first copy, so that the target is packed even if the join is stopped.
+  @catalog.entry(target).needs_shrinking = true
+  @commit_with_spare_room()
   plan
 }
 
@@ -159,7 +163,6 @@ fn Store.switch_owner(edit self) -> Switch {
     }
     :join => {
       @catalog.ownership.join(@catalog.ownership.index_of(plan.boundary) - 1, plan.target)
-      @catalog.entry(plan.target).needs_shrinking = true
       _ = @trees.swap_remove(plan.source)
     }
   }

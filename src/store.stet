@@ -60,6 +60,10 @@ pub fn Store.open(folder: Path, access: Access) -> Store {
   if access is :editing {
     spare.reserve(folder)
     store.remove_unowned_files()
+
+    // Opening a stopped join's target cuts the copies off its end. The first edit may need the
+    // room.
+    if store.file_to_shrink() is some(file) { _ = store.tree(file).root }
   }
 
   store
