@@ -1,6 +1,7 @@
 // These tests run the real main on a simulated machine.
 import file_details
 import io
+import sim
 import server/scenarios {
   CommandResult, becomes_true, check_all_or_nothing, check_concurrent, read_file_bytes, run_command,
   main_host, power_loss, start_command, wait, write_file,
@@ -334,6 +335,17 @@ test "a run splits files as they grow, and joins them again once they're quiet" 
     expect process.stdout().count("auto: ok join") == grown - 1 and page_files().size == 1
     expect run_command("list s").stdout
       == lines(List.filled_by(20, index => "{sku(50 * index)} 100"))
+  })
+}
+
+test "a run that empties a file which was too large refuses nothing" with scenarios {
+  sim.set_max_delay(0ms)  // The input is there for the first turn, as a file's is.
+  with_store(() => {
+    add_stock(200)
+    input = lines(List.filled_by(200, number => "remove {sku(number)}"))
+    run = run_command("run s --max-size 4K", input: input)
+    expect run.stdout.lines().filter(reply => not reply.contains(": ok sku-")) == []
+    expect run.exit_code == 0
   })
 }
 
