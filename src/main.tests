@@ -349,6 +349,34 @@ test "a run that empties a file which was too large refuses nothing" with scenar
   })
 }
 
+fn automatic_replies(run: CommandResult) -> List<Str> {
+  run.stdout.lines().filter(reply => reply.starts_with("auto:"))
+}
+
+test "a run splits and joins by itself just as the stock after its edits calls for" with scenarios {
+  sim.set_max_delay(0ms)  // The edits are all in the first batch.
+  with_store(() => {
+    expect run_command("init t --page-size 1024") == CommandResult {}
+    count = each(20, 300)
+    for name in ["s", "t"] {
+      stock = List.filled_by(count, number => "set {sku(number)} 100")
+      _ = run_command("run {name}", input: lines(stock + ["split at sku-0010"]))
+    }
+
+    // This batch may leave a file small, or make one large or busy.
+    edits = lines(match each(Verb.remove, Verb.set, Verb.sell) {
+      :remove => List.filled_by(count - each(0, 15), number => "remove {sku(count - 1 - number)}")
+      :set => List.filled_by(each(5, 70, 400), number => "set {sku(number)} 1")
+      else => List.filled(each(5, 100), "sell {sku(0)} 1")
+    })
+
+    expect run_command("run t", input: edits).exit_code == 0
+    afterward = run_command("run t --max-size 4K")
+    together = run_command("run s --max-size 4K", input: edits)
+    expect automatic_replies(together) == automatic_replies(afterward) and together.exit_code == 0
+  })
+}
+
 test "options are explained, and wrong ones are refused" with scenarios {
   with_store(() => {
     expect run_command("run --help").stdout.contains("split files over this size")
