@@ -46,8 +46,6 @@ fn Session.run_to_end(edit self) -> Bool {
   }
 
   loop {
-    if not @has_work() { @queue_own_job() }
-
     if not @has_work() {
       if @input.is_finished() { return not @has_refused }
       @input.wait_for_line(half_life)  // By then, some files may have gone quiet.
@@ -63,12 +61,14 @@ fn Session.run_to_end(edit self) -> Bool {
   }
 }
 
-fn Session.queue_own_job(edit self) {
-  job = @options.limits()?.next_job(@store.catalog) else return
-  @queue.push_back(Ticket { label: "auto", job })
+// The job that the files call for now. It's never queued, since the next batch may change that.
+fn Session.own_job(self) -> Ticket? {
+  Ticket { label: "auto", job: try @options.limits()?.next_job(@store.catalog) }
 }
 
-fn Session.has_work(self) -> Bool { @store.has_work() or not @queue.is_empty() }
+fn Session.has_work(self) -> Bool {
+  @store.has_work() or not @queue.is_empty() or @own_job() is not none
+}
 
 // Answers lines in order. It stops at one that has to wait, and after a job, so that it can start.
 fn Session.answer_batch(edit self) {
@@ -142,7 +142,9 @@ fn Session.reply_with_item(edit self, key: Sku, held: Int?) {
 
 // Takes a step of the store's work, or else starts the next job.
 fn Session.work(edit self) {
-  if not @store.has_work() { return @start(@queue.pop_front() else return) }
+  if not @store.has_work() {
+    return @start(@queue.pop_front() else @own_job() else return)
+  }
 
   switch = @store.step(@options.step) else return
   Running { label, title, waits } = @running.take() else panic("`start` began the move")
