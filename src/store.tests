@@ -545,6 +545,24 @@ test "a join that fills the disk doesn't leave it full" {
   expect next.commit() succeeds
 }
 
+test "a split or a join doesn't change who may read and write a store's files" {
+  var store = store_of(0, 9)
+  mode = each(0o600, 0o664)
+  for path in Fs.files.keys() { file_details.chmod(system.any_path(path), mode) }
+
+  store.start_split(sample_key(4), each_destination())
+  store.finish_work()
+  if each(Kind.all) is :join {
+    store.start_join("a")
+    store.finish_work()
+  }
+
+  for path in Fs.files.keys() {
+    details = file_details.metadata(system.any_path(path), follow: true) else panic("it's there")
+    expect (path, details.mode & 0o777) == (path, mode)
+  }
+}
+
 test "a new file goes beside the old one by default" {
   var store = store_of(0, 4)
   io.make_folders("store/annex")
