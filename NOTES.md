@@ -30,7 +30,8 @@
   fails if the file that's to be shrunk is missing or damaged.
 - If a leftover file's disk isn't mounted, the first such command that finds the file removes it. One
   that an earlier version named, with no tag, is only looked for once.
-- The upper side of a split moves. Without `--to`, its file goes beside the old one.
+- The upper side of a split moves. Without `--to`, its file goes beside the old one. Either way,
+  it gets the old one's permissions.
 - In picking a key, size counts twice as much as traffic. Traffic is a count of edits that halves
   every ten minutes. It's kept with the pages, so an emptied file has none.
 - Neighbors are joined automatically if they're in one folder, and together have at most half of

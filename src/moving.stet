@@ -51,7 +51,7 @@ pub fn Store.start_split(edit self, cut: [u8], folder: Str? = none) -> ignorable
 
   source = @catalog.ownership.owner(cut)
   destination: Text? = if folder is some(name) { name } else { @catalog.entry(source).folder }
-  plan = Plan { kind: :split, source, target: @create_file(destination), boundary: cut }
+  plan = Plan { kind: :split, source, target: @create_file(source, destination), boundary: cut }
   @start(plan, Mirror(cut))
   plan
 }
@@ -80,7 +80,8 @@ pub fn Store.start_join(edit self, key: [u8]) -> ignorable Plan {
   plan
 }
 
-fn Store.create_file(edit self, folder: Str?) -> FileNumber {
+// The new file gets the permissions of `source`.
+fn Store.create_file(edit self, source: FileNumber, folder: Str?) -> FileNumber {
   // The catalog is saved first, and the file's name is durable on its own disk before it's used.
   claim before io.create_new(_, _) { Catalog.save returned _ }
   claim if succeeds {
@@ -96,7 +97,7 @@ fn Store.create_file(edit self, folder: Str?) -> FileNumber {
   @commit_with_spare_room()
 
   path = @catalog.path(@folder, file)
-  _ = io.create_new(path, replacing: none) catch e {
+  _ = io.create_new(path, replacing: @catalog.path(@folder, source)) catch e {
     @forget_file(file)  // Nothing was made, so later runs needn't look for it.
     fail e
   }
