@@ -32,6 +32,12 @@ test "a store isn't made over another, even if its catalog is gone" {
   expect Store.create("store", 1024) fails io.Error { reason: :exists, .. }
 }
 
+test "a store isn't made in a folder that has somebody's file named spare" {
+  io.make_folders("store")
+  io.save("store/spare", "parts")
+  expect Store.create("store", 1024) fails io.Error { reason: :exists, .. }
+}
+
 test "a changed byte in the catalog is reported" (position: u16) {
   _ = store_of(0, 5)
   var saved = io.read("store/catalog")
