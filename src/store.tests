@@ -118,6 +118,24 @@ test "a split moves one side to a new file, and shrinks the old one" {
   expect store.start_split(sample_key(20)) fails Obstacle.already_split
 }
 
+test "whatever name a store would use, a file that had it first is left as it was" {
+  var sample = store_of(0, 9, "sample")
+  sample.start_split(sample_key(4))
+  names = io.list_names("sample")
+  path: Path = "store/{names[each(0..names.size)]}"
+  io.make_folders("store")
+  io.save(path, "somebody's")
+
+  {
+    var store = split_store(9, [4])
+    store.start_join("a")
+    store.finish_work()
+  } catch io.Error { reason: :exists, .. } {}
+
+  is_unchanged = io.read(path) == "somebody's".bytes
+  expect is_unchanged
+}
+
 test "a split leaves alone a file that isn't the store's" {
   var store = store_of(0, 4)
   io.save("store/0002.pages", "somebody's")
