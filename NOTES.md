@@ -39,5 +39,6 @@
 - Sizes count the pages in use. A file reuses its free pages, but only a split or a join packs it.
 - The file `spare` holds 256 KB, so that `split --to` works on a full disk. An edit that finds the
   disk full ends the run.
+- `init` refuses a folder that has a `catalog`, a `spare` or a `0001.pages` that isn't empty.
 - Commands other than `ranges` wait while another is editing the store.
 - Back up or restore a store's files together. One from another time is reported as damaged.

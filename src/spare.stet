@@ -6,7 +6,7 @@ import ./catalog { catalog_path }
 // This is enough for the pages along a cut, and a new catalog.
 const spare_size = 256 * 1024
 
-fn path(store: Path) -> Path { "{store}/spare" }
+pub fn path(store: Path) -> Path { "{store}/spare" }
 
 // Holds as much of the room as the disk has. Whoever may write the catalog may write this too.
 pub fn reserve(store: Path) {

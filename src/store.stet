@@ -37,6 +37,9 @@ pub fn Store.create(folder: Path, page_size: PageSize) {
     fail io.error(catalog_path(folder), :exists)
   }
 
+  // Editors would write to this file and remove it.
+  if io.exists(spare.path(folder)) { fail io.error(spare.path(folder), :exists) }
+
   // An empty file is from a run that was stopped here. Any other may be somebody's stock.
   catalog = Catalog(page_size, Clock.now())
   file = io.open_to_write(catalog.path(folder, first_file))
