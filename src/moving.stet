@@ -85,7 +85,9 @@ fn Store.create_file(edit self, source: FileNumber, folder: Str?) -> FileNumber 
   // The catalog is saved first, and the file's name is durable on its own disk before it's used.
   claim before io.create_new(_, _) { Catalog.save returned _ }
   claim if succeeds {
-    after io.create_new(made, _) returned _ { io.sync_parent(made) returned _ }
+    after io.create_new(made, _) returned _ {
+      made == spare.path(@folder) or io.sync_parent(made) returned _
+    }
   }
 
   // A file that isn't listed isn't ours, so it mustn't be listed and later removed.
