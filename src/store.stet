@@ -135,6 +135,9 @@ pub fn Store.get(edit self, key: [u8]) -> Int? { @tree(@catalog.ownership.owner(
 pub fn Store.set(edit self, key: [u8], value: Int?) {
   require @access is :editing, key.size <= max_key_size, @admits_edit(key)
 
+  // So the next commit isn't skipped.
+  claim if succeeds { @has_changes }
+
   file = @catalog.ownership.owner(key)
   period = @catalog.period.number
   if @move?.plan.source == file {
