@@ -493,6 +493,36 @@ test "a split or a join never passes a damaged page off as stock" (position: u16
   }
 }
 
+// Splits the store and returns whether damage was reported.
+fn split_finds_damage(cut: Str) -> Bool {
+  {
+    var store = Store.open("store", :editing)
+    store.start_split(cut)
+    store.finish_work()
+    false
+  } catch Damaged(_) {
+    true
+  }
+}
+
+test "a damaged leaf that keeps a file from shrinking is reported, and doesn't stop later runs" {
+  var store = store_of(0, 60)
+  store.set(sample_key(0), 0)  // This puts the first leaf at the end of the file.
+  store.commit()
+  _ = take store
+
+  // One byte is in the leaf's first key, and the other is in its value.
+  var bytes = copy Fs.files["store/0001.pages"]
+  leaf =
+    bytes.chunks(1024).list().find_last_where(page => page.le16(0) == 0) else panic("it has one")
+  bytes[1024 * leaf + each(5, 260)] ^= 4
+  Fs.write_file("store/0001.pages", bytes)
+  expect split_finds_damage(sample_key(20))
+
+  var next = Store.open("store", :editing)
+  expect next.finish_work() succeeds
+}
+
 test "a store agrees with a map through edits, splits, joins and restarts" (seed: u32) {
   var rng = random.new(seed), model = model_of(0, 30)
   _ = store_of(0, 30)
