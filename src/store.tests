@@ -523,6 +523,23 @@ test "a damaged leaf that keeps a file from shrinking is reported, and doesn't s
   expect next.finish_work() succeeds
 }
 
+test "whatever page is damaged, a split gives its space back or says why, and later runs go on" {
+  var store = store_of(0, 40)
+  for number in 0..15 { store.set(sample_key(number), 0) }  // This puts the lower side at the end.
+  store.commit()
+  _ = take store
+
+  // The byte is in a page's level, its count, its first key, or further in.
+  var bytes = copy Fs.files["store/0001.pages"]
+  bytes[1024 * each(0..bytes.size / 1024) + each(0, 2, 5, 8, 260, 1023)] ^= each(1, 4)
+  Fs.write_file("store/0001.pages", bytes)
+  is_reported = split_finds_damage(sample_key(15))
+
+  var next = Store.open("store", :editing)
+  next.finish_work()
+  expect is_reported or next.unused_pages(first_file) <= next.tree(first_file).height()
+}
+
 test "a store agrees with a map through edits, splits, joins and restarts" (seed: u32) {
   var rng = random.new(seed), model = model_of(0, 30)
   _ = store_of(0, 30)
