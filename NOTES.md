@@ -27,7 +27,9 @@
   weren't confirmed may have been kept, but only along with all the earlier ones.
 - One split or join runs at a time. One that's stopped before its switch is dropped, and the next
   `run`, `split` or `join` removes what it copied. That command also finishes any shrinking, and
-  fails if the file that's to be shrunk is missing or damaged.
+  fails if the file that's to be shrunk is missing.
+- If shrinking meets a damaged page, that command reports it and fails. The file isn't packed, and
+  later commands don't try again.
 - If a leftover file's disk isn't mounted, the first such command that finds the file removes it. One
   that an earlier version named, with no tag, is only looked for once.
 - The upper side of a split moves. Without `--to`, its file goes beside the old one. Either way,

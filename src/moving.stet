@@ -176,7 +176,14 @@ fn Store.switch_owner(edit self) -> Switch {
 }
 
 fn Store.shrink_step(edit self, file: FileNumber, budget: Size) {
-  is_done = @tree(file).shrink_step(budget)
+  is_done = @tree(file).shrink_step(budget) catch Damaged(damage) {
+    // Give up, or every later run would end here too. The tree has no edits but this step's.
+    _ = @trees.swap_remove(file)
+    @catalog.entry(file).needs_shrinking = false
+    @commit_with_spare_room()
+    fail damage
+  }
+
   @catalog.entry(file).needs_shrinking = not is_done
   @commit_with_spare_room()
 }

@@ -14,7 +14,8 @@ pub fn Tree.shrink_step(edit self, budget: Size) -> Bool {
   @pages.truncate()
 
   // The ceiling only falls, so edits between the steps can't keep this going.
-  var ceiling = min(@ceiling else @pages.length, @pages.length), moved = 0
+  top = min(@ceiling else @pages.length, @pages.length)
+  var ceiling = top, moved = 0
 
   // A page moves along with its ancestors, and they all need free pages under the ceiling.
   while moved < budget and ceiling - @summary().pages > (moved + 1) * @height() {
@@ -24,6 +25,11 @@ pub fn Tree.shrink_step(edit self, budget: Size) -> Bool {
     page = @pages.read_unchecked(ceiling)
     @root = @redraft_path(@root else panic("a page is in use"), page)
     moved += 1
+  }
+
+  // A page that was read unchecked may be damaged, and then its key leads to some other page.
+  if @pages.released.count(number => ceiling <= number < top) < moved {
+    fail @pages.damaged("a page isn't where its keys belong")
   }
 
   @ceiling = if moved == 0 { none } else { ceiling }

@@ -64,9 +64,8 @@ pub fn Store.open(folder: Path, access: Access) -> Store {
     spare.reserve(folder)
     store.remove_unowned_files()
 
-    // Opening a stopped join's target cuts the copies off its end. The first edit may need the
-    // room.
-    if store.file_to_shrink() is some(file) { _ = store.tree(file).root }
+    // This cuts a stopped join's copies off its target, since the first edit may need the room.
+    if store.has_work() { store.step(1) }
   }
 
   store

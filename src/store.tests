@@ -368,7 +368,7 @@ fn disk_after_kill<E>(changes: Int, work: fn() fails E) -> FakeDisk {
 
 // The next run writes over every free page, so nothing may bring back a catalog that uses one.
 fn next_run_survives_power_cut() {
-  changes = 3 * each(0..=10)
+  changes = 3 * each(0..=14)
   has_finished = survives_power_cut(changes, (edit history) => {
     var store = Store.open("store", :editing)
     for number in 0..24 {
@@ -380,7 +380,7 @@ fn next_run_survives_power_cut() {
     history.confirmed = history.attempted
   })
 
-  expect has_finished or changes < 30
+  expect has_finished or changes < 42
 }
 
 test "a kill anywhere in a split or a join, and then a power cut in the next run, loses nothing" {
