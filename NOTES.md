@@ -5,6 +5,19 @@
   disk, which is mounted or linked as a folder of the store. One process drives all the files.
 - **What is a stock record?** Here it's a key and a whole quantity that's never negative.
 - **Do reads count as traffic?** Here only edits do, so that reading never writes.
+- **Should every disk have a spare?** Only the store's own does. If another disk is full, and a file
+  on it has no free pages, then splitting that file fails at the switch until a little room is made.
+- **Should a failed split or join end the run?** It does, and nothing checks for room first. So with
+  `--max-size` and too little room, every run ends that way. It could carry on without the job.
+- **Should a store be able to feed itself?** `list shop | … | run shop` waits forever, since each
+  needs the lock. `run` could instead hold its input in memory until it has the lock.
+- **Should an older catalog be detected?** If it's restored by itself and its pages are still whole,
+  the store reads as it was then, and an editor discards the newer pages. That looks just like a
+  crash before a commit. Telling them apart would take a header in each file.
+- **Should a copied store be detected?** `cp -a` copies a link and not the files behind it. Both
+  stores then own those files, and editing one damages the other.
+- **Will a store have more than 128 files?** Only that many stay open. With more, scattered edits
+  keep reopening them: 100,000 sales took 1.5 s over 128 files, and 8.5 s over 256.
 
 ## Rules that must always hold
 1. Every key belongs to exactly one file, wherever a kill or a power cut lands.
@@ -39,8 +52,10 @@
 - Neighbors are joined automatically if they're in one folder, and together have at most half of
   `--max-size` and at most `--quiet-traffic`. That includes files that were split by hand.
 - Sizes count the pages in use. A file reuses its free pages, but only a split or a join packs it.
-- The file `spare` holds 256 KB, so that `split --to` works on a full disk. An edit that finds the
-  disk full ends the run.
+- The file `spare` holds 256 KB, so that `split --to` works when the store's own disk is full. An
+  edit that finds a disk full ends the run.
 - `init` refuses a folder that has a `catalog`, a `spare` or a `0001.pages` that isn't empty.
-- Commands other than `ranges` wait while another is editing the store.
-- Back up or restore a store's files together. One from another time is reported as damaged.
+- Commands other than `ranges` wait while another is editing the store, and an editor waits for
+  readers too.
+- Back up or restore a store's files together, including those behind links. A file whose pages
+  don't match the catalog is reported as damaged.
