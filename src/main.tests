@@ -6,6 +6,7 @@ import server/scenarios {
   CommandResult, becomes_true, check_all_or_nothing, check_concurrent, read_file_bytes, run_command,
   main_host, power_loss, start_command, wait, write_file,
 }
+import ./samples { copy_folder }
 
 // Runs a scene on a machine that has an empty store in the folder s.
 fn with_store(scene: fn()) {
@@ -385,5 +386,29 @@ test "options are explained, and wrong ones are refused" with scenarios {
     }
 
     expect run_command("init t --page-size 1500").exit_code == 2
+  })
+}
+
+// Like `with_store`, with 100 items, and with s/annex as a link to the folder big.
+fn with_annex(scene: fn()) {
+  with_store(() => {
+    add_stock(100)
+    io.make_folders("big")
+    file_details.make_symlink("../big", "s/annex")
+    scene()
+  })
+}
+
+fn run_linked(arguments: Str, input: Str = "") -> CommandResult {
+  run_command("STOCK_DISKS=big {arguments}", input: input)
+}
+
+test "sales or a join in a copy leave the original's stock alone" with scenarios {
+  with_annex(() => {
+    expect run_linked("split s --at sku-0090 --to annex").exit_code == 0
+    copy_folder("s", "trial")
+    input = each("sell sku-0095 1\n", "join a\n")
+    for _ in 0..2 { _ = run_linked("run trial", input) }
+    expect run_linked("check s") == CommandResult { stdout: "ok: 100 items in 2 files\n" }
   })
 }

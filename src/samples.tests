@@ -1,5 +1,7 @@
 // Keys, trees and a plain model that several modules' tests share.
+import file_details
 import io
+import system
 import ./page { Link }
 import ./page_file { PageFile }
 import ./store { Store }
@@ -75,4 +77,21 @@ pub fn checked_items(edit store: Store) -> List<(Text, Int)> {
   store.each_item((key, value) => items.push((key.utf8_lossy(), value)))
   for (key, value) in items { expect store.get(key) == value }
   items
+}
+
+// Copies a folder as `cp -a` does, or with `follows_links`, as `cp -aL` does.
+pub fn copy_folder(from: Path, to: Path, follows_links: Bool = false) fails io.Error {
+  io.make_folders(to)
+  for entry in io.list(from) {
+    source = system.any_path("{from.display()}/{entry.name}")
+    target: Path = "{to}/{entry.name}"
+    if entry.stat.kind is :link and not follows_links {
+      leads_to = file_details.link_target(source).utf8_lossy()
+      file_details.make_symlink(system.any_path(leads_to), target)
+    } else if io.stat(source)?.kind == :folder {
+      copy_folder(source, target, follows_links)
+    } else {
+      io.copy_file(source, target)
+    }
+  }
 }
