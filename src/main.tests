@@ -412,3 +412,61 @@ test "sales or a join in a copy leave the original's stock alone" with scenarios
     expect run_linked("check s") == CommandResult { stdout: "ok: 100 items in 2 files\n" }
   })
 }
+
+fn files_outside(folder: Str) -> List<(Text, List<u8>?)> {
+  paths = main_host().edit_disk(disk => disk.files.keys()).sorted()
+  paths.filter(path => not path.starts_with("{folder}/")).map(path => (path, read_file_bytes(path)))
+}
+
+// Copies the store, and edits, splits and joins the copy, if that's allowed.
+fn expect_harmless_copy() {
+  copy_folder("s", "trial")
+  before = files_outside("trial")
+
+  // The copy is first used while it can't reach the other disk, in each way.
+  _ = run_command("run trial")
+  io.rename("big", "away")
+  _ = run_linked("run trial")
+  io.make_folders("big")
+  _ = run_linked("run trial")
+  io.rename("away", "big")
+
+  _ = run_linked("run trial", "sell sku-0001 1\nsell sku-0095 1\nsplit at sku-0097\njoin a\n")
+  is_unchanged = files_outside("trial") == before
+  expect is_unchanged
+}
+
+// Cuts the power at each point of a split to the annex, or of a join back from it.
+fn stop_each_move() {
+  var command = "split s --at sku-0090 --to annex"
+  if each(false, true) {
+    expect run_linked(command).exit_code == 0
+    command = "join s a"
+  }
+
+  changes = 2 * each(0..=50)
+  main_host().edit_disk(disk => disk.power_loss_after = changes)
+  expect run_linked(command).exit_code == 0 or changes < 100
+  power_loss()
+}
+
+test "wherever a move stops, a copy of the store changes nothing outside its own folder"
+    with scenarios {
+  with_annex(() => {
+    stop_each_move()
+    expect_harmless_copy()
+  })
+}
+
+test "whichever of a store's names is a link, a copy changes nothing outside its own folder"
+    with scenarios {
+  with_annex(() => {
+    io.make_folders("s/shelf")
+    expect run_command("split s --at sku-0090 --to shelf").exit_code == 0
+    entries = io.walk("s", _ => true)
+    path = entries[each(0..entries.size)].path
+    io.rename(path, "big/moved")
+    file_details.make_symlink("/here/big/moved", path)
+    expect_harmless_copy()
+  })
+}
