@@ -14,8 +14,6 @@
 - **Should an older catalog be detected?** If it's restored by itself and its pages are still whole,
   the store reads as it was then, and an editor discards the newer pages. That looks just like a
   crash before a commit. Telling them apart would take a header in each file.
-- **Should a copied store be detected?** `cp -a` copies a link and not the files behind it. Both
-  stores then own those files, and editing one damages the other.
 - **Will a store have more than 128 files?** Only that many stay open. With more, scattered edits
   keep reopening them: 100,000 sales took 1.5 s over 128 files, and 8.5 s over 256.
 
@@ -28,6 +26,7 @@
 6. Nobody takes more than is in stock, and a refused edit changes nothing.
 7. A damaged file is reported, and never read as stock.
 8. A store never changes or removes a file that isn't its own.
+9. Until someone adopts it, a copy never changes or removes the original's files.
 
 ## Other rules that a user would notice
 - A key is one printable word of at most 255 bytes, so that it fits in a page. Keys are compared
@@ -55,6 +54,8 @@
 - The file `spare` holds 256 KB, so that `split --to` works when the store's own disk is full. An
   edit that finds a disk full ends the run.
 - `init` refuses a folder that has a `catalog`, a `spare` or a `0001.pages` that isn't empty.
+- A store also learns its place at `init`. For a copied or moved store, a link counts as leading
+  outside if it can't be followed, and so does one at a single file, the catalog or a spare.
 - Commands other than `ranges` wait while another is editing the store, and an editor waits for
   readers too.
 - Back up or restore a store's files together, including those behind links. A file whose pages

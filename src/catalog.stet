@@ -31,6 +31,9 @@ pub data Catalog {
   // This lists a new file before it's made, and a retired one until it's removed. So after a crash,
   // those that own no range are the ones to remove.
   files: Map<FileNumber, FileEntry>,
+
+  // The full path of the folder in which the store was last edited. Earlier versions kept none.
+  place: Text? = none,
 }
 
 Catalog is Bytes { is_saved = true }

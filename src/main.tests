@@ -6,6 +6,7 @@ import server/scenarios {
   CommandResult, becomes_true, check_all_or_nothing, check_concurrent, read_file_bytes, run_command,
   main_host, power_loss, start_command, wait, write_file,
 }
+import ./catalog { Catalog }
 import ./samples { copy_folder }
 
 // Runs a scene on a machine that has an empty store in the folder s.
@@ -468,5 +469,70 @@ test "whichever of a store's names is a link, a copy changes nothing outside its
     io.rename(path, "big/moved")
     file_details.make_symlink("/here/big/moved", path)
     expect_harmless_copy()
+  })
+}
+
+fn is_displaced(result: CommandResult) -> Bool {
+  result.exit_code == 2
+    and result.stdout == ""
+    and result.stderr.contains("was copied or moved")
+    and result.stderr.contains("adopt")
+}
+
+test "a copied or moved store that links to a file can be read, and isn't changed" with scenarios {
+  with_annex(() => {
+    expect run_linked("split s --to annex").exit_code == 0
+    reads = ["list", "check", "ranges"]
+    answers = reads.map(command => run_linked("{command} s"))
+    if each(true, false) { copy_folder("s", "t") } else { io.rename("s", "t") }
+
+    before = files_outside("nowhere")
+    for command in ["run t", "split t", "join t a"] {
+      expect is_displaced(run_linked(command, "sell sku-0001 1\n"))
+      expect is_displaced(run_command(command))
+    }
+
+    expect reads.map(command => run_linked("{command} t")) == answers
+    expect files_outside("nowhere") == before
+  })
+}
+
+test "a store is in the same place however its path is spelled" with scenarios {
+  with_annex(() => {
+    expect run_linked("split s --to annex").exit_code == 0
+    file_details.make_symlink("s", "shop")
+    for path in ["./s", "s/", "/here/s", "big/../s", "shop"] {
+      expect run_linked("run {path}", "sell sku-0099 1\n").exit_code == 0
+    }
+  })
+}
+
+test "a copy with no file outside its folder can be edited, and remembers its own place"
+    with scenarios {
+  with_annex(() => {
+    // The copy has the annex's files themselves, or a link that's unused and one that stays inside.
+    follows_links = each(true, false)
+    io.make_folders("s/shelf")
+    file_details.make_symlink("shelf", "s/near")
+    expect run_linked("split s --to {if follows_links { "annex" } else { "near" }}").exit_code == 0
+    copy_folder("s", "t", follows_links)
+    expect run_linked("run t", "sell sku-0099 1\n").stdout == "1: ok sku-0099 99\n"
+    expect run_linked("get s sku-0099").stdout == "100\n"
+
+    file_details.make_symlink("../big", "t/far")
+    expect run_linked("split t --to far").exit_code == 0
+    expect run_linked("run t") == CommandResult {}
+  })
+}
+
+test "a store that an earlier version wrote learns its place, even from a run with no edits"
+    with scenarios {
+  with_annex(() => {
+    expect run_linked("split s --to annex").exit_code == 0
+    Catalog { ..Catalog.load("s"), place: none }.save("s")
+    io.rename("s", "t")
+    expect run_linked("run t") == CommandResult {}
+    io.rename("t", "s")
+    expect is_displaced(run_linked("run s"))
   })
 }

@@ -11,6 +11,7 @@ import ./ownership { FileNumber }
 import ./pace { Pace }
 import ./page { PageSize, max_key_size }
 import ./page_file { Damaged, PageFile }
+import ./place
 import ./spare
 import ./tree { Tree }
 
@@ -41,7 +42,7 @@ pub fn Store.create(folder: Path, page_size: PageSize) {
   if io.exists(spare.path(folder)) { fail io.error(spare.path(folder), :exists) }
 
   // An empty file is from a run that was stopped here. Any other may be somebody's stock.
-  catalog = Catalog(page_size, Clock.now())
+  catalog = Catalog { ..Catalog(page_size, Clock.now()), place: io.real_path(folder) }
   file = io.open_to_write(catalog.path(folder, first_file))
   if file.size() > 0 { fail file.error(:exists) }
 
@@ -50,6 +51,21 @@ pub fn Store.create(folder: Path, page_size: PageSize) {
 
 // Waits for its turn. A store has one editor, or any number of readers.
 pub fn Store.open(folder: Path, access: Access) -> Store {
+  // Nobody gets to edit a store that hasn't passed the check for a copy, and nor does this.
+  claim if succeeds and access is :editing { place.check(folder) returned _ }
+  claim before Store.prepare_to_edit(_) { place.check(folder) returned _ }
+  claim never uses files except [files.read, io.lock, io.sync, Store.prepare_to_edit]
+
+  var store = Store.take_turn(folder, access)
+  if access is :editing {
+    place.check(folder, store.catalog)
+    store.prepare_to_edit()
+  }
+
+  store
+}
+
+fn Store.take_turn(folder: Path, access: Access) -> Store {
   // An editor builds only on a catalog that's durable.
   claim before Catalog.load(_) { access is :reading or io.sync(folder) returned _ }
 
@@ -59,16 +75,24 @@ pub fn Store.open(folder: Path, access: Access) -> Store {
   // back the one before, whose pages this run is about to reuse.
   if access is :editing { io.sync(folder) }
 
-  var store = Store { folder, access, lock, catalog: Catalog.load(folder) }
-  if access is :editing {
-    spare.reserve(folder)
-    store.remove_unowned_files()
+  Store { folder, access, lock, catalog: Catalog.load(folder) }
+}
 
-    // This cuts a stopped join's copies off its target, since the first edit may need the room.
-    if store.has_work() { store.step(1) }
-  }
+fn Store.prepare_to_edit(edit self) {
+  @record_place()
+  spare.reserve(@folder)
+  @remove_unowned_files()
 
-  store
+  // This cuts a stopped join's copies off its target, since the first edit may need the room.
+  if @has_work() { @step(1) }
+}
+
+fn Store.record_place(edit self) {
+  here = io.real_path(@folder)
+  if @catalog.place == here { return }
+
+  @catalog.place = here
+  @commit_with_spare_room()
 }
 
 fn Store.remove_unowned_files(edit self) {
