@@ -29,6 +29,7 @@ type Command =
   | list(store: cli.File)            // print every item, in key order
   | ranges(store: cli.File)          // show which file holds each range of keys
   | check(store: cli.File)           // read every page, and report any damage
+  | adopt(store: cli.File)           // say that no other store uses a moved one's files
 
 data Layout {
   page_size: PageSize = 4096,  // in bytes
@@ -61,6 +62,10 @@ fn perform(command: Command) -> Bool {
     :get(folder, key) => return print_quantity(folder.path(), key)
     :list(folder) => print_items(folder.path())
     :check(folder) => check(folder.path())
+    :adopt(folder) => {
+      Store.adopt(folder.path())
+      io.write_stdout("ok\n")
+    }
 
     // This takes no lock, so that it can watch a store that's being edited.
     :ranges(folder) => io.write_stdout(report.ranges(Catalog.load(folder.path())))

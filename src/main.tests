@@ -93,6 +93,7 @@ table Concurrent | arguments: Str | input: Str {
   sell           | "run s"        | "sell masa 7\n"
   list           | "list s"       | ""
   split          | "split s"      | ""
+  adopt          | "adopt s"      | ""
 }
 
 test "two commands at once act as if one ran after the other" (
@@ -534,5 +535,64 @@ test "a store that an earlier version wrote learns its place, even from a run wi
     expect run_linked("run t") == CommandResult {}
     io.rename("t", "s")
     expect is_displaced(run_linked("run s"))
+  })
+}
+
+test "adopting a moved store lets it be edited there, and changes no stock" with scenarios {
+  with_annex(() => {
+    expect run_linked("split s --to annex").exit_code == 0
+    items = run_linked("list s")
+    io.rename("s", "t")
+    for _ in 0..2 {
+      expect run_command("adopt t") == CommandResult { stdout: "ok\n" }
+    }
+
+    power_loss()
+
+    expect run_linked("list t") == items
+    expect run_linked("run t", "sell sku-0099 1\n").stdout == "1: ok sku-0099 99\n"
+    io.rename("t", "s")
+    expect is_displaced(run_linked("run s"))
+  })
+}
+
+test "adopt waits for an editor" with scenarios {
+  with_store(() => {
+    editor = start_command("run s")
+    wait(1s)
+    adopter = start_command("adopt s")
+    expect adopter.wait_for_exit(5s) is none
+    editor.close_input()
+    expect adopter.wait_for_exit(5s) == 0 and adopter.stdout() == "ok\n"
+  })
+}
+
+fn is_failure(result: CommandResult, named: Str) -> Bool {
+  result.exit_code == 2 and result.stdout == "" and result.stderr.contains(named)
+}
+
+test "adopt is harmless where it isn't needed, and fails without a whole catalog" with scenarios {
+  with_store(() => {
+    input = "set arroz 5\nset masa 10\nset sal 4\njoin masa\nwait\nsell masa 3\n"
+    stdout = lines([
+      "1: ok arroz 5",
+      "2: ok masa 10",
+      "3: ok sal 4",
+      "4: refused: the store has only one file",
+      "5: ok",
+      "6: ok masa 7",
+    ])
+    expect run_command("run s", input: input) == CommandResult { exit_code: 1, stdout }
+    expect run_command("adopt s") == CommandResult { stdout: "ok\n" }
+    expect run_command("run ./s", input: "sell sal 1\n")
+      == CommandResult { stdout: "1: ok sal 3\n" }
+    expect is_failure(run_command("run s --to annex", input: "sell sal 1\n"), "annex")
+    expect run_command("list s") == CommandResult { stdout: "arroz 5\nmasa 7\nsal 3\n" }
+
+    expect is_failure(run_command("adopt nowhere"), "nowhere")
+    write_file("s/catalog", "this is no catalog\n")
+    expect is_failure(run_command("adopt s"), "damaged")
+    io.remove("s/catalog")
+    expect is_failure(run_command("adopt s"), "catalog")
   })
 }

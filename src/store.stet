@@ -65,6 +65,12 @@ pub fn Store.open(folder: Path, access: Access) -> Store {
   store
 }
 
+// Takes the user's word that no other store uses this one's files.
+pub fn Store.adopt(folder: Path) {
+  var store = Store.take_turn(folder, :editing)
+  store.record_place()
+}
+
 fn Store.take_turn(folder: Path, access: Access) -> Store {
   // An editor builds only on a catalog that's durable.
   claim before Catalog.load(_) { access is :reading or io.sync(folder) returned _ }

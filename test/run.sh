@@ -27,3 +27,17 @@ grep -q "ok split 0001.pages at sal into annex/$name" replies
 "$PROGRAM" join store sal > replies
 [ -z "$(ls other-disk)" ]
 "$PROGRAM" list store | diff - items
+
+# A copy shares the linked file, so it's refused. A copy that follows links has its own.
+"$PROGRAM" split store --to annex > replies
+cp -a store trial
+if echo 'sell sal 1' | "$PROGRAM" run trial 2> error; then exit 1; fi
+grep -q 'copied or moved.*adopt' error
+cp -aL store whole
+echo 'sell sal 1' | "$PROGRAM" run whole > replies
+
+mv store moved
+if "$PROGRAM" join moved sal 2> error; then exit 1; fi
+[ "$("$PROGRAM" adopt moved)" = ok ]
+"$PROGRAM" join moved sal > replies
+"$PROGRAM" list moved | diff - items
