@@ -596,3 +596,22 @@ test "adopt is harmless where it isn't needed, and fails without a whole catalog
     expect is_failure(run_command("adopt s"), "catalog")
   })
 }
+
+fn limit_file_size(bytes: Int) { main_host().edit_disk(disk => disk.max_file_size = bytes) }
+
+test "a join that meets a file size limit is refused, and the sale after it is made"
+    with scenarios {
+  with_store(() => {
+    add_stock(2000)
+    expect run_command("split s").exit_code == 0
+    limit_file_size(28 * 1024)
+    run = run_command("run s", input: "join sku-0001\nwait\nsell sku-0001 1\n")
+    stdout = lines([
+      "1: started join 0002.pages into 0001.pages",
+      "1: refused: no room to join 0002.pages into 0001.pages: s/0001.pages: it's too large",
+      "2: ok",
+      "3: ok sku-0001 99",
+    ])
+    expect run == CommandResult { exit_code: 1, stdout }
+  })
+}
