@@ -615,3 +615,41 @@ test "a join that meets a file size limit is refused, and the sale after it is m
     expect run == CommandResult { exit_code: 1, stdout }
   })
 }
+
+fn leave_room(bytes: Int) { main_host().edit_disk(disk => disk.free_bytes = bytes) }
+fn room_left() -> Int { main_host().edit_disk(disk => disk.free_bytes) }
+
+test "however little room a job has, each sale that fits without it is made once" with scenarios {
+  sim.set_max_delay(0ms)  // Each batch is whole, so that the sales alone always need the same room.
+  with_store(() => {
+    add_stock(1500)
+    job = each("split at sku-0300", "join a")
+    if job == "join a" { expect run_command("split s --at sku-0800").exit_code == 0 }
+    before = current_layout()
+
+    // The sales fit in the least of these, and the job fits beside them in the most.
+    room = 1024 * (10 + 2 * each(0..=15))
+    if each(true, false) {
+      leave_room(room)
+    } else {
+      limit_file_size(io.read("s/0001.pages").size + room)
+    }
+
+    room_before = room_left()
+    sold = List.filled_by(16, index => index * 677 % 1500)
+    input = lines([job] + sold.map(number => "sell {sku(number)} 1"))
+    run = run_command("run s --batch 2 --step {each(4, 100)}", input: input)
+
+    expect run.stdout.lines().filter(reply => not reply.starts_with("1: ")).join("\n")
+      == List.filled_by(16, index => "{index + 2}: ok {sku(sold[index])} 99").join("\n")
+    expect run_command("list s").stdout
+      == lines(List.filled_by(1500, number => "{sku(number)} {100 - Int(sold.has(number))}"))
+    expect run_command("check s").exit_code == 0 and page_files().size == current_layout().size
+
+    is_refused = run.stdout.contains("1: refused: ")
+    expect run.exit_code == Int(is_refused) and (current_layout() == before) == is_refused
+    if is_refused {
+      expect room < 40 * 1024 and room_left() >= room_before - 10 * 1024
+    }
+  })
+}
