@@ -21,7 +21,7 @@ fn job_for(files: [(Size, Size)]) -> Job? { limits.next_job(catalog_of(files)) }
 
 test "a file over the limit is split, unless it's a single page" {
   expect job_for([(100, 0)]) is none
-  expect job_for([(1, 0), (1, 0), (101, 0)]) == :split_largest
+  expect job_for([(1, 0), (1, 0), (101, 0)]) == :split_holding("3".bytes)
   expect Limits { ..limits, max_size: 1 }.next_job(catalog_of([(1, 0)])) is none
 }
 
@@ -34,4 +34,16 @@ test "neighbors are joined if they're small, quiet and in one folder" {
   var apart = catalog_of([(1, 0), (1, 0)])
   apart.entry(2).folder = "annex"
   expect limits.next_job(apart) is none
+}
+
+test "a job that's postponed gives its turn to the next" {
+  catalog = catalog_of([(101, 0), (102, 0), (1, 0), (1, 0), (1, 0)])
+  jobs: List<Job> = [
+    :split_holding("2".bytes),
+    :split_holding([]),
+    :join("4".bytes),
+    :join("5".bytes),
+  ]
+  for index, job in jobs { expect limits.next_job(catalog, jobs[..index]) == job }
+  expect limits.next_job(catalog, jobs) is none
 }

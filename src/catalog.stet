@@ -60,8 +60,11 @@ pub fn Catalog.summary(self, file: FileNumber) -> Summary {
 // The size of the pages that are in use. The file also has some free ones.
 pub fn Catalog.size(self, file: FileNumber) -> Int { @summary(file).pages * @page_size }
 
+// Files are ranked by this when the largest is wanted.
+pub fn Catalog.bulk(self, file: FileNumber) -> (Int, Size) { (@size(file), @summary(file).items) }
+
 pub fn Catalog.largest_file(self) -> FileNumber {
-  largest = @ownership.ranges.max_by(range => (@size(range.file), @summary(range.file).items))
+  largest = @ownership.ranges.max_by(range => @bulk(range.file))
   largest?.file else panic("a store has a file")
 }
 
