@@ -7,8 +7,6 @@
 - **Do reads count as traffic?** Here only edits do, so that reading never writes.
 - **Should every disk have a spare?** Only the store's own does. If another disk is full, and a file
   on it has no free pages, then splitting that file fails at the switch until a little room is made.
-- **Should a failed split or join end the run?** It does, and nothing checks for room first. So with
-  `--max-size` and too little room, every run ends that way. It could carry on without the job.
 - **Should a store be able to feed itself?** `list shop | … | run shop` waits forever, since each
   needs the lock. `run` could instead hold its input in memory until it has the lock.
 - **Should an older catalog be detected?** If it's restored by itself and its pages are still whole,
@@ -27,6 +25,7 @@
 7. A damaged file is reported, and never read as stock.
 8. A store never changes or removes a file that isn't its own.
 9. Until someone adopts it, a copy never changes or removes the original's files.
+10. A split or a join that lacks room never stops, loses or repeats a sale.
 
 ## Other rules that a user would notice
 - A key is one printable word of at most 255 bytes, so that it fits in a page. Keys are compared
@@ -40,6 +39,10 @@
 - One split or join runs at a time. One that's stopped before its switch is dropped, and the next
   `run`, `split` or `join` removes what it copied. That command also finishes any shrinking, and
   fails if the file that's to be shrunk is missing.
+- A job that lacks room only after its switch is done, and its reply is `ok`. The run says on
+  standard error that it couldn't shrink the file, and tries again with the next job or command.
+- The ten minutes' pause is for the one automatic job that failed, and lasts only for that run. Other
+  jobs go on, and so does that one if it's asked for. It's retried when no other job is waiting.
 - If shrinking meets a damaged page, that command reports it and fails. The file isn't packed, and
   later commands don't try again.
 - If a leftover file's disk isn't mounted, the first such command that finds the file removes it. One

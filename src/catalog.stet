@@ -53,6 +53,10 @@ pub fn Catalog.entry(self, file: FileNumber) -> edit FileEntry {
   @files.get(file) else panic("every file in use is listed")
 }
 
+pub fn Catalog.is_owner(self, file: FileNumber) -> Bool {
+  @ownership.ranges.any(range => range.file == file)
+}
+
 pub fn Catalog.summary(self, file: FileNumber) -> Summary {
   @entry(file).root?.summary else Summary {}
 }

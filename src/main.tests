@@ -653,3 +653,53 @@ test "however little room a job has, each sale that fits without it is made once
     }
   })
 }
+
+test "the commands split and join exit with 1 if they lack room, and give it back" with scenarios {
+  with_store(() => {
+    add_stock(2000)
+    expect run_command("split s").exit_code == 0
+    before = current_layout()
+    leave_room(2048)
+    run = run_command(each("split s", "join s a"))
+    expect run.exit_code == 1 and run.stdout.ends_with(".pages: the disk is full\n")
+    expect current_layout() == before and room_left() == 2048
+  })
+}
+
+test "an automatic job that failed holds up no line, no other job and no exit" with scenarios {
+  with_store(() => {
+    add_stock(3000)
+    _ = run_command("run s", input: "split at sku-1400\nsplit at sku-2900\n")
+    limit_file_size(36 * 1024)
+    started = Clock.now()
+    run = run_command(
+      "run s --max-size 10M --quiet-traffic 1000000",
+      input: "wait\nsell sku-0001 1\n",
+    )
+    expect run.exit_code == 1 and Clock.now() - started < 1m
+    expect run.stdout.count("auto: refused: ") == 1 and run.stdout.count("auto: ok join") == 1
+    expect run.stdout.ends_with("1: ok\n2: ok sku-0001 99\n")
+  })
+}
+
+test "an automatic job that failed is tried again after ten minutes, whatever the date does"
+    with scenarios {
+  with_store(() => {
+    add_stock(2000)
+    leave_room(8 * 1024)
+    process = start_command("run s --max-size 30K")
+    expect becomes_true(5s, () => process.stdout().contains("auto: refused: "))
+    leave_room(1 << 20)
+    scenarios.move_clock(each(0s, 1h, -1h))
+
+    wait(590s)
+    process.type_text("sell sku-0001 1\nwait\n")
+    expect becomes_true(5s, () => process.stdout().ends_with("1: ok sku-0001 99\n2: ok\n"))
+    expect process.stdout().count("auto: started") == 1
+
+    wait(20s)
+    expect process.stdout().contains("auto: ok split")
+    process.close_input()
+    expect process.wait_for_exit(5s) == 1
+  })
+}

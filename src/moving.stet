@@ -9,7 +9,8 @@ part of store
 pub type Kind = split | join
 pub data Plan { kind: Kind, source: FileNumber, target: FileNumber, boundary: List<u8> }
 
-type Move { plan: Plan, mirror: Mirror, pace: Pace }
+// `target_length` is how many pages the target's file goes back to if the move is dropped.
+type Move { plan: Plan, mirror: Mirror, pace: Pace, target_length: Size }
 
 // A finished move. The counts are of pages.
 pub data Switch { copied: Int, outdated: Int }
@@ -23,7 +24,11 @@ pub table Obstacle | message: Str {
 pub fn Store.has_work(self) -> Bool { @move is not none or @file_to_shrink() is not none }
 
 fn Store.file_to_shrink(self) -> FileNumber? {
-  @catalog.ownership.ranges.first_where(range => @catalog.entry(range.file).needs_shrinking)?.file
+  @catalog.ownership.ranges.first_where(range => @can_shrink(range.file))?.file
+}
+
+fn Store.can_shrink(self, file: FileNumber) -> Bool {
+  @catalog.files.get(file)?.needs_shrinking == true and not @stalled.has(file)
 }
 
 // If this is false, edits have outpaced the copy, and this one has to wait for more steps.
@@ -49,6 +54,7 @@ pub fn Store.start_split(edit self, cut: [u8], folder: Str? = none) -> ignorable
 
   if @catalog.ownership.ranges.any(range => range.from == cut) { fail Obstacle.already_split }
 
+  @commit()
   source = @catalog.ownership.owner(cut)
   destination: Text? = if folder is some(name) { name } else { @catalog.entry(source).folder }
   plan = Plan { kind: :split, source, target: @create_file(source, destination), boundary: cut }
@@ -61,6 +67,7 @@ pub fn Store.start_split(edit self, cut: [u8], folder: Str? = none) -> ignorable
 pub fn Store.start_join(edit self, key: [u8]) -> ignorable Plan {
   require @access is :editing, not @has_work()
 
+  @commit()
   index = max(@catalog.ownership.index_of(key), 1)
   upper = @catalog.ownership.ranges.get(index) else fail Obstacle.only_file
   lower = @catalog.ownership.ranges[index - 1]
@@ -76,7 +83,12 @@ pub fn Store.start_join(edit self, key: [u8]) -> ignorable Plan {
 
   // This is saved before the first copy, so that the target is packed even if the join is stopped.
   @catalog.entry(target).needs_shrinking = true
-  @commit_with_spare_room()
+  @save_catalog() catch cause {
+    if not is_lack_of_room(cause) { fail cause }
+    @roll_back()
+    @give_way(cause)
+  }
+
   plan
 }
 
@@ -110,8 +122,11 @@ fn Store.create_file(edit self, source: FileNumber, folder: Str?) -> FileNumber 
 
 fn Store.start(edit self, plan: Plan, take mirror: Mirror) {
   backlog = mirror.backlog(edit @tree(plan.source))
-  @move = Move { plan, mirror, pace: Pace(backlog) }
-  _ = @tree(plan.target).root  // Both trees stay open from here on.
+  length = @tree(plan.target).pages.length
+  target_length = if @stalled.has(plan.target) { 0 } else { length }
+  @stalled.clear()
+  @move = Move { plan, mirror, pace: Pace(backlog), target_length }
+  _ = @tree(plan.source).root  // Both trees stay open from here on.
 }
 
 // Calls `work` with the move, its source and its target.
@@ -134,7 +149,7 @@ fn Store.set_in_source(edit self, key: [u8], value: Int?) {
 }
 
 // Commits, and then copies or moves up to `budget` pages. If the copy catches up, the same step
-// switches owners, so that no edit can come between.
+// switches owners, so that no edit can come between. A move that lacks room is dropped.
 pub fn Store.step(edit self, budget: Size) -> ignorable Switch? {
   require @access is :editing, budget > 0
 
@@ -144,20 +159,33 @@ pub fn Store.step(edit self, budget: Size) -> ignorable Switch? {
     return none
   }
 
+  @copy_step(budget) catch io.Error(cause) {
+    if not is_lack_of_room(cause) { fail cause }
+    @roll_back()
+    if not @has_switched() { @give_way(cause) }
+  }
+
+  if not @has_switched() { return none }
+
+  move = @move.take() else panic("a move is under way")
+  @remove_unowned_files()
+  Switch { copied: move.pace.copied, outdated: move.mirror.outdated }
+}
+
+fn Store.copy_step(edit self, budget: Size) {
   @with_move((edit move, edit source, edit target) => {
     move.pace.record_copies(move.mirror.step(edit source, edit target, budget))
   })
 
-  if @move?.pace.backlog == 0 { @switch_owner() } else { none }
+  if @move is some(move) and move.pace.backlog == 0 { @switch_owner(move.plan) }
 }
 
-fn Store.switch_owner(edit self) -> Switch {
+fn Store.switch_owner(edit self, plan: Plan) {
   @with_move((edit move, edit source, edit target) => {
     move.mirror.attach(edit source, edit target)
-    if move.plan.kind is :split { source.trim(move.plan.boundary) }
+    if plan.kind is :split { source.trim(plan.boundary) }
   })
 
-  Move { plan, mirror, pace } = @move.take() else panic("a move is under way")
   match plan.kind {
     :split => {
       // allow(slow-guard): it's one pass over the ranges for each split.
@@ -171,19 +199,36 @@ fn Store.switch_owner(edit self) -> Switch {
   }
 
   @commit_with_spare_room()
-  @remove_unowned_files()
-  Switch { copied: pace.copied, outdated: mirror.outdated }
 }
 
-fn Store.shrink_step(edit self, file: FileNumber, budget: Size) {
-  is_done = @tree(file).shrink_step(budget) catch Damaged(damage) {
-    // Give up, or every later run would end here too. The tree has no edits but this step's.
-    _ = @trees.swap_remove(file)
-    @catalog.entry(file).needs_shrinking = false
-    @commit_with_spare_room()
-    fail damage
+fn Store.has_switched(self) -> Bool {
+  move = @move else return false
+  match move.plan.kind {
+    :split => @catalog.is_owner(move.plan.target)
+    :join => not @catalog.is_owner(move.plan.source)
   }
+}
 
-  @catalog.entry(file).needs_shrinking = not is_done
-  @commit_with_spare_room()
+fn Store.shrink_step(edit self, file: FileNumber, budget: Size, floor: Size = 0) {
+  {
+    is_done = @tree(file).shrink_step(budget, floor)
+    @catalog.entry(file).needs_shrinking = not is_done
+    @commit_with_spare_room()
+  } catch e {
+    match e {
+      Damaged(damage) => {
+        // Give up, or every later run would end here too. The tree has no edits but this step's.
+        _ = @trees.swap_remove(file)
+        @catalog.entry(file).needs_shrinking = false
+        @commit_with_spare_room()
+        fail damage
+      }
+      io.Error(cause) => {
+        if not is_lack_of_room(cause) { fail cause }
+        Log.line("no room to shrink {@catalog.name(file)}, so that's left for later: {cause}")
+        @stalled.add(file)
+        @roll_back()
+      }
+    }
+  }
 }

@@ -24,6 +24,9 @@ pub Damaged is Shown {
   fn text(self) -> LogLine { "{@file} is damaged: {system.unquoted_line(@problem)}" }
 }
 
+// Whether a call failed because of a full disk or a limit on the size of files.
+pub fn is_lack_of_room(failure: io.Error) -> Bool { failure.reason is :full | :too_large }
+
 pub type PageFile {
   file: io.File,
   pub readonly page_size: PageSize,
@@ -110,7 +113,11 @@ pub fn PageFile.reclaim(edit self, in_use: BitSet) {
 
   @free = in_use.complement(@length)
   @free_floor = 0
-  @truncate()
+
+  // Some disks need room even for this, and the file can be used without it.
+  @truncate() catch e {
+    if not is_lack_of_room(e) { fail e }
+  }
 }
 
 // Gives the free pages at the end of the file back to the disk.

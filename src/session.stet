@@ -13,7 +13,12 @@ import ./traffic { half_life }
 data Ticket { label: Text, job: Job }
 
 // The job that's being copied. `waits` counts the turns in which it held an edit back.
-data Running { label: Text, title: Text, waits: Int = 0 }
+data Running { ticket: Ticket, title: Text, waits: Int = 0 }
+
+const own_label = "auto"
+
+// How long a run leaves an automatic job alone after it has failed.
+const retry_delay = 10m
 
 type Session {
   store: Store,
@@ -22,6 +27,7 @@ type Session {
   line_number: Int = 1,  // of the first line that's still in `input`
   queue: Deque<Ticket> = Deque(),
   running: Running? = none,
+  postponed: Map<Job, MonotonicTime> = Map(),  // when each may be tried again
   replies: Text = "",  // These aren't printed until what they say is durable.
   has_refused: Bool = false,
 }
@@ -48,7 +54,7 @@ fn Session.run_to_end(edit self) -> Bool {
   loop {
     if not @has_work() {
       if @input.is_finished() { return not @has_refused }
-      @input.wait_for_line(half_life)  // By then, some files may have gone quiet.
+      @input.wait_for_line(@patience())
     }
 
     @input.collect(@options.batch)
@@ -63,7 +69,14 @@ fn Session.run_to_end(edit self) -> Bool {
 
 // The job that the files call for now. It's never queued, since the next batch may change that.
 fn Session.own_job(self) -> Ticket? {
-  Ticket { label: "auto", job: try @options.limits()?.next_job(@store.catalog) }
+  job = try @options.limits()?.next_job(@store.catalog, @postponed.keys())
+  Ticket { label: own_label, job }
+}
+
+// How long to wait for input. By then, some files may have gone quiet, or a job may be due.
+fn Session.patience(self) -> Duration {
+  due = @postponed.values().min() else return half_life
+  min(due - Clock.monotonic(), half_life)
 }
 
 fn Session.has_work(self) -> Bool {
@@ -143,22 +156,29 @@ fn Session.reply_with_item(edit self, key: Sku, held: Int?) {
 // Takes a step of the store's work, or else starts the next job.
 fn Session.work(edit self) {
   if not @store.has_work() {
-    return @start(@queue.pop_front() else @own_job() else return)
+    return @start(@queue.pop_front() else @own_job() else return @release_due_jobs())
   }
 
   switch = @store.step(@options.step) else return
-  Running { label, title, waits } = @running.take() else panic("`start` began the move")
-  @replies.add("{label}: ok {title}: {report.effort(switch, waits)}\n")
+  Running { ticket, title, waits } = @running.take() else panic("`start` began the move")
+  @replies.add("{ticket.label}: ok {title}: {report.effort(switch, waits)}\n")
+}
+
+// This is only for a turn that had no work. Otherwise two jobs that are slow to fail could take
+// turns forever, and `wait` would never end.
+fn Session.release_due_jobs(edit self) {
+  now = Clock.monotonic()
+  @postponed.retain((_, due) => now < due)
 }
 
 fn Session.start(edit self, ticket: Ticket) {
   plan = @start_move(ticket.job) catch Obstacle(obstacle) {
-    return @refuse(ticket.label, obstacle.message)
+    return @refuse_job(ticket, obstacle.message)
   }
 
   title = report.plan(@store.catalog, plan)
   @replies.add("{ticket.label}: started {title}\n")
-  @running = Running { label: ticket.label, title }
+  @running = Running { ticket, title }
 }
 
 fn Session.start_move(edit self, job: Job) -> Plan {
@@ -179,8 +199,20 @@ fn Session.refuse(edit self, label: Str, reason: Str) {
   @has_refused = true
 }
 
+fn Session.refuse_job(edit self, ticket: Ticket, reason: Str) {
+  @refuse(ticket.label, reason)
+  if ticket.label == own_label { @postponed[ticket.job] = Clock.monotonic() + retry_delay }
+}
+
+fn Session.refuse_dropped_job(edit self) {
+  cause = @store.take_shortage() else return
+  running = @running.take() else panic("`start` began the move")
+  @refuse_job(running.ticket, "no room to {running.title}: {cause.unquoted()}")
+}
+
 fn Session.confirm(edit self) {
   @store.commit()
+  @refuse_dropped_job()
   if not @replies.is_empty() { io.write_stdout(@replies) }
   @replies.clear()
 }

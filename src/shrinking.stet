@@ -1,9 +1,9 @@
 // Giving a file's free pages back to the disk, by moving the pages at its end down into them.
 part of tree
 
-// Moves at most `budget` pages, and returns true once there's no more to gain. It takes no new
-// room on the disk. Commit before each step.
-pub fn Tree.shrink_step(edit self, budget: Size) -> Bool {
+// Moves at most `budget` pages, and returns true once there's no more to gain, or the file has only
+// `floor` pages. It takes no new room on the disk. Commit before each step.
+pub fn Tree.shrink_step(edit self, budget: Size, floor: Size = 0) -> Bool {
   require budget > 0
 
   if not @trimmed.is_empty() {
@@ -18,7 +18,9 @@ pub fn Tree.shrink_step(edit self, budget: Size) -> Bool {
   var ceiling = top, moved = 0
 
   // A page moves along with its ancestors, and they all need free pages under the ceiling.
-  while moved < budget and ceiling - @summary().pages > (moved + 1) * @height() {
+  while moved < budget
+      and ceiling > floor
+      and ceiling - @summary().pages > (moved + 1) * @height() {
     ceiling -= 1
     if @pages.is_free(ceiling) { continue }
 

@@ -2,6 +2,7 @@
 // can free any, and this lets it do so when the disk is already full.
 import io
 import ./catalog { catalog_path }
+import ./page_file { is_lack_of_room }
 
 // This is enough for the pages along a cut, and a new catalog.
 const spare_size = 256 * 1024
@@ -19,7 +20,9 @@ pub fn reserve(store: Path) {
 
     missing = spare_size - file.size()
     if missing > 0 { file.add(List.filled(missing, u8(0))) }
-  } catch io.Error { reason: :full, .. } {}
+  } catch e {
+    if not is_lack_of_room(e) { fail e }
+  }
 }
 
 pub fn release(store: Path) { io.remove(path(store), durable: false) }

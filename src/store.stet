@@ -1,7 +1,7 @@
 // The engine: a folder of page trees that act as one sorted map.
 //
 // Edits are durable once `commit` returns. After a failure, drop the Store and open it again.
-part moving
+part moving, room
 
 import io
 import ./catalog { Catalog, FileEntry, catalog_path, first_file }
@@ -10,7 +10,7 @@ import ./mirror { Mirror }
 import ./ownership { FileNumber }
 import ./pace { Pace }
 import ./page { PageSize, max_key_size }
-import ./page_file { Damaged, PageFile }
+import ./page_file { Damaged, PageFile, is_lack_of_room }
 import ./place
 import ./spare
 import ./tree { Tree }
@@ -28,6 +28,8 @@ pub type Store {
   trees: Map<FileNumber, Tree> = Map(),
   has_changes: Bool = false,
   move: Move? = none,
+  shortage: io.Error? = none,        // why a move was dropped, until the caller asks
+  stalled: Set<FileNumber> = Set(),  // files that lacked the room to shrink
 }
 
 pub fn Store.create(folder: Path, page_size: PageSize) {
@@ -85,7 +87,11 @@ fn Store.take_turn(folder: Path, access: Access) -> Store {
 }
 
 fn Store.prepare_to_edit(edit self) {
-  @record_place()
+  // If there's no room to save the place now, the next commit does.
+  @record_place() catch e {
+    if not is_lack_of_room(e) { fail e }
+  }
+
   spare.reserve(@folder)
   @remove_unowned_files()
 
@@ -98,12 +104,12 @@ fn Store.record_place(edit self) {
   if @catalog.place == here { return }
 
   @catalog.place = here
-  @commit_with_spare_room()
+  @save_catalog()
 }
 
 fn Store.remove_unowned_files(edit self) {
   for file in @catalog.files.keys() {
-    if @catalog.ownership.ranges.any(range => range.file == file) { continue }
+    if @catalog.is_owner(file) { continue }
 
     // A broken disk that holds no stock mustn't stop the store. The next run tries again.
     is_gone = @remove_file(file) catch e {
@@ -127,7 +133,9 @@ fn Store.remove_file(self, file: FileNumber) -> Bool {
 
 fn Store.forget_file(edit self, file: FileNumber) {
   @catalog.files.swap_remove(file)
-  @commit_with_spare_room()
+  @save_catalog() catch e {
+    if not is_lack_of_room(e) { fail e }
+  }
 }
 
 fn Store.tree(edit self, file: FileNumber) -> edit Tree fails io.Error | Damaged {
@@ -203,6 +211,17 @@ fn Store.commit_with_spare_room(edit self) {
   spare.release(@folder)
   @has_changes = true
   @commit()
+  spare.reserve(@folder)
+}
+
+// Saves a change that's only to the catalog. No tree is harmed if this fails.
+fn Store.save_catalog(self) {
+  spare.release(@folder)
+  @catalog.save(@folder) catch e {
+    spare.reserve(@folder)
+    fail e
+  }
+
   spare.reserve(@folder)
 }
 

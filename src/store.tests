@@ -609,11 +609,53 @@ test "a join that fills the disk doesn't leave it full" {
   var store = split_store(200, [120])
   Fs.free_bytes = 12 * 1024
   store.start_join("a")
-  expect store.finish_work() fails io.Error { reason: :full, .. }
+  store.finish_work()
+  expect store.take_shortage()?.reason == :full and Fs.free_bytes == 12 * 1024
+
+  var next = if each(true, false) { store } else { reopened(store) }
+  next.set(sample_key(199), 0)
+  expect next.commit() succeeds
+}
+
+test "a join that's stopped with the disk full doesn't leave it full" {
+  var store = split_store(200, [120])
+  store.start_join("a")
+  store.step(20)
+  Fs.free_bytes = 0
 
   var next = reopened(store)
   next.set(sample_key(199), 0)
   expect next.commit() succeeds
+}
+
+test "a dropped join leaves its target the free pages that it had" {
+  var store = split_store(200, [120])
+  for number in 0..20 { store.set(sample_key(number), number) }
+  store.start_join("a")
+  size_before = io.read("store/0001.pages").size
+  Fs.free_bytes = 0
+  store.finish_work()
+  expect store.take_shortage() is not none and io.read("store/0001.pages").size == size_before
+  expect not reopened(store).has_work()
+}
+
+test "a file that lacks the room to shrink stops no edit, and is shrunk by a later run" {
+  var store = store_of(0, 90)
+  for number in 0..20 { store.set(sample_key(number), number) }
+  store.start_split(sample_key(85))
+  while store.step(5) is none {}
+  Fs.max_file_size = 10 * 1024
+
+  var next = if each(true, false) { store } else { reopened(store) }
+  next.finish_work()
+  next.set(sample_key(89), 89)
+  expect checked_items(edit next) == model_of(0, 90).sorted() and next.take_shortage() is none
+  expect next.unused_pages(first_file) > next.tree(first_file).height()
+
+  Fs.max_file_size = 1 << 30
+  var last = reopened(next)
+  last.finish_work()
+  expect last.unused_pages(first_file) <= last.tree(first_file).height()
 }
 
 test "a split or a join doesn't change who may read and write a store's files" {
