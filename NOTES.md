@@ -7,6 +7,8 @@
 - **Do reads count as traffic?** Here only edits do, so that reading never writes.
 - **Should every disk have a spare?** Only the store's own does. If another disk is full, and a file
   on it has no free pages, then splitting that file fails at the switch until a little room is made.
+- **Should a job leave room for the sales after it?** One that only just fits is finished, and the
+  next edit may then find no room and end the run. A margin would refuse some jobs that fit.
 - **Should a store be able to feed itself?** `list shop | … | run shop` waits forever, since each
   needs the lock. `run` could instead hold its input in memory until it has the lock.
 - **Should an older catalog be detected?** If it's restored by itself and its pages are still whole,
@@ -54,8 +56,9 @@
 - Neighbors are joined automatically if they're in one folder, and together have at most half of
   `--max-size` and at most `--quiet-traffic`. That includes files that were split by hand.
 - Sizes count the pages in use. A file reuses its free pages, but only a split or a join packs it.
-- The file `spare` holds 256 KB, so that `split --to` works when the store's own disk is full. An
-  edit that finds a disk full ends the run.
+- The file `spare` holds 256 KB, so that `split --to` works when the store's own disk is full.
+- If an edit lacks room after a job's switch, the shrinking is finished at once and the edit is tried
+  again. A finished job isn't undone.
 - `init` refuses a folder that has a `catalog`, a `spare` or a `0001.pages` that isn't empty.
 - A store also learns its place at `init`. For a copied or moved store, a link counts as leading
   outside if it can't be followed, and so does one at a single file, the catalog or a spare.

@@ -14,7 +14,7 @@ import ./tree { Tree }
 // The claims on these functions would be of no use if there were ways around them.
 claim never uses io.File.write_at except [PageFile.write, PageFile.sync]
 claim never uses io.File.resize except [PageFile.truncate]
-claim never uses PageFile.finish_commit except [Store.commit]
+claim never uses PageFile.finish_commit except [Store.write_changes]
 claim never uses PageFile.reclaim except [Tree.open_to_edit]
 claim never uses PageFile.read_bytes except [PageFile.load, Tree.shrink_step]
 claim never uses Store.set except [session.Session.change_item]

@@ -619,7 +619,7 @@ test "a join that meets a file size limit is refused, and the sale after it is m
 fn leave_room(bytes: Int) { main_host().edit_disk(disk => disk.free_bytes = bytes) }
 fn room_left() -> Int { main_host().edit_disk(disk => disk.free_bytes) }
 
-test "however little room a job has, each sale that fits without it is made once" with scenarios {
+test "however little room a job has, its lack stops, loses and repeats no sale" with scenarios {
   sim.set_max_delay(0ms)  // Each batch is whole, so that the sales alone always need the same room.
   with_store(() => {
     add_stock(1500)
@@ -637,14 +637,23 @@ test "however little room a job has, each sale that fits without it is made once
 
     room_before = room_left()
     sold = List.filled_by(16, index => index * 677 % 1500)
-    input = lines([job] + sold.map(number => "sell {sku(number)} 1"))
-    run = run_command("run s --batch 2 --step {each(4, 100)}", input: input)
+    sales = sold.map(number => "sell {sku(number)} 1")
+    run = run_command("run s --batch 2 --step {each(4, 100)}", input: lines([job] + sales))
 
-    expect run.stdout.lines().filter(reply => not reply.starts_with("1: ")).join("\n")
-      == List.filled_by(16, index => "{index + 2}: ok {sku(sold[index])} 99").join("\n")
+    replies = run.stdout.lines().filter(reply => not reply.starts_with("1: "))
+    made = sold[..replies.size]
+    expect replies.join("\n")
+      == List.filled_by(made.size, index => "{index + 2}: ok {sku(made[index])} 99").join("\n")
     expect run_command("list s").stdout
-      == lines(List.filled_by(1500, number => "{sku(number)} {100 - Int(sold.has(number))}"))
+      == lines(List.filled_by(1500, number => "{sku(number)} {100 - Int(made.has(number))}"))
     expect run_command("check s").exit_code == 0 and page_files().size == current_layout().size
+
+    // A job that just fits may leave too little for a sale, which then fails in any run.
+    if made.size < sold.size {
+      expect run.stdout.contains("1: ok ") and run.exit_code == 2
+      expect is_failure(run_command("run s --batch 2", input: lines(sales[made.size..])), "s/")
+      return
+    }
 
     is_refused = run.stdout.contains("1: refused: ")
     expect run.exit_code == Int(is_refused) and (current_layout() == before) == is_refused
@@ -701,5 +710,16 @@ test "an automatic job that failed is tried again after ten minutes, whatever th
     expect process.stdout().contains("auto: ok split")
     process.close_input()
     expect process.wait_for_exit(5s) == 1
+  })
+}
+
+test "an edit that has no room even without the job ends the run, and isn't made" with scenarios {
+  with_store(() => {
+    add_stock(2000)
+    leave_room(1024)
+    run = run_command("run s", input: "split\nsell sku-0001 1\nsell sku-1999 1\n")
+    expect run.exit_code == 2 and run.stderr.contains("the disk is full")
+    expect not run.stdout.contains("ok") and run_command("get s sku-0001").stdout == "100\n"
+    expect page_files().size == 1
   })
 }

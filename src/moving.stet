@@ -211,7 +211,7 @@ fn Store.has_switched(self) -> Bool {
 
 fn Store.shrink_step(edit self, file: FileNumber, budget: Size, floor: Size = 0) {
   {
-    is_done = @tree(file).shrink_step(budget, floor)
+    is_done = @tree_beside_others(file).shrink_step(budget, floor)
     @catalog.entry(file).needs_shrinking = not is_done
     @commit_with_spare_room()
   } catch e {

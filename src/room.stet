@@ -42,3 +42,15 @@ fn Store.give_way(edit self, cause: io.Error) {
 
   while @file_to_shrink() is some(file) { @shrink_step(file, urgent_budget) }
 }
+
+// Commits edits that were rolled back.
+fn Store.redo(edit self, edits: [Assignment]) {
+  period = @catalog.period.number
+  for assigned in edits {
+    file = @catalog.ownership.owner(assigned.key)
+    @tree_beside_others(file).set(assigned.key, assigned.value, period)
+  }
+
+  @has_changes = true
+  @write_changes()
+}

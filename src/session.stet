@@ -113,7 +113,10 @@ fn Session.answer(edit self, request: Request) {
     :change(key, change) => @change_item(key, change)
     :get(key) => @reply_with_item(key, @store.get(key))
     :job(job) => @queue.push_back(Ticket { label: "{@line_number}", job })
-    :wait => @replies.add("{@line_number}: ok\n")
+    :wait => {
+      @refuse_dropped_job()
+      @replies.add("{@line_number}: ok\n")
+    }
     :ranges => {
       @store.commit()
       @replies.add("{@line_number}: ok\n")

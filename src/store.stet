@@ -20,6 +20,9 @@ const max_open_files = 128
 
 pub type Access = reading | editing
 
+// An edit's outcome, which is the same however often it's applied.
+data Assignment { key: List<u8>, value: Int? }
+
 pub type Store {
   folder: Path,
   access: Access,
@@ -27,6 +30,7 @@ pub type Store {
   pub readonly catalog: Catalog,  // Its roots are those of the last commit.
   trees: Map<FileNumber, Tree> = Map(),
   has_changes: Bool = false,
+  uncommitted: List<Assignment> = [],
   move: Move? = none,
   shortage: io.Error? = none,        // why a move was dropped, until the caller asks
   stalled: Set<FileNumber> = Set(),  // files that lacked the room to shrink
@@ -139,11 +143,13 @@ fn Store.forget_file(edit self, file: FileNumber) {
 }
 
 fn Store.tree(edit self, file: FileNumber) -> edit Tree fails io.Error | Damaged {
-  if not @trees.has(file) {
-    if @trees.size >= max_open_files { @close_idle_trees() }
-    @trees[file] = @open_tree(file)
-  }
+  if @trees.size >= max_open_files and not @trees.has(file) { @close_idle_trees() }
+  @tree_beside_others(file)
+}
 
+// Like `tree`, but it closes no others. That takes a commit, and one may be under way.
+fn Store.tree_beside_others(edit self, file: FileNumber) -> edit Tree fails io.Error | Damaged {
+  if not @trees.has(file) { @trees[file] = @open_tree(file) }
   @trees.get(file) else panic("the tree is open")
 }
 
@@ -172,8 +178,10 @@ pub fn Store.get(edit self, key: [u8]) -> Int? { @tree(@catalog.ownership.owner(
 pub fn Store.set(edit self, key: [u8], value: Int?) {
   require @access is :editing, key.size <= max_key_size, @admits_edit(key)
 
-  // So the next commit isn't skipped.
-  claim if succeeds { @has_changes }
+  // So the next commit isn't skipped, and can make this edit again.
+  claim if succeeds {
+    @has_changes and @uncommitted.last() == Assignment { key, value }
+  }
 
   file = @catalog.ownership.owner(key)
   period = @catalog.period.number
@@ -183,13 +191,29 @@ pub fn Store.set(edit self, key: [u8], value: Int?) {
     @tree(file).set(key, value, period)
   }
 
+  @uncommitted.push(Assignment { key, value })
   @has_changes = true
 }
 
 // Lets traffic fade. Call it now and then while the store stays open.
 pub fn Store.advance_to(edit self, now: Moment) { @catalog.period.advance_to(now) }
 
+// If the edits lack room, any split or join gives way to them.
 pub fn Store.commit(edit self) {
+  claim if succeeds and old @has_changes { io.save returned _ }
+
+  edits = @uncommitted.take()
+  @write_changes() catch io.Error(cause) {
+    @stalled.clear()
+    if not is_lack_of_room(cause) or not @has_work() { fail cause }
+
+    @roll_back()
+    @give_way(cause)
+    @redo(edits)
+  }
+}
+
+fn Store.write_changes(edit self) {
   // The last commit's pages aren't freed until the new catalog is saved.
   claim before PageFile.finish_commit(_) { io.save returned _ }
   claim if succeeds and old @has_changes { io.save returned _ }
@@ -210,7 +234,7 @@ pub fn Store.commit(edit self) {
 fn Store.commit_with_spare_room(edit self) {
   spare.release(@folder)
   @has_changes = true
-  @commit()
+  @write_changes()
   spare.reserve(@folder)
 }
 

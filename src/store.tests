@@ -620,7 +620,7 @@ test "a join that fills the disk doesn't leave it full" {
 test "a join that's stopped with the disk full doesn't leave it full" {
   var store = split_store(200, [120])
   store.start_join("a")
-  store.step(20)
+  expect store.step(12) is none
   Fs.free_bytes = 0
 
   var next = reopened(store)
@@ -795,4 +795,44 @@ test "readers don't wait for each other, and write nothing" {
   expect checked_items(edit first) == model_of(0, 9).sorted()
   expect checked_items(edit second) == model_of(0, 9).sorted()
   expect Disk.changes_tried == changes_before
+}
+
+test "a job gives way to edits that meet the disk which it has filled" {
+  var (store, _) = moving_store(each(Direction.all), 400)
+  var model = model_of(0, 400)
+  counts = store.item_counts()
+  expect store.step(30) is none
+  Fs.free_bytes = 0
+  for (number, value) in [(0, some(7)), (399, none), (0, some(8)), (400, some(1))] {
+    store.set(sample_key(number), value)
+    model.set(sample_key(number), value)
+  }
+
+  store.commit()
+  expect store.take_shortage()?.reason == :full and not store.has_work()
+  expect store.item_counts() == counts and page_files().size == counts.size
+  _ = take store
+  Disk.restart(0)
+  expect items_after_opening() == model.sorted()
+}
+
+test "a power cut while a job gives way loses no confirmed edit, and leaves each key one owner" {
+  kind = each(Kind.all)
+  var store = split_store(24, if kind is :split { [] } else { [each(6, 15)] })
+  if kind is :split { store.start_split(sample_key(9)) } else { store.start_join("a") }
+  expect store.step(1) is none
+  changes = each(0..=90)
+  has_finished = survives_power_cut(changes, (edit history) => {
+    for number in [0, 23] {
+      store.set(sample_key(number), -1)
+      history.attempted.set(sample_key(number), -1)
+      if number == 23 { Disk.write_at.answer_next(:failed(:full)) }
+      store.commit()
+      history.confirmed = history.attempted
+    }
+
+    expect store.take_shortage() is not none
+  })
+
+  expect has_finished or changes < 90
 }
