@@ -723,3 +723,41 @@ test "an edit that has no room even without the job ends the run, and isn't made
     expect page_files().size == 1
   })
 }
+
+test "a split that can't make its file is refused, and the run goes on" with scenarios {
+  with_annex(() => {
+    process = start_command("STOCK_DISKS=big run s --to annex")
+    wait(1s)
+    match each(none, 0o555, 0) {
+      some(mode) => file_details.chmod("big", mode)
+      none => io.remove("big")
+    }
+
+    process.type_text("split\nwait\nsell sku-0001 1\n")
+    process.close_input()
+    expect process.wait_for_exit(1m) == 1
+    expect process.stdout().starts_with("1: refused: can't make the new file: s/annex/0002-")
+    expect process.stdout().ends_with("\n2: ok\n3: ok sku-0001 99\n")
+    expect Catalog.load("s").files.size == 1
+  })
+}
+
+test "a job is refused even if there's no room for a catalog" with scenarios {
+  with_store(() => {
+    add_stock(100)
+    expect run_command("split s").exit_code == 0
+    if each(true, false) { Catalog { ..Catalog.load("s"), place: none }.save("s") }
+    limit_file_size(0)
+    run = run_command("run s", input: "split\njoin a\nwait\nget sku-0001\n")
+    expect run.exit_code == 1 and run.stdout.count("s/catalog: it's too large\n") == 2
+    expect run.stdout.ends_with("3: ok\n4: ok sku-0001 100\n") and page_files().size == 2
+  })
+}
+
+test "a split of a file that's missing or damaged exits with 2" with scenarios {
+  with_annex(() => {
+    expect run_linked("split s --to annex").exit_code == 0
+    if each(true, false) { io.rename("big", "away") } else { write_file(page_files()[0], "junk") }
+    expect is_failure(run_linked("split s --at sku-0090"), "s/annex/0002-")
+  })
+}

@@ -21,6 +21,9 @@ pub table Obstacle | message: Str {
   only_file        | "the store has only one file"
 }
 
+// A split couldn't make its new file. The store is as it was, and can still be used.
+pub data NoNewFile { cause: io.Error }
+
 pub fn Store.has_work(self) -> Bool { @move is not none or @file_to_shrink() is not none }
 
 fn Store.file_to_shrink(self) -> FileNumber? {
@@ -56,6 +59,7 @@ pub fn Store.start_split(edit self, cut: [u8], folder: Str? = none) -> ignorable
 
   @commit()
   source = @catalog.ownership.owner(cut)
+  _ = @tree(source).root  // If the source is out of reach, that's more than a refusal.
   destination: Text? = if folder is some(name) { name } else { @catalog.entry(source).folder }
   plan = Plan { kind: :split, source, target: @create_file(source, destination), boundary: cut }
   @start(plan, Mirror(cut))
@@ -105,18 +109,28 @@ fn Store.create_file(edit self, source: FileNumber, folder: Str?) -> FileNumber 
   // A file that isn't listed isn't ours, so it mustn't be listed and later removed.
   entry = FileEntry(folder)
   var file = 1 + (@catalog.files.keys().max() else panic("a store has a file"))
-  while io.exists(entry.path(@folder, file)) { file += 1 }
-
-  @catalog.files[file] = entry
-  @commit_with_spare_room()
-
-  path = @catalog.path(@folder, file)
-  _ = io.create_new(path, replacing: @catalog.path(@folder, source)) catch e {
-    @forget_file(file)  // Nothing was made, so later runs needn't look for it.
-    fail e
+  while (io.exists(entry.path(@folder, file)) catch cause { fail NoNewFile { cause } }) {
+    file += 1
   }
 
-  io.sync_parent(path)
+  @catalog.files[file] = entry
+  @save_catalog() catch cause {
+    if not is_lack_of_room(cause) { fail cause }
+    @forget_file(file)
+    fail NoNewFile { cause }
+  }
+
+  path = @catalog.path(@folder, file)
+  _ = io.create_new(path, replacing: @catalog.path(@folder, source)) catch cause {
+    @forget_file(file)  // Nothing was made, so later runs needn't look for it.
+    fail NoNewFile { cause }
+  }
+
+  io.sync_parent(path) catch cause {
+    @remove_unowned_files()
+    fail NoNewFile { cause }
+  }
+
   file
 }
 

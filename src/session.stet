@@ -3,10 +3,11 @@
 import io
 import ./input { Input }
 import ./options { Options }
+import ./page_file { Damaged }
 import ./report
 import ./requests { Job, Request }
 import ./stock { Edit, Sku }
-import ./store { Obstacle, Plan, Store }
+import ./store { NoNewFile, Obstacle, Plan, Store }
 import ./traffic { half_life }
 
 // A label begins each reply. It's the number of the line that asked, or "auto".
@@ -175,8 +176,15 @@ fn Session.release_due_jobs(edit self) {
 }
 
 fn Session.start(edit self, ticket: Ticket) {
-  plan = @start_move(ticket.job) catch Obstacle(obstacle) {
-    return @refuse_job(ticket, obstacle.message)
+  plan = @start_move(ticket.job) catch e {
+    reason = match e {
+      Obstacle(obstacle) => copy obstacle.message
+      NoNewFile(failure) => "can't make the new file: {failure.cause.unquoted()}"
+      io.Error(failure) => fail failure
+      Damaged(damage) => fail damage
+    }
+
+    return @refuse_job(ticket, reason)
   }
 
   title = report.plan(@store.catalog, plan)

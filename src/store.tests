@@ -763,7 +763,10 @@ test "wherever a move is killed, and however its disk is missing, no file stays 
 
 test "splits that can't make their file don't pile up in the catalog" {
   var store = store_of(0, 9)
-  expect store.start_split(sample_key(4), "nowhere") fails io.Error { reason: :missing, .. }
+  expect store.start_split(sample_key(4), "nowhere") fails NoNewFile {
+    cause: io.Error { reason: :missing, .. },
+  }
+
   expect reopened(store).catalog.files.keys() == [first_file]
 }
 
