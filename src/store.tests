@@ -839,3 +839,36 @@ test "a power cut while a job gives way loses no confirmed edit, and leaves each
 
   expect has_finished or changes < 90
 }
+
+fn spares_in(folder: Str?) -> List<Text> {
+  prefix = if folder is some(name) { "store/{name}/spare" } else { "store/spare" }
+  Fs.files.keys().filter(path => path.starts_with(prefix))
+}
+
+// Splits to the folder "third" while the source's disk is full. The fake has one count of free
+// bytes, so each step is given room for a catalog and a copied page, and none from other folders.
+fn Store.split_off_full_disk(edit self, cut: Str) {
+  source = @catalog.ownership.owner(cut)
+  beside = spares_in(@catalog.entry(source).folder)
+  io.make_folders("store/third")
+  @start_split(cut, "third")
+  while @has_work() {
+    for path in Fs.files.keys() {
+      if path.contains("spare") and not beside.has(path) { Fs.write_file(path, []) }
+    }
+
+    Fs.free_bytes = if @move is none { 1000 } else { 2024 }
+    @step(1)
+  }
+
+  expect @take_shortage() is none
+  expect @unused_pages(source) <= @tree(source).height()
+}
+
+test "a packed file on another full disk can be split" {
+  io.make_folders("store/annex")
+  var store = split_store(60, [10], "annex")
+  store.split_off_full_disk(sample_key(30))
+  expect store.item_counts() == [10, 20, 30]
+  expect checked_items(edit store) == model_of(0, 60).sorted()
+}
