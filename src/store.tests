@@ -872,3 +872,27 @@ test "a packed file on another full disk can be split" {
   expect store.item_counts() == [10, 20, 30]
   expect checked_items(edit store) == model_of(0, 60).sorted()
 }
+
+test "however a file came to its folder, it can be split once that disk is full" (seed: u32) {
+  var rng = random.new(seed), store = store_of(0, 60)
+  folders: List<Text?> = [none, "annex", "shed"]
+  for name in ["annex", "shed"] { io.make_folders("store/{name}") }
+  for _ in 0..6 {
+    key = sample_key(10 + 10 * rng.below(5))
+    {
+      if rng.below(3) == 0 {
+        store.start_join(key)
+      } else {
+        store.start_split(key, folders[rng.below(3)])
+      }
+    } catch Obstacle(_) {
+      continue
+    }
+
+    if rng.below(4) == 0 { store = reopened(store) }
+    store.finish_work()
+  }
+
+  store.split_off_full_disk(sample_key(5 + 10 * rng.below(6)))
+  expect checked_items(edit store) == model_of(0, 60).sorted()
+}
