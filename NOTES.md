@@ -5,8 +5,6 @@
   disk, which is mounted or linked as a folder of the store. One process drives all the files.
 - **What is a stock record?** Here it's a key and a whole quantity that's never negative.
 - **Do reads count as traffic?** Here only edits do, so that reading never writes.
-- **Should every disk have a spare?** Only the store's own does. If another disk is full, and a file
-  on it has no free pages, then splitting that file fails at the switch until a little room is made.
 - **Should a job leave room for the sales after it?** One that only just fits is finished, and the
   next edit may then find no room and end the run. A margin would refuse some jobs that fit.
 - **Should a store be able to feed itself?** `list shop | … | run shop` waits forever, since each
@@ -56,7 +54,10 @@
 - Neighbors are joined automatically if they're in one folder, and together have at most half of
   `--max-size` and at most `--quiet-traffic`. That includes files that were split by hand.
 - Sizes count the pages in use. A file reuses its free pages, but only a split or a join packs it.
-- The file `spare` holds 256 KB, so that `split --to` works when the store's own disk is full.
+- The file `spare` holds 256 KB, so that `split --to` works when the store's own disk is full. Each
+  other folder with a file of the store's has such a spare too, which a split to it makes before it
+  copies. A folder that an earlier version used gets one at the next editing command, if it has room.
+  Edits never use a spare.
 - If an edit lacks room after a job's switch, the shrinking is finished at once and the edit is tried
   again. A finished job isn't undone.
 - `init` refuses a folder that has a `catalog`, a `spare` or a `0001.pages` that isn't empty.

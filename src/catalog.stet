@@ -20,8 +20,10 @@ pub data FileEntry {
 // The store's own folder is locked, so only a file in another one needs a tag.
 pub fn FileEntry.new(folder: Str?) -> FileEntry {
   name = folder else return FileEntry {}
-  FileEntry { folder: name, tag: u32(Random.below(1 << 32)) }
+  FileEntry { folder: name, tag: new_tag() }
 }
+
+pub fn new_tag() -> u32 { u32(Random.below(1 << 32)) }
 
 pub data Catalog {
   page_size: PageSize,
@@ -34,6 +36,9 @@ pub data Catalog {
 
   // The full path of the folder in which the store was last edited. Earlier versions kept none.
   place: Text? = none,
+
+  // The tag of the spare in each other folder. It's listed before it's made, as a file is.
+  spares: Map<Text, u32> = Map(),
 }
 
 Catalog is Bytes { is_saved = true }
@@ -51,6 +56,12 @@ pub fn Catalog.new(page_size: PageSize, now: Moment) -> Catalog {
 
 pub fn Catalog.entry(self, file: FileNumber) -> edit FileEntry {
   @files.get(file) else panic("every file in use is listed")
+}
+
+// A folder's spare is forgotten along with its last file.
+pub fn Catalog.forget(edit self, file: FileNumber) {
+  folder = @files.swap_remove(file)?.folder else return
+  if @files.all((_, entry) => entry.folder != folder) { @spares.swap_remove(folder) }
 }
 
 pub fn Catalog.is_owner(self, file: FileNumber) -> Bool {

@@ -761,3 +761,15 @@ test "a split of a file that's missing or damaged exits with 2" with scenarios {
     expect is_failure(run_linked("split s --at sku-0090"), "s/annex/0002-")
   })
 }
+
+test "a store and its copy each have their own spare on a disk that they share" with scenarios {
+  with_annex(() => {
+    expect run_linked("run s --to annex", "split at sku-0090\njoin a\n").exit_code == 0
+    copy_folder("s", "t")
+    expect run_linked("split s --at sku-0090 --to annex").exit_code == 0
+    before = files_outside("t")
+    expect run_linked("split t --at sku-0090 --to annex").exit_code == 0
+    expect io.list_names("big").size == 4
+    expect run_linked("join t a").exit_code == 0 and files_outside("t") == before
+  })
+}

@@ -62,6 +62,7 @@ pub fn Store.start_split(edit self, cut: [u8], folder: Str? = none) -> ignorable
   _ = @tree(source).root  // If the source is out of reach, that's more than a refusal.
   destination: Text? = if folder is some(name) { name } else { @catalog.entry(source).folder }
   plan = Plan { kind: :split, source, target: @create_file(source, destination), boundary: cut }
+  @reserve_spare_beside(plan.target)
   @start(plan, Mirror(cut))
   plan
 }
@@ -183,6 +184,7 @@ pub fn Store.step(edit self, budget: Size) -> ignorable Switch? {
 
   move = @move.take() else panic("a move is under way")
   @remove_unowned_files()
+  @reserve_spares()
   Switch { copied: move.pace.copied, outdated: move.mirror.outdated }
 }
 
@@ -205,6 +207,11 @@ fn Store.switch_owner(edit self, plan: Plan) {
       // allow(slow-guard): it's one pass over the ranges for each split.
       @catalog.ownership.split(plan.boundary, plan.target)
       @catalog.entry(plan.source).needs_shrinking = true
+
+      // If the spare can't be removed, the trimmed pages may still fit.
+      if @spare_beside(plan.source) is some(path) {
+        spare.release(path) catch _ {}
+      }
     }
     :join => {
       @catalog.ownership.join(@catalog.ownership.index_of(plan.boundary) - 1, plan.target)
@@ -228,6 +235,7 @@ fn Store.shrink_step(edit self, file: FileNumber, budget: Size, floor: Size = 0)
     is_done = @tree_beside_others(file).shrink_step(budget, floor)
     @catalog.entry(file).needs_shrinking = not is_done
     @commit_with_spare_room()
+    if is_done { @reserve_spare_beside(file) }  // The switch may have used some of it.
   } catch e {
     match e {
       Damaged(damage) => {

@@ -27,7 +27,9 @@ fn has_file_outside(store: Path, catalog: Catalog) -> Bool {
     if leads_outside(store, entry.path(store, file)) { return true }
   }
 
-  leads_outside(store, catalog_path(store)) or leads_outside(store, spare.path(store))
+  leads_outside(store, catalog_path(store))
+    or leads_outside(store, spare.path(store))
+    or catalog.spares.any((folder, tag) => leads_outside(store, spare.path_in(store, folder, tag)))
 }
 
 // A link counts even if it can't be followed now, since its disk may be mounted or allowed later.

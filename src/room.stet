@@ -1,5 +1,5 @@
-// Carrying on when a split or a join lacks room. A write that fails leaves its tree half changed,
-// so the store goes back to its last commit, as it would after a crash.
+// Keeping room for splits, and carrying on when a split or a join lacks it. A write that fails
+// leaves its tree half changed, so the store goes back to its last commit, as after a crash.
 part of store
 
 // How many pages are moved for each commit, when room is given back at once.
@@ -25,7 +25,7 @@ fn Store.roll_back(edit self) {
   }
 
   @remove_unowned_files()
-  spare.reserve(@folder)
+  @reserve_spares()
 }
 
 // Drops any move, and gives back all the room that jobs have taken. Call `roll_back` first.
@@ -53,4 +53,56 @@ fn Store.redo(edit self, edits: [Assignment]) {
 
   @has_changes = true
   @write_changes()
+}
+
+fn Store.reserve_own_spare(self) { spare.reserve(@folder, spare.path(@folder)) }
+
+fn Store.reserve_spares(edit self) {
+  @reserve_own_spare()
+  for range in copy @catalog.ownership.ranges { @reserve_spare_beside(range.file) }
+}
+
+// The spare of a file that's in another folder.
+fn Store.spare_beside(self, file: FileNumber) -> Path? {
+  folder = try @catalog.entry(file).folder
+  spare.path_in(@folder, folder, try @catalog.spares.get(folder))
+}
+
+// A disk that's out of reach or broken mustn't stop edits to the others.
+fn Store.reserve_spare_beside(edit self, file: FileNumber) {
+  folder = @catalog.entry(file).folder else return
+  is_mounted = io.exists(@catalog.path(@folder, file)) catch _ { false }
+  if not is_mounted { return }
+
+  {
+    path = @spare_beside(file) else @list_spare(folder)
+    if spare.is_whole(path) { return }
+
+    // The disk may fill before the next run, so the room has to outlast a power cut.
+    spare.reserve(@folder, path)
+    io.sync(path)
+    io.sync_parent(path)
+  } catch e {
+    if not is_lack_of_room(e) { Log.line("couldn't set room aside for a split: {e}") }
+  }
+}
+
+fn Store.list_spare(edit self, folder: Str) -> Path {
+  tag = new_tag()
+  @catalog.spares[folder] = tag
+  @save_catalog() catch e {
+    @catalog.spares.swap_remove(folder)
+    fail e
+  }
+
+  spare.path_in(@folder, folder, tag)
+}
+
+// Removes the spare beside a file that's leaving, unless another file stays in that folder.
+fn Store.remove_unneeded_spare(self, leaving: FileNumber) {
+  path = @spare_beside(leaving) else return
+  folder = @catalog.entry(leaving).folder
+  if @catalog.ownership.ranges.all(range => @catalog.entry(range.file).folder != folder) {
+    io.remove(path)
+  }
 }

@@ -1,5 +1,6 @@
-// A file that only holds room on the store's disk. A split has to write a few pages there before it
-// can free any, and this lets it do so when the disk is already full.
+// A file that only holds room on a disk. A split has to write a few pages to its old file before it
+// can free any, and this lets it do so when that disk is already full. A store has a spare in its
+// own folder, and in each other one where it has a file.
 import io
 import ./catalog { catalog_path }
 import ./page_file { is_lack_of_room }
@@ -9,13 +10,20 @@ const spare_size = 256 * 1024
 
 pub fn path(store: Path) -> Path { "{store}/spare" }
 
+pub fn path_in(store: Path, folder: Str, tag: u32) -> Path {
+  name = "spare-{tag.hex(8)}"
+  "{store}/{folder}/{name}"
+}
+
+pub fn is_whole(spare: Path) -> Bool { io.stat(spare)?.size == spare_size }
+
 // Holds as much of the room as the disk has. Whoever may write the catalog may write this too.
-pub fn reserve(store: Path) {
+pub fn reserve(store: Path, spare: Path) {
   {
-    file = if io.exists(path(store)) {
-      io.open_to_write(path(store), create: false)
+    file = if io.exists(spare) {
+      io.open_to_write(spare, create: false)
     } else {
-      io.create_new(path(store), replacing: catalog_path(store))
+      io.create_new(spare, replacing: catalog_path(store))
     }
 
     missing = spare_size - file.size()
@@ -25,4 +33,4 @@ pub fn reserve(store: Path) {
   }
 }
 
-pub fn release(store: Path) { io.remove(path(store), durable: false) }
+pub fn release(spare: Path) { io.remove(spare, durable: false) }

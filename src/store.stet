@@ -4,7 +4,7 @@
 part moving, room
 
 import io
-import ./catalog { Catalog, FileEntry, catalog_path, first_file }
+import ./catalog { Catalog, FileEntry, catalog_path, first_file, new_tag }
 import ./divide
 import ./mirror { Mirror }
 import ./ownership { FileNumber }
@@ -96,8 +96,8 @@ fn Store.prepare_to_edit(edit self) {
     if not is_lack_of_room(e) { fail e }
   }
 
-  spare.reserve(@folder)
   @remove_unowned_files()
+  @reserve_spares()
 
   // This cuts a stopped join's copies off its target, since the first edit may need the room.
   if @has_work() { @step(1) }
@@ -128,6 +128,8 @@ fn Store.remove_unowned_files(edit self) {
 // Returns false if the file may yet turn up, on a disk that isn't mounted now. It's only safe to go
 // on looking for one with a tag, since any other name may become somebody else's.
 fn Store.remove_file(self, file: FileNumber) -> Bool {
+  @remove_unneeded_spare(file)  // Once the file is gone, nothing would show that its disk is here.
+
   path = @catalog.path(@folder, file)
   if @catalog.entry(file).tag is not none and not io.exists(path) { return false }
 
@@ -136,7 +138,7 @@ fn Store.remove_file(self, file: FileNumber) -> Bool {
 }
 
 fn Store.forget_file(edit self, file: FileNumber) {
-  @catalog.files.swap_remove(file)
+  @catalog.forget(file)
   @save_catalog() catch e {
     if not is_lack_of_room(e) { fail e }
   }
@@ -232,21 +234,21 @@ fn Store.write_changes(edit self) {
 
 // Commits a step of a split or a join, which has to get through even if the disk is full.
 fn Store.commit_with_spare_room(edit self) {
-  spare.release(@folder)
+  spare.release(spare.path(@folder))
   @has_changes = true
   @write_changes()
-  spare.reserve(@folder)
+  @reserve_own_spare()
 }
 
 // Saves a change that's only to the catalog. No tree is harmed if this fails.
 fn Store.save_catalog(self) {
-  spare.release(@folder)
+  spare.release(spare.path(@folder))
   @catalog.save(@folder) catch e {
-    spare.reserve(@folder)
+    @reserve_own_spare()
     fail e
   }
 
-  spare.reserve(@folder)
+  @reserve_own_spare()
 }
 
 // Visits the items in key order.

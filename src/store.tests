@@ -758,6 +758,7 @@ test "wherever a move is killed, and however its disk is missing, no file stays 
     var store = Store.open("store", :editing)
     owners = store.catalog.ownership.ranges.map(range => store.catalog.name(range.file))
     expect page_files() == owners.sorted() and checked_items(edit store) == model_of(0, 6).sorted()
+    expect spares_in("annex").size == owners.count(name => name.starts_with("annex/"))
   }
 }
 
@@ -895,4 +896,55 @@ test "however a file came to its folder, it can be split once that disk is full"
 
   store.split_off_full_disk(sample_key(5 + 10 * rng.below(6)))
   expect checked_items(edit store) == model_of(0, 60).sorted()
+}
+
+fn has_whole_spare_in_annex() -> Bool {
+  spares_in("annex") is [path] and Fs.files[path].size == 256 * 1024
+}
+
+test "a folder has one whole spare from when the first file comes until the last one leaves" {
+  io.make_folders("store/annex")
+  Fs.mount("store/annex")
+  var store = split_store(150, [50], "annex")
+  _ = take store
+  Disk.restart(0)
+  expect has_whole_spare_in_annex()
+
+  // This switch uses some of the spare, and shrinking gives that back.
+  store = Store.open("store", :editing)
+  io.make_folders("store/third")
+  store.start_split(sample_key(60), "third")
+  Fs.free_bytes = 1024 * store.current_move().pace.backlog
+  store.finish_work()
+  expect has_whole_spare_in_annex()
+
+  Fs.free_bytes = 1 << 30
+  store.start_split(sample_key(55))
+  for number in [50, 55] {
+    store.finish_work()
+    expect has_whole_spare_in_annex()
+    store.start_join(sample_key(number))
+  }
+
+  store.finish_work()
+  expect io.list_names("store/annex") == [] and store.catalog.spares.keys() == ["third"]
+}
+
+test "a split whose old file may not grow is dropped, and leaves the spares as they were" {
+  for name in ["annex", "third"] { io.make_folders("store/{name}") }
+  var store = split_store(1500, [10], "annex")
+  Fs.max_file_size = 260 * 1024
+  store.start_split(sample_key(1400), "third")
+  store.finish_work()
+  expect store.take_shortage()?.path == "store/{store.annex_name(2)}"
+  expect has_whole_spare_in_annex() and io.list_names("store/third") == []
+}
+
+test "a folder that an earlier version used gets its spare, once its disk is mounted" {
+  io.make_folders("store/annex")
+  Catalog { ..split_store(9, [4], "annex").catalog, spares: Map() }.save("store")
+  io.remove(system.any_path(spares_in("annex")[0]))
+  open_without_annex(leaves_folder: each(true, false))
+  expect spares_in("annex") == []
+  expect items_after_opening() == model_of(0, 9).sorted() and has_whole_spare_in_annex()
 }
