@@ -45,6 +45,17 @@ fn Store.give_way(edit self, cause: io.Error) {
 
 // Commits edits that were rolled back.
 fn Store.redo(edit self, edits: [Assignment]) {
+  // Each key is given the outcome that it had, and then the catalog is saved.
+  claim if succeeds {
+    every assigned in edits {
+      Tree.set(key: assigned.key, value: assigned.value) returned _
+    }
+  }
+
+  claim if succeeds {
+    after Tree.set returned _ { io.save returned _ }
+  }
+
   period = @catalog.period.number
   for assigned in edits {
     file = @catalog.ownership.owner(assigned.key)

@@ -204,6 +204,11 @@ pub fn Store.advance_to(edit self, now: Moment) { @catalog.period.advance_to(now
 pub fn Store.commit(edit self) {
   claim if succeeds and old @has_changes { io.save returned _ }
 
+  // Edits that were rolled back are never passed off as committed.
+  claim if succeeds {
+    after Store.roll_back returned _ { Store.redo(edits: old @uncommitted) returned _ }
+  }
+
   edits = @uncommitted.take()
   @write_changes() catch io.Error(cause) {
     @stalled.clear()
@@ -243,11 +248,7 @@ fn Store.commit_with_spare_room(edit self) {
 // Saves a change that's only to the catalog. No tree is harmed if this fails.
 fn Store.save_catalog(self) {
   spare.release(spare.path(@folder))
-  @catalog.save(@folder) catch e {
-    @reserve_own_spare()
-    fail e
-  }
-
+  @catalog.save(@folder)
   @reserve_own_spare()
 }
 
