@@ -90,7 +90,6 @@ pub fn Store.start_join(edit self, key: [u8]) -> ignorable Plan {
   @catalog.entry(target).needs_shrinking = true
   @save_catalog() catch cause {
     if not is_lack_of_room(cause) { fail cause }
-    @roll_back()
     @give_way(cause)
   }
 
@@ -176,27 +175,20 @@ pub fn Store.step(edit self, budget: Size) -> ignorable Switch? {
 
   @copy_step(budget) catch io.Error(cause) {
     if not is_lack_of_room(cause) { fail cause }
-    @roll_back()
-    if not @has_switched() { @give_way(cause) }
+    @give_way(cause)
+    none
   }
-
-  if not @has_switched() { return none }
-
-  move = @move.take() else panic("a move is under way")
-  @remove_unowned_files()
-  @reserve_spares()
-  Switch { copied: move.pace.copied, outdated: move.mirror.outdated }
 }
 
-fn Store.copy_step(edit self, budget: Size) {
+fn Store.copy_step(edit self, budget: Size) -> Switch? {
   @with_move((edit move, edit source, edit target) => {
     move.pace.record_copies(move.mirror.step(edit source, edit target, budget))
   })
 
-  if @move is some(move) and move.pace.backlog == 0 { @switch_owner(move.plan) }
+  if @move is some(move) and move.pace.backlog == 0 { @switch_owner(move.plan) } else { none }
 }
 
-fn Store.switch_owner(edit self, plan: Plan) {
+fn Store.switch_owner(edit self, plan: Plan) -> Switch {
   @with_move((edit move, edit source, edit target) => {
     move.mirror.attach(edit source, edit target)
     if plan.kind is :split { source.trim(plan.boundary) }
@@ -220,14 +212,12 @@ fn Store.switch_owner(edit self, plan: Plan) {
   }
 
   @commit_with_spare_room()
-}
 
-fn Store.has_switched(self) -> Bool {
-  move = @move else return false
-  match move.plan.kind {
-    :split => @catalog.is_owner(move.plan.target)
-    :join => not @catalog.is_owner(move.plan.source)
-  }
+  // The move can't be dropped now, and the rest doesn't fail for lack of room.
+  move = @move.take() else panic("a move is under way")
+  @remove_unowned_files()
+  @reserve_spares()
+  Switch { copied: move.pace.copied, outdated: move.mirror.outdated }
 }
 
 fn Store.shrink_step(edit self, file: FileNumber, budget: Size, floor: Size = 0) {

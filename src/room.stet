@@ -10,12 +10,8 @@ pub fn Store.take_shortage(edit self) -> io.Error? { @shortage.take() }
 
 // Forgets all that isn't committed, and frees the room that it took.
 fn Store.roll_back(edit self) {
-  // A save that failed may still have put its catalog in place.
-  claim before Catalog.load(folder) { io.sync(folder) returned _ }
-
   open_files = @trees.keys()
   @trees.clear()
-  io.sync(@folder)
   @catalog = Catalog { ..Catalog.load(@folder), place: @catalog.place }
   @has_changes = false
 
@@ -28,8 +24,9 @@ fn Store.roll_back(edit self) {
   @reserve_spares()
 }
 
-// Drops any move, and gives back all the room that jobs have taken. Call `roll_back` first.
+// Rolls back, drops any move, and gives back all the room that jobs have taken.
 fn Store.give_way(edit self, cause: io.Error) {
+  @roll_back()
   if @move.take() is some(move) {
     @shortage = cause
 

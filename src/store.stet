@@ -213,8 +213,6 @@ pub fn Store.commit(edit self) {
   @write_changes() catch io.Error(cause) {
     @stalled.clear()
     if not is_lack_of_room(cause) or not @has_work() { fail cause }
-
-    @roll_back()
     @give_way(cause)
     @redo(edits)
   }
