@@ -206,6 +206,11 @@ fn Store.switch_owner(edit self, plan: Plan) -> Switch {
       }
     }
     :join => {
+      // A join from another disk frees nothing on this one, so it has to fit without the spare.
+      if @catalog.entry(plan.source).folder != @catalog.entry(plan.target).folder {
+        @tree_beside_others(plan.target).flush()
+      }
+
       @catalog.ownership.join(@catalog.ownership.index_of(plan.boundary) - 1, plan.target)
       _ = @trees.swap_remove(plan.source)
     }

@@ -948,3 +948,12 @@ test "a folder that an earlier version used gets its spare, once its disk is mou
   expect spares_in("annex") == []
   expect items_after_opening() == model_of(0, 9).sorted() and has_whole_spare_in_annex()
 }
+
+test "a join from another folder doesn't use up the spare to get through its switch" {
+  io.make_folders("store/annex")
+  var store = split_store(200, [120], "annex")
+  store.start_join("a")
+  Fs.free_bytes = 1024 * (store.current_move().pace.backlog - store.unused_pages(first_file))
+  store.finish_work()
+  expect store.take_shortage() is not none and store.item_counts() == [120, 80]
+}
