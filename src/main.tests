@@ -773,3 +773,19 @@ test "a store and its copy each have their own spare on a disk that they share" 
     expect run_linked("join t a").exit_code == 0 and files_outside("t") == before
   })
 }
+
+test "automatic jobs that take over ten minutes to fail don't hold up wait forever" with scenarios {
+  with_store(() => {
+    add_stock(6000)
+    expect run_command("split s").exit_code == 0
+    limit_file_size(22 * 1024)
+    scenarios.set_disk_fault(:slow(25s))
+    process = start_command("run s --max-size 20K --step 1")
+    process.type_text("wait\n")
+    process.close_input()
+    wait(11m)
+    expect not process.stdout().contains("auto: refused: ")
+    expect process.wait_for_exit(5h) == 1
+    expect process.stdout().count("auto: refused: ") == 2 and process.stdout().ends_with("1: ok\n")
+  })
+}

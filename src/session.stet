@@ -77,7 +77,9 @@ fn Session.own_job(self) -> Ticket? {
 // How long to wait for input. By then, some files may have gone quiet, or a job may be due.
 fn Session.patience(self) -> Duration {
   due = @postponed.values().min() else return half_life
-  min(due - Clock.monotonic(), half_life)
+
+  // Even an overdue retry leaves time to notice a line, or the end of the input.
+  min(max(due - Clock.monotonic(), 1s), half_life)
 }
 
 fn Session.has_work(self) -> Bool {
@@ -169,8 +171,10 @@ fn Session.work(edit self) {
 }
 
 // This is only for a turn that had no work. Otherwise two jobs that are slow to fail could take
-// turns forever, and `wait` would never end.
+// turns forever, and `wait` would never end. Nor does the end of the input wait for a retry.
 fn Session.release_due_jobs(edit self) {
+  if @input.is_finished() { return }
+
   now = Clock.monotonic()
   @postponed.retain((_, due) => now < due)
 }

@@ -581,6 +581,26 @@ test "a split goes on while edits reach more files than are kept open" {
   expect store.item_counts().last() == 20 and checked_items(edit store) == model.sorted()
 }
 
+test "a job gives way to edits even in the commit that closing files takes" {
+  set_time_limit(120s)
+  count = max_open_files + 200
+  var store =
+    split_store(count, List.filled_by(max_open_files + 5, index => max_open_files + 5 - index))
+  var model = model_of(0, count)
+
+  // This gives each file a free page, so that only the catalog needs the job's room.
+  for number in 0..max_open_files + 5 { store.set(sample_key(number), 0) }
+  store.start_split(sample_key(count - 190))
+  expect store.step(40) is none
+  Fs.free_bytes = 0
+  for number in 0..max_open_files + 5 {
+    store.set(sample_key(number), -1)
+    model.set(sample_key(number), -1)
+  }
+
+  expect store.take_shortage() is not none and checked_items(edit store) == model.sorted()
+}
+
 test "a file that's shrinking stays open, so that it doesn't lose its place" {
   var store = store_of(0, 60)
   store.start_split(sample_key(20))
