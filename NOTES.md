@@ -1,19 +1,8 @@
 # Notes
 
 ## Open questions about the spec
-- **Does the new file go to another server?** The spec names no network, so it may go to another
-  disk, which is mounted or linked as a folder of the store. One process drives all the files.
-- **What is a stock record?** Here it's a key and a whole quantity that's never negative.
-- **Do reads count as traffic?** Here only edits do, so that reading never writes.
 - **Should a job leave room for the sales after it?** One that only just fits is finished, and the
   next edit may then find no room and end the run. A margin would refuse some jobs that fit.
-- **Should a store be able to feed itself?** `list shop | … | run shop` waits forever, since each
-  needs the lock. `run` could instead hold its input in memory until it has the lock.
-- **Should an older catalog be detected?** If it's restored by itself and its pages are still whole,
-  the store reads as it was then, and an editor discards the newer pages. That looks just like a
-  crash before a commit. Telling them apart would take a header in each file.
-- **Will a store have more than 128 files?** Only that many stay open. With more, scattered edits
-  keep reopening them: 100,000 sales took 1.5 s over 128 files, and 8.5 s over 256.
 
 ## Rules that must always hold
 1. Every key belongs to exactly one file, wherever a kill or a power cut lands.
@@ -28,6 +17,9 @@
 10. A split or a join that lacks room never stops, loses or repeats a sale.
 
 ## Other rules that a user would notice
+- A new file may go to another disk, but not to another server. One process drives all the files.
+- A stock record is a key and a whole quantity that's never negative.
+- Only edits count as traffic, so that reading never writes.
 - A key is one printable word of at most 255 bytes, so that it fits in a page. Keys are compared
   byte by byte, so case and accents matter.
 - `receive` adds an unknown item. `sell` and `remove` refuse one. An item with 0 stays listed.
@@ -67,3 +59,7 @@
   readers too.
 - Back up or restore a store's files together, including those behind links. A file whose pages
   don't match the catalog is reported as damaged.
+- An older catalog that's restored by itself isn't detected if its pages are still whole. The store
+  reads as it was then, and an editor discards the newer pages.
+- Only 128 files stay open. With more, scattered edits are about six times slower.
+- A run ends if it can't write its replies, even to a file on a disk that a job has filled.
