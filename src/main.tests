@@ -774,18 +774,25 @@ test "a store and its copy each have their own spare on a disk that they share" 
   })
 }
 
-test "automatic jobs that take over ten minutes to fail don't hold up wait forever" with scenarios {
+test "automatic jobs that take over ten minutes to fail hold up neither wait nor the exit"
+    with scenarios {
+  input = each("", "wait\n")
+
+  // If the input's end came later than its last line, a retry could rightly start in between.
+  if input != "" { sim.set_max_delay(0ms) }
+
   with_store(() => {
     add_stock(6000)
     expect run_command("split s").exit_code == 0
     limit_file_size(22 * 1024)
     scenarios.set_disk_fault(:slow(25s))
     process = start_command("run s --max-size 20K --step 1")
-    process.type_text("wait\n")
+    process.type_text(input)
     process.close_input()
     wait(11m)
     expect not process.stdout().contains("auto: refused: ")
     expect process.wait_for_exit(5h) == 1
-    expect process.stdout().count("auto: refused: ") == 2 and process.stdout().ends_with("1: ok\n")
+    expect process.stdout().count("auto: refused: ") == 2
+    expect process.stdout().ends_with("1: ok\n") == (input != "")
   })
 }

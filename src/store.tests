@@ -878,7 +878,7 @@ fn Store.split_off_full_disk(edit self, cut: Str) {
       if path.contains("spare") and not beside.has(path) { Fs.write_file(path, []) }
     }
 
-    Fs.free_bytes = if @move is none { 1000 } else { 2024 }
+    Fs.free_bytes = Fs.files["store/catalog"].size + 100 + if @move is none { 0 } else { 1024 }
     @step(1)
   }
 
