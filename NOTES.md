@@ -1,8 +1,8 @@
 # Notes
 
 ## Open questions about the spec
-- **Should a job leave room for the sales after it?** One that only just fits is finished, and the
-  next edit may then find no room and end the run. A margin would refuse some jobs that fit.
+- **Should a reader give way to a split or a join too?** It only does so to an edit. A job that lacks
+  room which a reader is keeping is refused, as for any other lack of room, and the reader finishes.
 
 ## Rules that must always hold
 1. Every key belongs to exactly one file, wherever a kill or a power cut lands.
@@ -15,6 +15,8 @@
 8. A store never changes or removes a file that isn't its own.
 9. Until someone adopts it, a copy never changes or removes the original's files.
 10. A split or a join that lacks room never stops, loses or repeats a sale.
+11. A report or a backup shows the stock of one moment, with every edit confirmed before it began.
+12. Reading never stops, loses or repeats a sale.
 
 ## Other rules that a user would notice
 - A new file may go to another disk, but not to another server. One process drives all the files.
@@ -45,7 +47,8 @@
   every ten minutes. It's kept with the pages, so an emptied file has none.
 - Neighbors are joined automatically if they're in one folder, and together have at most half of
   `--max-size` and at most `--quiet-traffic`. That includes files that were split by hand.
-- Sizes count the pages in use. A file reuses its free pages, but only a split or a join packs it.
+- Sizes count the pages in use. A file reuses its free pages, but only a split or a join packs it,
+  or an edit that finds the disk full after a reader has kept room in that file.
 - The file `spare` holds 256 KB, so that `split --to` works when the store's own disk is full. Each
   other folder with a file of the store's has such a spare too, which a split to it makes before it
   copies. A folder that an earlier version used gets one at the next editing command, if it has room.
@@ -55,9 +58,17 @@
 - `init` refuses a folder that has a `catalog`, a `spare` or a `0001.pages` that isn't empty.
 - A store also learns its place at `init`. For a copied or moved store, a link counts as leading
   outside if it can't be followed, and so does one at a single file, the catalog or a spare.
-- Commands other than `ranges` wait while another is editing the store, and an editor waits for
-  readers too.
-- Back up or restore a store's files together, including those behind links. A file whose pages
+- `init`, `run`, `split`, `join` and `adopt` are the editors, and wait for each other.
+- If an edit lacks room, the readers that keep some in its file give way one at a time, beginning
+  with the one that keeps the most. If the disk is still full, so does every other reader that keeps
+  any room, on whatever disk. Only then does a job give way.
+- A reader that has given way goes on until it needs a page that's gone. If a page is damaged that
+  only a reader still uses, the store is sound, so that reader also says that it gave way.
+- A joined file stays in its folder while a reader needs it, and its number isn't used again until
+  it has gone.
+- A backup keeps the traffic too. It has no spare until it's first edited.
+- What a killed backup leaves has no catalog, and has to be removed before that folder is used again.
+- Copy or restore a store's files together, including those behind links. A file whose pages
   don't match the catalog is reported as damaged.
 - An older catalog that's restored by itself isn't detected if its pages are still whole. The store
   reads as it was then, and an editor discards the newer pages.
