@@ -119,6 +119,23 @@ fn Page.payload(self, index: Int) -> edit [u8] {
 pub fn Page.value(self, index: Int) -> Int { Int.wrap(@payload(index).load_le64(0)) }
 pub fn Page.link(self, index: Int) -> Link { Link.decode(@payload(index), @level - 1) }
 
+// The links that lead to one of the first `length` pages, without their totals. Unlike `link`, this
+// is safe on a page whose checksum is unknown.
+pub fn Page.saved_links(self, length: Size) -> List<Link> {
+  var links = List<Link>()
+  if @is_leaf() { return links }
+
+  for index in 0..@count() {
+    bytes = @payload(index)
+    if bytes.load_le64(0) >= u64(length) { continue }
+
+    place = Place.saved(Int(bytes.load_le64(0)), bytes.load_le32(8))
+    links.push(Link { place, level: @level - 1, summary: Summary {} })
+  }
+
+  links
+}
+
 pub spec data Entry { key: List<u8>, payload: List<u8> }
 
 spec fn Page.entry(self, index: Int) -> Entry {

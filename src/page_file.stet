@@ -1,7 +1,8 @@
 // A file of pages that never writes over a page which the last commit uses.
 //
 // To change a page, take it out and add it again as a draft. It gets a new place when it's written,
-// and its old one is only reused after `finish_commit`. So a crash needs no repair.
+// and its old one is only reused after `finish_commit`. So a crash needs no repair. If a reader
+// still needs the old page, it's held until none does.
 import bitset { BitSet }
 import crc
 import io
@@ -32,8 +33,10 @@ pub type PageFile {
   pub readonly page_size: PageSize,
   pub readonly length: Size,  // in pages, whether they're used or free
   free: BitSet = BitSet.new(),
-  free_floor: Size = 0,                    // No page below this is free.
-  pub readonly released: List<Size> = [],  // These will be free after the next commit.
+  free_floor: Size = 0,                      // No page below this is free.
+  pub readonly released: List<Size> = [],    // These will be free after the next commit.
+  kept: BitSet = BitSet.new(),               // Readers need these.
+  pub readonly held: BitSet = BitSet.new(),  // These would be free, but for readers.
   drafts: List<Page?> = [],
   empty_slots: List<Size> = [],
   branches: Lru<Size, Page>,
@@ -46,11 +49,27 @@ pub type PageFile {
     if @free.has(number) { @free_floor <= number < @length }
   }
   claim every number in @released { number < @length and not @free.has(number) }
+  claim every number in @released { not @held.has(number) }
+  claim every number: Size {
+    if @held.has(number) { number < @length and not @free.has(number) }
+  }
 
-  // Only the first two of these give up a page that's stored. The others lend a page in memory.
-  claim every method except [reclaim, finish_commit, cache, read] {
+  // Only the first three of these give up a page that's stored, or hold one. The others lend a page
+  // in memory.
+  claim every method except [reclaim, finish_commit, keep, cache, read] {
     every number: Size {
       if (old self).is_stored(number) { @is_stored(number) }
+    }
+  }
+
+  claim every method except [reclaim, finish_commit, keep, cache, read] {
+    every number: Size { @held.has(number) == (old @held).has(number) }
+  }
+
+  // A page that a reader needs stays stored, until `keep` is told that none does.
+  claim every method except [keep, cache, read] {
+    every number: Size {
+      if (old self).is_kept(number) { @is_kept(number) }
     }
   }
 
@@ -76,6 +95,8 @@ spec fn PageFile.is_stored(self, number: Size) -> Bool {
   @is_in_use(number) and not @overlaps(number, @unwritten_offset, @unwritten.size)
 }
 
+spec fn PageFile.is_kept(self, number: Size) -> Bool { @kept.has(number) and @is_stored(number) }
+
 // No page is free until `reclaim` is called.
 pub fn PageFile.new(take file: io.File, page_size: PageSize) -> PageFile {
   claim if succeeds {
@@ -98,7 +119,7 @@ pub fn PageFile.new(take file: io.File, page_size: PageSize) -> PageFile {
 
 pub fn PageFile.damaged(self, problem: Str) -> Damaged { Damaged { file: @file.name, problem } }
 
-// Frees every page that isn't in use, and cuts off whatever an earlier run left after them.
+// Frees every page that isn't in use or kept, and cuts off whatever an earlier run left after them.
 pub fn PageFile.reclaim(edit self, in_use: BitSet) {
   require @released.is_empty()
   claim every number: Size {
@@ -106,18 +127,45 @@ pub fn PageFile.reclaim(edit self, in_use: BitSet) {
   }
 
   claim every number: Size {
-    if succeeds and @is_in_use(number) { in_use.has(number) }
+    if succeeds and @is_in_use(number) { in_use.has(number) or @kept.has(number) }
+  }
+
+  claim every number: Size {
+    if succeeds and @held.has(number) { not in_use.has(number) }
   }
 
   if in_use.last() is some(last) and last >= @length { fail @damaged("it's cut short") }
 
   @free = in_use.complement(@length)
   @free_floor = 0
+  @held = @free
+  @held.retain_all(@kept)
+  @free.remove_all(@kept)
 
   // Some disks need room even for this, and the file can be used without it.
   @truncate() catch e {
     if not is_lack_of_room(e) { fail e }
   }
+}
+
+// Says which pages readers need from now on, and frees the others that were held.
+pub fn PageFile.keep(edit self, wanted: BitSet) {
+  claim every number: Size { @kept.has(number) == wanted.has(number) }
+  claim every number: Size {
+    @held.has(number) == ((old @held).has(number) and wanted.has(number))
+  }
+
+  claim every number: Size {
+    is_freed = (old @held).has(number) and not wanted.has(number)
+    @is_stored(number) == ((old self).is_stored(number) and not is_freed)
+  }
+
+  var unwanted = copy @held
+  unwanted.remove_all(wanted)
+  @free.add_all(unwanted)
+  @free_floor = 0
+  @held.retain_all(wanted)
+  @kept = wanted
 }
 
 // Gives the free pages at the end of the file back to the disk.
@@ -155,6 +203,11 @@ fn PageFile.read_bytes(self, number: Size) -> List<u8> {
 // Reads a page without its link, and so without its checksum. Use it only to find that link.
 pub fn PageFile.read_unchecked(self, number: Size) -> Page {
   Page.decode(@read_bytes(number), Traffic {}) else fail @damaged("page {number} is malformed")
+}
+
+// The links in a page whose checksum is unknown. They may lead to pages that don't match them.
+pub fn PageFile.links_in(self, number: Size) -> List<Link> {
+  @read_unchecked(number).saved_links(@length)
 }
 
 // Reads a page from the file. Its checksum is in the link, so that a page which is whole but out of
@@ -212,7 +265,7 @@ pub fn PageFile.take_page(edit self, link: Link) -> Page {
 // Drops a saved page without reading it.
 pub fn PageFile.release(edit self, link: Link) {
   number = link.number()
-  if not @is_in_use(number) { panic("only a page that's in use is released") }
+  if not @is_in_use(number) or @held.has(number) { panic("only a page that's in use is released") }
   @released.push(number)
 }
 
@@ -280,13 +333,20 @@ pub fn PageFile.sync(edit self) {
 
 // Call this once it's durable that nothing links to the released pages.
 pub fn PageFile.finish_commit(edit self) {
-  // It gives up the pages that were released, and no others.
+  // It holds the released pages that readers need, and gives up the rest, and no others.
   claim every number: Size {
-    @is_stored(number) == ((old self).is_stored(number) and not (old @released).has(number))
+    is_freed = (old @released).has(number) and not @kept.has(number)
+    @is_stored(number) == ((old self).is_stored(number) and not is_freed)
+  }
+
+  claim every number: Size {
+    is_needed = (old @released).has(number) and @kept.has(number)
+    @held.has(number) == ((old @held).has(number) or is_needed)
   }
 
   for number in @released.take() {
-    if not @free.add(number) { panic("a page was released twice") }
+    is_new = if @kept.has(number) { @held.add(number) } else { @free.add(number) }
+    if not is_new { panic("a page was released twice") }
     @free_floor = min(@free_floor, number)
   }
 }

@@ -1,25 +1,28 @@
 // A copy-on-write B+ tree in one file. Its root is kept elsewhere, so a commit has three steps:
 // `flush`, saving `root` durably, and `finish_commit`. After any failure, open the tree again.
-part cutting, shrinking
+part cutting, keeping, shrinking
 
 import bitset { BitSet }
 import ./page { Link, Page, Summary }
-import ./page_file { PageFile }
+import ./page_file { Damaged, PageFile }
 
 // An empty tree has no root, and no page in a tree is empty.
 pub type Tree {
   pub pages: PageFile,
   pub readonly root: Link?,
   trimmed: List<Link> = [],  // subtrees that were cut off, and whose pages aren't released yet
-  ceiling: Size? = none,     // While the file shrinks, the pages from here on have been moved down.
+  ceiling: Size? = none,  // While the file shrinks, the pages from here on have been moved down.
+  views: Map<Size, BitSet> = Map(),  // the pages of each earlier tree that's kept, by its root
 }
 
 pub fn Tree.open_to_read(take pages: PageFile, root: Link?) -> Tree { Tree { pages, root } }
 
 // There's no saved list of free pages for a crash to spoil. They're the ones that no branch names.
-pub fn Tree.open_to_edit(take pages: PageFile, root: Link?) -> Tree {
+// `pinned` has the roots of the earlier trees that are being read.
+pub fn Tree.open_to_edit(take pages: PageFile, root: Link?, pinned: [Size] = []) -> Tree {
   var tree = Tree { pages, root }, in_use = BitSet.new()
   if root is some(link) { tree.mark_pages(link, edit in_use) }
+  tree.keep(pinned)
   tree.pages.reclaim(in_use)
   tree
 }

@@ -183,3 +183,49 @@ test "keys that are loaded in order fill their pages" {
   for number in 0..5000 { tree.set(number.zero_pad(4), number, 0) }
   expect 100 * tree.summary().bytes > 85 * 1024 * tree.summary().pages
 }
+
+fn Tree.root_number(self) -> Size { @root?.number() else panic("it has items") }
+
+// Gives each of the items below 60 this value.
+fn Tree.rewrite(edit self, value: Int) {
+  for number in 0..60 { @set(sample_key(number), value, 0) }
+  commit(edit self)
+}
+
+test "a kept tree stays whole, takes only its own size, and is then reused" {
+  var tree = tree_of("tree", 0, 60)
+  (first, pinned, size) = (copy tree.root, tree.root_number(), tree.summary().pages)
+  is_reopened = each(true, false)
+  tree.keep([pinned])
+  for value in 0..8 {
+    tree.rewrite(value)
+    if is_reopened {
+      tree = Tree.open_to_edit(PageFile(io.open_to_write("tree"), 1024), tree.root, [pinned])
+    }
+
+    expect leaked_pages(tree) == size and tree.pages.length <= 3 * size
+  }
+
+  expect saved_items("tree", first) == model_of(0, 60).sorted()
+  tree.keep([])
+  expect leaked_pages(tree) == 0
+}
+
+test "whatever page is pinned, and whatever is in it, edits go on" (
+  number: u8,
+  level: u8,
+  junk: List<u8>,
+) {
+  var tree = tree_of("tree", 0, 60)
+  tree.rewrite(1)
+  pinned = Int(number) % (tree.pages.length + 1)
+  if tree.pages.is_free(pinned) {
+    io.open_to_write("tree").write_at(1024 * pinned, concat([[level, 0, 2, 0], junk]))
+  }
+
+  tree.keep([pinned])
+  for value in 2..5 { tree.rewrite(value) }
+  tree.keep([])
+  expect saved_items("tree", tree.root).count(((_, value)) => value == 4) == 60
+  expect leaked_pages(tree) == 0
+}

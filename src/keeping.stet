@@ -1,0 +1,32 @@
+// Keeping the pages of earlier trees in the file, for as long as they're being read. Only their own
+// pages are kept, so each costs at most the size that it had, however many edits follow.
+part of tree
+
+// Keeps the earlier trees whose roots are these pages, and frees what only others needed.
+pub fn Tree.keep(edit self, roots: [Size]) {
+  if roots == @views.keys() { return }
+
+  var earlier = replace(edit @views, Map()), wanted = BitSet.new()
+  for root in roots {
+    view = earlier.swap_remove(root) else @pages_under(root)
+    wanted.add_all(view)
+    @views[root] = view
+  }
+
+  @pages.keep(wanted)
+}
+
+// A reader that has given way still has its pin, so this may be any page, or part of one. Whatever
+// it holds mustn't stop an editor.
+fn Tree.pages_under(edit self, root: Size) -> BitSet {
+  var found = BitSet.of([root])
+  var pending = @pages.links_in(root) catch Damaged(_) { return found }
+  while pending.pop() is some(link) {
+    if not found.add(link.number()) or link.level == 0 { continue }
+
+    branch = @pages.read(link) catch Damaged(_) { continue }
+    pending.append(branch.saved_links(@pages.length))
+  }
+
+  found
+}
