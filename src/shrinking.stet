@@ -12,17 +12,22 @@ pub fn Tree.shrink_step(edit self, budget: Size, floor: Size = 0) -> Bool {
   }
 
   @pages.truncate()
+  @was_hindered = not @pages.held.is_empty() or (@was_hindered and @ceiling is not none)
 
   // The ceiling only falls, so edits between the steps can't keep this going.
   top = min(@ceiling else @pages.length, @pages.length)
-  var ceiling = top, moved = 0
+  var ceiling = top, moved = 0, held_below = @pages.held.count_in(0, top)
 
   // A page moves along with its ancestors, and they all need free pages under the ceiling.
   while moved < budget
       and ceiling > floor
-      and ceiling - @summary().pages > (moved + 1) * @height() {
+      and ceiling - held_below - @summary().pages > (moved + 1) * @height() {
     ceiling -= 1
     if @pages.is_free(ceiling) { continue }
+    if @pages.held.has(ceiling) {
+      held_below -= 1
+      continue
+    }
 
     page = @pages.read_unchecked(ceiling)
     @root = @redraft_path(@root else panic("a page is in use"), page)

@@ -12,6 +12,7 @@ pub type Tree {
   pub readonly root: Link?,
   trimmed: List<Link> = [],  // subtrees that were cut off, and whose pages aren't released yet
   ceiling: Size? = none,  // While the file shrinks, the pages from here on have been moved down.
+  pub readonly was_hindered: Bool = false,  // Readers held pages during the latest shrinking.
   views: Map<Size, BitSet> = Map(),  // the pages of each earlier tree that's kept, by its root
 }
 

@@ -229,3 +229,27 @@ test "whatever page is pinned, and whatever is in it, edits go on" (
   expect saved_items("tree", tree.root).count(((_, value)) => value == 4) == 60
   expect leaked_pages(tree) == 0
 }
+
+test "shrinking goes around a kept tree, and says so even if that has gone by the end" {
+  var tree = tree_of("tree", 0, 60)
+  for value in 0..each(0, 1, 2) { tree.rewrite(value) }
+  (earlier, items) = (copy tree.root, saved_items("tree", tree.root))
+  tree.keep([tree.root_number()])
+  for value in 0..each(0, 1, 2) { tree.rewrite(10 + value) }
+  tree.trim(sample_key(30))
+  commit(edit tree)
+  while not tree.trimmed.is_empty() { _ = tree.shrink_step(1) }
+  commit(edit tree)
+
+  Fs.free_bytes = 0
+  leaves_early = each(true, false)
+  while not tree.shrink_step(2) {
+    commit(edit tree)
+    if leaves_early { tree.keep([]) }
+  }
+
+  expect tree.was_hindered and (leaves_early or saved_items("tree", earlier) == items)
+  tree.keep([])
+  while not tree.shrink_step(2) { commit(edit tree) }
+  expect not tree.was_hindered and tree.pages.length <= tree.summary().pages + tree.height()
+}
