@@ -6,6 +6,7 @@ import io
 import ./ownership { FileNumber, Ownership }
 import ./page { Link, PageSize, Summary }
 import ./page_file { Damaged }
+import ./readers { Pin }
 import ./traffic { Period }
 
 pub data FileEntry {
@@ -39,6 +40,9 @@ pub data Catalog {
 
   // The tag of the spare in each other folder. It's listed before it's made, as a file is.
   spares: Map<Text, u32> = Map(),
+
+  // This rises whenever a root or an owner changes.
+  commits: Size = 0,
 }
 
 Catalog is Bytes { is_saved = true }
@@ -67,6 +71,10 @@ pub fn Catalog.forget(edit self, file: FileNumber) {
 pub fn Catalog.is_owner(self, file: FileNumber) -> Bool {
   @ownership.ranges.any(range => range.file == file)
 }
+
+pub fn Catalog.pin(self, file: FileNumber) -> Pin { Pin(file, @entry(file).root) }
+
+pub fn Catalog.is_current(self, pin: Pin) -> Bool { @is_owner(pin.file) and pin == @pin(pin.file) }
 
 pub fn Catalog.summary(self, file: FileNumber) -> Summary {
   @entry(file).root?.summary else Summary {}

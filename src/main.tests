@@ -796,3 +796,14 @@ test "automatic jobs that take over ten minutes to fail hold up neither wait nor
     expect process.stdout().ends_with("1: ok\n") == (input != "")
   })
 }
+
+test "readers answer beside an open run, with every edit that it has confirmed" with scenarios {
+  with_store(() => {
+    process = start_command("run s")
+    process.type_text("set masa 10\nsell masa 3\n")
+    expect becomes_true(1s, () => process.stdout().ends_with("2: ok masa 7\n"))
+    expect run_command("get s masa") == CommandResult { stdout: "7\n" }
+    expect run_command("list s") == CommandResult { stdout: "masa 7\n" }
+    expect run_command("check s") == CommandResult { stdout: "ok: 1 item in 1 file\n" }
+  })
+}

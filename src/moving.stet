@@ -181,6 +181,7 @@ pub fn Store.step(edit self, budget: Size) -> ignorable Switch? {
 }
 
 fn Store.copy_step(edit self, budget: Size) -> Switch? {
+  if @move?.plan.target is some(target) { @free_unpinned(target) }
   @with_move((edit move, edit source, edit target) => {
     move.pace.record_copies(move.mirror.step(edit source, edit target, budget))
   })

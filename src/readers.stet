@@ -18,6 +18,8 @@ pub fn Pin.new(file: FileNumber, root: Link?) -> Pin { Pin { file, root: root?.n
 const zone_count = 1 << 20
 const zone_size = 1 << 41
 
+pub const any_length = zone_size - 1
+
 fn zone_of(file: FileNumber) -> Int { file % zone_count * zone_size }
 
 fn Pin.offset(self) -> Int {
@@ -37,7 +39,7 @@ pub fn Readers.add(self, pin: Pin) { @lock(pin.offset(), 1) }
 
 // Finds every pin on a file that's held for the whole of this call. It's quicker if it's told how
 // many pages the file has.
-pub fn Readers.pins(self, file: FileNumber, length: Size = zone_size - 1) -> List<Pin> {
+pub fn Readers.pins(self, file: FileNumber, length: Size = any_length) -> List<Pin> {
   @locked_offsets(zone_of(file), length + 1).map(offset => Pin.at(file, offset))
 }
 

@@ -1,7 +1,7 @@
 // The engine: a folder of page trees that act as one sorted map.
 //
 // Edits are durable once `commit` returns. After a failure, drop the Store and open it again.
-part moving, room
+part moving, reading, room, sharing
 
 import io
 import ./catalog { Catalog, FileEntry, catalog_path, first_file, new_tag }
@@ -12,6 +12,7 @@ import ./pace { Pace }
 import ./page { PageSize, max_key_size }
 import ./page_file { Damaged, PageFile, is_lack_of_room }
 import ./place
+import ./readers { Pin, Readers, any_length }
 import ./spare
 import ./tree { Tree }
 
@@ -26,7 +27,8 @@ data Assignment { key: List<u8>, value: Int? }
 pub type Store {
   folder: Path,
   access: Access,
-  lock: io.Lock,
+  lock: io.Lock? = none,  // an editor's turn
+  readers: Readers,
   pub readonly catalog: Catalog,  // Its roots are those of the last commit.
   trees: Map<FileNumber, Tree> = Map(),
   has_changes: Bool = false,
@@ -55,39 +57,38 @@ pub fn Store.create(folder: Path, page_size: PageSize) {
   catalog.save(folder)
 }
 
-// Waits for its turn. A store has one editor, or any number of readers.
+// A store has one editor, which waits for its turn, and any number of readers, which don't.
 pub fn Store.open(folder: Path, access: Access) -> Store {
   // Nobody gets to edit a store that hasn't passed the check for a copy, and nor does this.
   claim if succeeds and access is :editing { place.check(folder) returned _ }
   claim before Store.prepare_to_edit(_) { place.check(folder) returned _ }
-  claim never uses files except [files.read, io.lock, io.sync, Store.prepare_to_edit]
+  claim never uses files except [files.read, io.lock, io.sync, Readers.lock, Store.prepare_to_edit]
 
-  var store = Store.take_turn(folder, access)
-  if access is :editing {
-    place.check(folder, store.catalog)
-    store.prepare_to_edit()
-  }
+  if access is :reading { return Store.open_view(folder) }
 
+  var store = Store.take_turn(folder)
+  place.check(folder, store.catalog)
+  store.prepare_to_edit()
   store
 }
 
 // Takes the user's word that no other store uses this one's files.
 pub fn Store.adopt(folder: Path) {
-  var store = Store.take_turn(folder, :editing)
+  var store = Store.take_turn(folder)
   store.record_place()
 }
 
-fn Store.take_turn(folder: Path, access: Access) -> Store {
+fn Store.take_turn(folder: Path) -> Store {
   // An editor builds only on a catalog that's durable.
-  claim before Catalog.load(_) { access is :reading or io.sync(folder) returned _ }
+  claim before Catalog.load(_) { io.sync(folder) returned _ }
 
-  lock = io.lock("{folder}/", shared: access is :reading)
+  lock = io.lock("{folder}/")
 
   // A run may have been killed before its last catalog was durable. A power cut would then bring
   // back the one before, whose pages this run is about to reuse.
-  if access is :editing { io.sync(folder) }
+  io.sync(folder)
 
-  Store { folder, access, lock, catalog: Catalog.load(folder) }
+  Store { folder, access: :editing, lock, readers: Readers(folder), catalog: Catalog.load(folder) }
 }
 
 fn Store.prepare_to_edit(edit self) {
@@ -152,6 +153,10 @@ fn Store.tree(edit self, file: FileNumber) -> edit Tree fails io.Error | Damaged
 // Like `tree`, but it closes no others. That takes a commit, and one may be under way.
 fn Store.tree_beside_others(edit self, file: FileNumber) -> edit Tree fails io.Error | Damaged {
   if not @trees.has(file) { @trees[file] = @open_tree(file) }
+  @opened(file)
+}
+
+fn Store.opened(self, file: FileNumber) -> edit Tree {
   @trees.get(file) else panic("the tree is open")
 }
 
@@ -161,7 +166,9 @@ fn Store.open_tree(self, file: FileNumber) -> Tree {
   match @access {
     :reading => Tree.open_to_read(PageFile(io.open(path), @catalog.page_size), root)
     :editing => {
-      Tree.open_to_edit(PageFile(io.open_to_write(path, create: false), @catalog.page_size), root)
+      pages = PageFile(io.open_to_write(path, create: false), @catalog.page_size)
+      pins = @earlier_pins(file, pages.length)
+      Tree.open_to_edit(pages, root, roots_of(pins))
     }
   }
 }
@@ -225,14 +232,23 @@ fn Store.write_changes(edit self) {
 
   if not @has_changes { return }
 
+  changed = @trees.keys().filter(file => @is_changed(file))
+  for file in changed { @free_unpinned(file) }
   for file, edit tree in @trees {
     tree.flush()
     @catalog.entry(file).root = tree.root
   }
 
+  @catalog.commits += 1
   @catalog.save(@folder)
+  for file in changed { @keep_pinned(file) }
   for _, edit tree in @trees { tree.finish_commit() }
   @has_changes = false
+}
+
+fn Store.is_changed(self, file: FileNumber) -> Bool {
+  tree = @opened(file)
+  tree.root != @catalog.entry(file).root or not tree.pages.released.is_empty()
 }
 
 // Commits a step of a split or a join, which has to get through even if the disk is full.
