@@ -2,9 +2,11 @@
 // pages are kept, so each costs at most the size that it had, however many edits follow.
 part of tree
 
+pub fn Tree.kept_roots(self) -> List<Size> { @views.keys() }
+
 // Keeps the earlier trees whose roots are these pages, and frees what only others needed.
 pub fn Tree.keep(edit self, roots: [Size]) {
-  if roots == @views.keys() { return }
+  if roots == @kept_roots() { return }
 
   var earlier = replace(edit @views, Map()), wanted = BitSet.new()
   for root in roots {

@@ -807,3 +807,29 @@ test "readers answer beside an open run, with every edit that it has confirmed" 
     expect run_command("check s") == CommandResult { stdout: "ok: 1 item in 1 file\n" }
   })
 }
+
+fn first_file_size() -> Int { io.read("s/0001.pages").size }
+
+test "no job waits for a reader, and an idle run or the next one finishes what that delayed"
+    with scenarios {
+  with_store(() => {
+    add_stock(2000)
+    expect run_command("split s --at sku-1900").exit_code == 0
+    size = first_file_size()
+    reader = Store.open("s", :reading)
+    process = start_command("run s")
+    process.type_text("split at sku-0200\njoin sku-1900\nwait\n")
+    expect becomes_true(10s, () => process.stdout().ends_with("3: ok\n"))
+    stays_open = each(true, false)
+    if not stays_open {
+      process.close_input()
+      expect process.wait_for_exit(1s) == 0
+    }
+
+    wait(5s)
+    expect page_files().size == 3 and first_file_size() >= size
+    _ = take reader
+    if stays_open { wait(5s) } else { expect run_command("run s") == CommandResult {} }
+    expect page_files() == ["s/0001.pages", "s/0003.pages"] and 4 * first_file_size() < size
+  })
+}

@@ -15,6 +15,9 @@ pub type Mirror {
 
 pub fn Mirror.new(from: [u8]) -> Mirror { Mirror { from, cursor: from } }
 
+// The pages that the copies take in the target's file.
+pub fn Mirror.pages(self) -> List<Size> { @copies.map((_, link) => link.number()) }
+
 // Call this with the pages that each edit of the source releases.
 pub fn Mirror.forget(edit self, changed: [Size], edit target: Tree) {
   for number in changed {

@@ -24,14 +24,25 @@ pub table Obstacle | message: Str {
 // A split couldn't make its new file. The store is as it was, and can still be used.
 pub data NoNewFile { cause: io.Error }
 
-pub fn Store.has_work(self) -> Bool { @move is not none or @file_to_shrink() is not none }
+pub fn Store.has_work(self) -> Bool { @move is not none or @is_shrinking() }
+pub fn Store.is_shrinking(self) -> Bool { @file_to_shrink() is not none }
+
+fn Store.is_moving(self, file: FileNumber) -> Bool {
+  @move is some(move) and (file == move.plan.source or file == move.plan.target)
+}
 
 fn Store.file_to_shrink(self) -> FileNumber? {
   @catalog.ownership.ranges.first_where(range => @can_shrink(range.file))?.file
 }
 
 fn Store.can_shrink(self, file: FileNumber) -> Bool {
-  @catalog.files.get(file)?.needs_shrinking == true and not @stalled.has(file)
+  @catalog.files.get(file)?.needs_shrinking == true
+    and not @is_put_off(file)
+    and not @is_moving(file)
+}
+
+fn Store.is_put_off(self, file: FileNumber) -> Bool {
+  @stalled.has(file) or @delayed_shrinks.has(file)
 }
 
 // If this is false, edits have outpaced the copy, and this one has to wait for more steps.
@@ -137,8 +148,8 @@ fn Store.create_file(edit self, source: FileNumber, folder: Str?) -> FileNumber 
 fn Store.start(edit self, plan: Plan, take mirror: Mirror) {
   backlog = mirror.backlog(edit @tree(plan.source))
   length = @tree(plan.target).pages.length
-  target_length = if @stalled.has(plan.target) { 0 } else { length }
-  @stalled.clear()
+  target_length = if @is_put_off(plan.target) { 0 } else { length }
+  for file in [plan.source, plan.target] { @delayed_shrinks.swap_remove(file) }
   @move = Move { plan, mirror, pace: Pace(backlog), target_length }
   _ = @tree(plan.source).root  // Both trees stay open from here on.
 }
@@ -168,10 +179,10 @@ pub fn Store.step(edit self, budget: Size) -> ignorable Switch? {
   require @access is :editing, budget > 0
 
   @commit()
-  if @move is none {
-    if @file_to_shrink() is some(file) { @shrink_step(file, budget) }
-    return none
-  }
+
+  // Shrinking that a reader delayed doesn't wait for a move, which may take a long time.
+  if @file_to_shrink() is some(file) { @shrink_step(file, budget) }
+  if @move is none { return none }
 
   @copy_step(budget) catch io.Error(cause) {
     if not is_lack_of_room(cause) { fail cause }
@@ -221,6 +232,7 @@ fn Store.switch_owner(edit self, plan: Plan) -> Switch {
 
   // The move can't be dropped now, and the rest doesn't fail for lack of room.
   move = @move.take() else panic("a move is under way")
+  @stalled.clear()
   @remove_unowned_files()
   @reserve_spares()
   Switch { copied: move.pace.copied, outdated: move.mirror.outdated }
@@ -228,7 +240,14 @@ fn Store.switch_owner(edit self, plan: Plan) -> Switch {
 
 fn Store.shrink_step(edit self, file: FileNumber, budget: Size, floor: Size = 0) {
   {
-    is_done = @tree_beside_others(file).shrink_step(budget, floor)
+    _ = @tree_beside_others(file).root
+    @free_unpinned(file)
+    var is_done = @opened(file).shrink_step(budget, floor)
+    if is_done and @opened(file).was_hindered and @opened(file).pages.length > floor {
+      @delayed_shrinks[file] = @opened(file).kept_roots().map(root => Pin { file, root })
+      is_done = false
+    }
+
     @catalog.entry(file).needs_shrinking = not is_done
     @commit_with_spare_room()
     if is_done { @reserve_spare_beside(file) }  // The switch may have used some of it.

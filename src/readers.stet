@@ -37,6 +37,8 @@ pub fn Readers.new(store: Path) -> Readers { Readers { folder: io.open("{store}/
 // The pin lasts until this value is dropped.
 pub fn Readers.add(self, pin: Pin) { @lock(pin.offset(), 1) }
 
+pub fn Readers.has(self, pin: Pin) -> Bool { @is_locked(pin.offset(), 1) }
+
 // Finds every pin on a file that's held for the whole of this call. It's quicker if it's told how
 // many pages the file has.
 pub fn Readers.pins(self, file: FileNumber, length: Size = any_length) -> List<Pin> {

@@ -57,3 +57,78 @@ test "reading needs no room, and no right to write" {
   var reader = Store.open("store", :reading)
   expect checked_items(edit reader) == model_of(0, 9).sorted()
 }
+
+fn Store.resume(edit self) {
+  @resume_removals()
+  @resume_shrinking()
+  @finish_work()
+}
+
+// Whether the store has no files but its owners, and they have next to no free pages.
+fn Store.is_packed(edit self) -> Bool {
+  files = @catalog.ownership.ranges.map(range => range.file)
+  page_files().size == files.size and files.all(file => {
+    height = @tree(file).height()
+    @unused_pages(file) <= height
+  })
+}
+
+test "a move ends beside a reader, and gives its room back once that has ended" {
+  var (store, _) = moving_store(each(Direction.all), 60)
+  var reader = Store.open("store", :reading)
+  store.finish_work()
+  if each(true, false) { store = reopened(store) }
+  store.resume()
+  expect store.has_delayed_work() and not store.is_packed()
+  expect checked_items(edit reader) == model_of(0, 60).sorted()
+
+  _ = take reader
+  if each(true, false) { store = reopened(store) }
+  store.resume()
+  expect store.is_packed() and not store.has_delayed_work()
+}
+
+test "a reader keeps only as much of a joined file as it saw, even if that's nothing" {
+  var store = split_store(200, [each(195, 200)]), reader = Store.open("store", :reading)
+  size = Fs.files["store/0002.pages"].size
+  for number in 195..280 { store.set(sample_key(number), -1) }
+  store.start_join("a")
+  store.finish_work()
+  expect Fs.files["store/0002.pages"].size == size
+  expect checked_items(edit reader) == model_of(0, 200).sorted()
+}
+
+test "a split gives its room back even if there's always a reader" {
+  var store = store_of(0, 200), reader = Store.open("store", :reading)
+  size = size_on_disk()
+  store.start_split(sample_key(50))
+  store.finish_work()
+  for value in 0..5 {
+    reader = Store.open("store", :reading)
+    store.rewrite(3, value)
+    store.resume()
+  }
+
+  expect 2 * Fs.files["store/0001.pages"].size < size
+  expect checked_items(edit reader).size == 200
+}
+
+test "delayed shrinking doesn't wait for a move, or harm it by lacking room" {
+  var store = store_of(0, 200)
+  reader = Store.open("store", :reading)
+  store.start_split(sample_key(20))
+  store.finish_work()
+  store.start_split(sample_key(40))
+  store.step(5)
+
+  _ = take reader
+  store.resume_shrinking()
+  lacks_room = each(true, false)
+  if lacks_room { Disk.write_at.answer_next(:failed(:full)) }
+  while store.is_shrinking() { expect store.step(2) is none }
+  expect store.stalled.has(first_file) == lacks_room
+
+  store.finish_work()
+  expect store.item_counts() == [20, 20, 160] and store.is_packed()
+  expect checked_items(edit store) == model_of(0, 200).sorted()
+}

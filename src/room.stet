@@ -8,7 +8,8 @@ const urgent_budget = 1024
 // Returns what a move lacked room for, if one has been dropped since the last call.
 pub fn Store.take_shortage(edit self) -> io.Error? { @shortage.take() }
 
-// Forgets all that isn't committed, and frees the room that it took.
+// Forgets all that isn't committed, and frees the room that it took. A move keeps its copies, and
+// can go on once the same edits have been made again.
 fn Store.roll_back(edit self) {
   open_files = @trees.keys()
   @trees.clear()
@@ -17,7 +18,7 @@ fn Store.roll_back(edit self) {
 
   // Opening a file cuts off the pages that were added to its end.
   for file in open_files {
-    if @catalog.is_owner(file) { @trees[file] = @open_tree(file) }
+    if @is_needed(file) { @trees[file] = @open_tree(file) }
   }
 
   @remove_unowned_files()
@@ -26,9 +27,11 @@ fn Store.roll_back(edit self) {
 
 // Rolls back, drops any move, and gives back all the room that jobs have taken.
 fn Store.give_way(edit self, cause: io.Error) {
+  dropped = @move.take()
   @roll_back()
-  if @move.take() is some(move) {
+  if dropped is some(move) {
     @shortage = cause
+    @stalled.clear()
 
     // Edits may have put pages after a join's copies. The free pages that its target began with
     // stay, since on a full disk they're all the room that edits have.
@@ -110,7 +113,7 @@ fn Store.list_spare(edit self, folder: Str) -> Path {
 fn Store.remove_unneeded_spare(self, leaving: FileNumber) {
   path = @spare_beside(leaving) else return
   folder = @catalog.entry(leaving).folder
-  if @catalog.ownership.ranges.all(range => @catalog.entry(range.file).folder != folder) {
+  if not @catalog.files.any((file, entry) => entry.folder == folder and @is_needed(file)) {
     io.remove(path)
   }
 }

@@ -21,6 +21,9 @@ const own_label = "auto"
 // How long a run leaves an automatic job alone after it has failed.
 const retry_delay = 10m
 
+// How often a run looks whether the readers that delayed its work have ended.
+const look_interval = 1s
+
 type Session {
   store: Store,
   options: Options,
@@ -29,6 +32,7 @@ type Session {
   queue: Deque<Ticket> = Deque(),
   running: Running? = none,
   postponed: Map<Job, MonotonicTime> = Map(),  // when each may be tried again
+  next_look: MonotonicTime? = none,
   replies: Text = "",  // These aren't printed until what they say is durable.
   has_refused: Bool = false,
 }
@@ -60,12 +64,25 @@ fn Session.run_to_end(edit self) -> Bool {
 
     @input.collect(@options.batch)
     @store.advance_to(Clock.now())
+    @store.resume_removals()
 
     @answer_batch()
     @confirm()
+    was_shrinking = @store.is_shrinking()
     @work()
     @confirm()
+
+    // However many readers end, `wait` and the next job get a turn that has no shrinking.
+    if not was_shrinking { @resume_shrinking() }
   }
+}
+
+fn Session.resume_shrinking(edit self) {
+  now = Clock.monotonic()
+  if @next_look is some(due) and now < due { return }
+
+  @store.resume_shrinking()
+  @next_look = now + look_interval
 }
 
 // The job that the files call for now. It's never queued, since the next batch may change that.
@@ -76,6 +93,8 @@ fn Session.own_job(self) -> Ticket? {
 
 // How long to wait for input. By then, some files may have gone quiet, or a job may be due.
 fn Session.patience(self) -> Duration {
+  if @store.has_delayed_work() { return look_interval }
+
   due = @postponed.values().min() else return half_life
 
   // Even an overdue retry leaves time to notice a line, or the end of the input.

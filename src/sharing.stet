@@ -18,3 +18,34 @@ fn Store.keep_pinned(edit self, file: FileNumber) {
 fn Store.free_unpinned(edit self, file: FileNumber) {
   if not @opened(file).pages.held.is_empty() { @keep_pinned(file) }
 }
+
+// Returns whether readers need a file that owns no range. If so, it's cut down to what they need.
+fn Store.is_left_for_readers(edit self, file: FileNumber) -> Bool {
+  path = @catalog.path(@folder, file)
+  pins = @earlier_pins(file)
+  if pins.is_empty() or not io.exists(path) { return false }
+
+  _ = Tree.open_to_edit(@open_pages(file), none, roots_of(pins))
+  @delayed_removals[file] = pins
+  true
+}
+
+// Whether there's work that's left until a reader ends. It doesn't count for `has_work`.
+pub fn Store.has_delayed_work(self) -> Bool {
+  not @delayed_removals.is_empty() or not @delayed_shrinks.is_empty()
+}
+
+// Whether work that these pins delayed may get further now.
+fn Store.can_resume(self, pins: [Pin]) -> Bool {
+  pins.is_empty() or pins.any(pin => not @readers.has(pin))
+}
+
+pub fn Store.resume_removals(edit self) {
+  if @delayed_removals.any((_, pins) => @can_resume(pins)) { @remove_unowned_files() }
+}
+
+pub fn Store.resume_shrinking(edit self) {
+  for file, pins in copy @delayed_shrinks {
+    if @can_resume(pins) { @delayed_shrinks.swap_remove(file) }
+  }
+}

@@ -34,8 +34,10 @@ pub type Store {
   has_changes: Bool = false,
   uncommitted: List<Assignment> = [],
   move: Move? = none,
-  shortage: io.Error? = none,        // why a move was dropped, until the caller asks
+  shortage: io.Error? = none,  // why a move was dropped, until the caller asks
   stalled: Set<FileNumber> = Set(),  // files that lacked the room to shrink
+  delayed_removals: Map<FileNumber, List<Pin>> = Map(),  // each with the pins that were in its way
+  delayed_shrinks: Map<FileNumber, List<Pin>> = Map(),
 }
 
 pub fn Store.create(folder: Path, page_size: PageSize) {
@@ -112,12 +114,16 @@ fn Store.record_place(edit self) {
   @save_catalog()
 }
 
+fn Store.is_needed(self, file: FileNumber) -> Bool { @catalog.is_owner(file) or @is_moving(file) }
+
 fn Store.remove_unowned_files(edit self) {
   for file in @catalog.files.keys() {
-    if @catalog.is_owner(file) { continue }
+    if @is_needed(file) { continue }
+    if @delayed_removals.get(file) is some(pins) and not @can_resume(pins) { continue }
+    @delayed_removals.swap_remove(file)
 
     // A broken disk that holds no stock mustn't stop the store. The next run tries again.
-    is_gone = @remove_file(file) catch e {
+    is_gone = (not @is_left_for_readers(file) and @remove_file(file)) catch e {
       Log.line("couldn't remove a file that's no longer needed: {e}")
       false
     }
@@ -160,15 +166,26 @@ fn Store.opened(self, file: FileNumber) -> edit Tree {
   @trees.get(file) else panic("the tree is open")
 }
 
-fn Store.open_tree(self, file: FileNumber) -> Tree {
+fn Store.open_pages(self, file: FileNumber) -> PageFile {
   path = @catalog.path(@folder, file)
+  opened = if @access is :reading { io.open(path) } else { io.open_to_write(path, create: false) }
+  PageFile(opened, @catalog.page_size)
+}
+
+fn Store.open_tree(self, file: FileNumber) -> Tree {
+  pages = @open_pages(file)
   root = @catalog.entry(file).root
   match @access {
-    :reading => Tree.open_to_read(PageFile(io.open(path), @catalog.page_size), root)
+    :reading => Tree.open_to_read(pages, root)
     :editing => {
-      pages = PageFile(io.open_to_write(path, create: false), @catalog.page_size)
       pins = @earlier_pins(file, pages.length)
-      Tree.open_to_edit(pages, root, roots_of(pins))
+      copies = if @move is some(move) and file == move.plan.target {
+        move.mirror.pages()
+      } else {
+        []
+      }
+
+      Tree.open_to_edit(pages, root, roots_of(pins), copies)
     }
   }
 }
@@ -176,8 +193,8 @@ fn Store.open_tree(self, file: FileNumber) -> Tree {
 fn Store.close_idle_trees(edit self) {
   @commit()
   for file in @trees.keys() {
-    is_moving = @move is some(move) and (file == move.plan.source or file == move.plan.target)
-    if not is_moving and not @catalog.entry(file).needs_shrinking { _ = @trees.swap_remove(file) }
+    is_busy = @is_moving(file) or @can_shrink(file)
+    if @access is :reading or not is_busy { _ = @trees.swap_remove(file) }
   }
 }
 

@@ -19,9 +19,15 @@ pub type Tree {
 pub fn Tree.open_to_read(take pages: PageFile, root: Link?) -> Tree { Tree { pages, root } }
 
 // There's no saved list of free pages for a crash to spoil. They're the ones that no branch names.
-// `pinned` has the roots of the earlier trees that are being read.
-pub fn Tree.open_to_edit(take pages: PageFile, root: Link?, pinned: [Size] = []) -> Tree {
-  var tree = Tree { pages, root }, in_use = BitSet.new()
+// `pinned` has the roots of the earlier trees that are being read, and `copies` has the pages of
+// any mirror that isn't attached yet.
+pub fn Tree.open_to_edit(
+  take pages: PageFile,
+  root: Link?,
+  pinned: [Size] = [],
+  copies: [Size] = [],
+) -> Tree {
+  var tree = Tree { pages, root }, in_use = BitSet.of(copies)
   if root is some(link) { tree.mark_pages(link, edit in_use) }
   tree.keep(pinned)
   tree.pages.reclaim(in_use)
