@@ -62,8 +62,10 @@
 - If an edit lacks room, the readers that keep some in its file give way one at a time, beginning
   with the one that keeps the most. If the disk is still full, so does every other reader that keeps
   any room, on whatever disk. Only then does a job give way.
-- A reader that has given way goes on until it needs a page that's gone. If a page is damaged that
-  only a reader still uses, the store is sound, so that reader also says that it gave way.
+- A reader that has given way goes on until it needs a page that's gone. While it's stalled, it may
+  come to keep room again, though never more than one tree in each file, and then gives way again.
+- If a page is damaged that only a reader still uses, the store is sound, so that reader says that it
+  gave way.
 - A joined file stays in its folder while a reader needs it, and its number isn't used again until
   it has gone.
 - A backup keeps the traffic too. It has no spare until it's first edited.

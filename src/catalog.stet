@@ -16,6 +16,9 @@ pub data FileEntry {
 
   // A random part of the file's name, so that no other store which uses its folder has that name.
   tag: u32? = none,
+
+  // Readers have kept pages in the file since it was last packed, so it may have grown for them.
+  is_swollen: Bool = false,
 }
 
 // The store's own folder is locked, so only a file in another one needs a tag.

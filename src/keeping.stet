@@ -4,6 +4,11 @@ part of tree
 
 pub fn Tree.kept_roots(self) -> List<Size> { @views.keys() }
 
+// The root of the kept tree that has the most pages which would otherwise be free.
+pub fn Tree.costliest_root(self) -> Size? {
+  @views.map((root, view) => (view.count_shared(@pages.held), root)).max()?.1
+}
+
 // Keeps the earlier trees whose roots are these pages, and frees what only others needed.
 pub fn Tree.keep(edit self, roots: [Size]) {
   if roots == @kept_roots() { return }

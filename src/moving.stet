@@ -249,6 +249,7 @@ fn Store.shrink_step(edit self, file: FileNumber, budget: Size, floor: Size = 0)
     }
 
     @catalog.entry(file).needs_shrinking = not is_done
+    if is_done and floor == 0 { @catalog.entry(file).is_swollen = false }
     @commit_with_spare_room()
     if is_done { @reserve_spare_beside(file) }  // The switch may have used some of it.
   } catch e {
@@ -257,6 +258,7 @@ fn Store.shrink_step(edit self, file: FileNumber, budget: Size, floor: Size = 0)
         // Give up, or every later run would end here too. The tree has no edits but this step's.
         _ = @trees.swap_remove(file)
         @catalog.entry(file).needs_shrinking = false
+        @catalog.entry(file).is_swollen = false
         @commit_with_spare_room()
         fail damage
       }

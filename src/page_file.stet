@@ -19,7 +19,8 @@ const cached_leaves = 8
 // Neighboring pages are written together, up to this many bytes.
 const max_write_size = 1 << 20
 
-pub data Damaged { file: Text, problem: Text }
+// `link` is the one whose page couldn't be read, if that's the problem.
+pub data Damaged { file: Text, problem: Text, link: Link? = none }
 
 pub Damaged is Shown {
   fn text(self) -> LogLine { "{@file} is damaged: {system.unquoted_line(@problem)}" }
@@ -239,7 +240,7 @@ pub fn PageFile.read(edit self, link: Link) -> edit Page fails Damaged | io.Erro
     :draft(slot) => @drafts[slot] else panic("a draft's link is dropped when it's taken")
     :saved(number, _) => {
       if @cache(link.level).peek_index(number) is none {
-        page = @load(link)
+        page = @load(link) catch Damaged(damage) { fail Damaged { ..damage, link } }
         _ = @cache(link.level).put(number, page, 0)
       }
 

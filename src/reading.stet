@@ -1,6 +1,15 @@
 // Reading the store as it was at one commit, while an editor may go on to others.
 part of store
 
+// An edit lacked room, and took some that this reader needed.
+pub data GaveWay {}
+
+pub GaveWay is Shown {
+  fn text(self) -> LogLine {
+    "this reader gave way to an edit that lacked room, and can't finish"
+  }
+}
+
 // An editor looks for pins after it has replaced the catalog, and before it frees any page. So the
 // pins were in time if their catalog is still the latest once they're all there.
 fn Store.open_view(folder: Path) -> Store {
@@ -10,6 +19,42 @@ fn Store.open_view(folder: Path) -> Store {
     for range in catalog.ownership.ranges { readers.add(catalog.pin(range.file)) }
     if Catalog.load(folder).commits == catalog.commits {
       return Store { folder, access: :reading, readers, catalog }
+    }
+  }
+}
+
+// A reader isn't told when it gives way, since there may be no room for that. It finds that a file
+// is gone, or that a page doesn't match its link, which may also be damage.
+fn Store.read_tree<T: Owned, E>(
+  edit self,
+  file: FileNumber,
+  work: fn(edit Tree) -> T fails E | Damaged | io.Error,
+) -> T {
+  if @access is :editing { return work(edit @tree(file)) }
+
+  _ = @tree(file).root catch io.Error { reason: :missing, .. } {
+    rule_out_damage(@folder, file, none)
+    fail GaveWay {}
+  }
+
+  work(edit @opened(file)) catch Damaged { link: some(link), .. } {
+    rule_out_damage(@folder, file, link.place)
+    fail GaveWay {}
+  }
+}
+
+// Fails if the store still uses a file or a page that couldn't be read, and it still can't be.
+fn rule_out_damage(folder: Path, file: FileNumber, unreadable: Place?) {
+  var suspect = unreadable
+  loop {
+    var latest = Store.open_view(folder)
+    if not latest.catalog.is_owner(file) { return }
+
+    // This view may give way too, so no page is called damaged until it has failed in two.
+    return latest.tree(file).check_page(suspect) catch Damaged(damage) {
+      if damage.link?.place == suspect { fail damage }
+      suspect = damage.link?.place
+      continue
     }
   }
 }

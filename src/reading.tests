@@ -132,3 +132,107 @@ test "delayed shrinking doesn't wait for a move, or harm it by lacking room" {
   expect store.item_counts() == [20, 20, 160] and store.is_packed()
   expect checked_items(edit store) == model_of(0, 200).sorted()
 }
+
+// Returns whether the reader gave way. Either way, all that it lists has to be as in `model`.
+fn Store.gave_way(edit self, model: Model) -> Bool {
+  var items = List<(Text, Int)>()
+  @each_item((key, value) => items.push((key.utf8_lossy(), value))) catch GaveWay(_) {
+    expect items == model.sorted()[..items.size]
+    expect @check() fails GaveWay {}
+    return true
+  }
+
+  expect checked_items(edit self) == model.sorted()
+  false
+}
+
+test "a reader gives way to an edit that lacks its room, and one that keeps less doesn't" {
+  var store = store_of(0, 60), stalled = Store.open("store", :reading), model = model_of(0, 60)
+  store.rewrite(60, -1)
+  for number in 0..60 { model.set(sample_key(number), -1) }
+  var recent = Store.open("store", :reading)
+  store.rewrite(3, -2)
+  if each(true, false) { Fs.free_bytes = 500 } else { Fs.max_file_size = size_on_disk() }
+
+  for value in 0..4 {
+    if each(true, false) { store = reopened(store) }
+    store.rewrite(20, value)
+  }
+
+  expect stalled.gave_way(model_of(0, 60)) and not recent.gave_way(model)
+}
+
+test "an edit gets the room that a reader has kept in another file" {
+  var store = split_store(200, [10, 120]), reader = Store.open("store", :reading)
+  reader.check()  // It has each file open.
+  match each(Kind.split, Kind.join, none) {
+    some(:split) => store.start_split(sample_key(20))
+    some(:join) => store.start_join(sample_key(120))
+    none => for number in 120..200 {
+      store.set(sample_key(number), number)
+      store.commit()
+    }
+  }
+
+  store.finish_work()
+  Fs.free_bytes = 0
+
+  // The reader may have ended by now, and so may the editor.
+  if each(true, false) { reader = Store.open("store", :reading) }
+  if each(true, false) { store = reopened(store) }
+
+  var model = model_of(0, 200)
+  for number in 0..30 {
+    store.set(sample_key(number).replace("k", "a"), 1)
+    model.set(sample_key(number).replace("k", "a"), 1)
+  }
+
+  expect checked_items(edit store) == model.sorted()
+  _ = reader.gave_way(model_of(0, 200))
+}
+
+test "a job goes on when a reader gives way" {
+  var (store, _) = moving_store(each(Direction.all), 200)
+  var reader = Store.open("store", :reading), model = model_of(0, 200)
+  for number in [0, 199, 100] { store.set(sample_key(number), number) }
+  store.step(20)
+  for number in [1, 198, 81] {
+    store.set(sample_key(number), -1)
+    model.set(sample_key(number), -1)
+  }
+
+  Disk.write_at.answer_next(:failed(each(:full, :too_large)))
+  store.finish_work()
+  expect store.take_shortage() is none and reader.gave_way(model_of(0, 200))
+
+  // Until it ends, its pin may fall on a later root that has the same place.
+  _ = take reader
+  store.resume()
+  expect store.is_packed() and checked_items(edit store) == model.sorted()
+}
+
+test "a reader gives way neither to a job, nor to an edit that its room is of no use to" {
+  var store = split_store(200, [150]), reader = Store.open("store", :reading)
+  store.set(sample_key(199), -1)
+  store.commit()
+  Fs.max_file_size = Fs.files["store/0001.pages"].size
+  store.start_join("a")
+  store.finish_work()
+  expect store.take_shortage() is not none
+  expect store.rewrite(1, -1) fails io.Error { reason: :too_large, .. }
+  expect store.dismissed.is_empty() and not reader.gave_way(model_of(0, 200))
+}
+
+test "a reader that's behind the edits still reports real damage" {
+  var store = store_of(0, 60), reader = Store.open("store", :reading)
+  store.set(sample_key(59), -1)
+  store.commit()
+  if each(true, false) {
+    io.remove("store/0001.pages")
+    expect reader.check() fails io.Error { reason: :missing, .. }
+  } else {
+    junk = List.filled(each(10, size_on_disk()), u8(7))
+    io.open_to_write("store/0001.pages").write_at(0, junk)
+    expect reader.check() fails Damaged { .. }
+  }
+}

@@ -25,6 +25,22 @@ fn Store.roll_back(edit self) {
   @reserve_spares()
 }
 
+// Rolls back a commit that failed, and finds it more room. If there's none, it fails with `cause`.
+fn Store.make_room(edit self, cause: io.Error) {
+  if not is_lack_of_room(cause) { fail cause }
+
+  if @costliest_pin(cause.path) is some(pin) {
+    @dismissed.add(pin)
+    @roll_back()
+  } else if cause.reason is :full and not @files_grown_for_readers().is_empty() {
+    @take_room_from_readers()
+  } else if @has_work() {
+    @give_way(cause)
+  } else {
+    fail cause
+  }
+}
+
 // Rolls back, drops any move, and gives back all the room that jobs have taken.
 fn Store.give_way(edit self, cause: io.Error) {
   dropped = @move.take()
@@ -40,6 +56,10 @@ fn Store.give_way(edit self, cause: io.Error) {
     }
   }
 
+  @finish_shrinking()
+}
+
+fn Store.finish_shrinking(edit self) {
   while @file_to_shrink() is some(file) { @shrink_step(file, urgent_budget) }
 }
 
@@ -79,11 +99,14 @@ fn Store.spare_beside(self, file: FileNumber) -> Path? {
   spare.path_in(@folder, folder, try @catalog.spares.get(folder))
 }
 
+fn Store.is_mounted(self, file: FileNumber) -> Bool {
+  io.exists(@catalog.path(@folder, file)) catch _ { false }
+}
+
 // A disk that's out of reach or broken mustn't stop edits to the others.
 fn Store.reserve_spare_beside(edit self, file: FileNumber) {
   folder = @catalog.entry(file).folder else return
-  is_mounted = io.exists(@catalog.path(@folder, file)) catch _ { false }
-  if not is_mounted { return }
+  if not @is_mounted(file) { return }
 
   {
     path = @spare_beside(file) else @list_spare(folder)

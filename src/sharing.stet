@@ -1,9 +1,11 @@
-// Sharing the store with readers. An editor never waits for one, and keeps what they've pinned.
+// Sharing the store with readers. An editor never waits for one, and keeps what they've pinned
+// unless an edit lacks room.
 part of store
 
 // The trees in a file that are being read, other than the last commit's.
 fn Store.earlier_pins(self, file: FileNumber, length: Size = any_length) -> List<Pin> {
-  @readers.pins(file, length).filter(pin => not @catalog.is_current(pin))
+  @readers.pins(file, length)
+    .filter(pin => not @catalog.is_current(pin) and not @dismissed.has(pin))
 }
 
 fn roots_of(pins: [Pin]) -> List<Size> { pins.filter_map(pin => pin.root) }
@@ -22,12 +24,13 @@ fn Store.free_unpinned(edit self, file: FileNumber) {
 // Returns whether readers need a file that owns no range. If so, it's cut down to what they need.
 fn Store.is_left_for_readers(edit self, file: FileNumber) -> Bool {
   path = @catalog.path(@folder, file)
-  pins = @earlier_pins(file)
-  if pins.is_empty() or not io.exists(path) { return false }
+  if @readers.pins(file).is_empty() or not io.exists(path) { return false }
 
+  // A reader that has given way may have the file open, so just removing it would free nothing.
+  pins = @earlier_pins(file)
   _ = Tree.open_to_edit(@open_pages(file), none, roots_of(pins))
-  @delayed_removals[file] = pins
-  true
+  if not pins.is_empty() { @delayed_removals[file] = pins }
+  not pins.is_empty()
 }
 
 // Whether there's work that's left until a reader ends. It doesn't count for `has_work`.
@@ -37,7 +40,7 @@ pub fn Store.has_delayed_work(self) -> Bool {
 
 // Whether work that these pins delayed may get further now.
 fn Store.can_resume(self, pins: [Pin]) -> Bool {
-  pins.is_empty() or pins.any(pin => not @readers.has(pin))
+  pins.is_empty() or pins.any(pin => @dismissed.has(pin) or not @readers.has(pin))
 }
 
 pub fn Store.resume_removals(edit self) {
@@ -48,4 +51,34 @@ pub fn Store.resume_shrinking(edit self) {
   for file, pins in copy @delayed_shrinks {
     if @can_resume(pins) { @delayed_shrinks.swap_remove(file) }
   }
+}
+
+// The pin that keeps the most room in the file at `path`.
+fn Store.costliest_pin(self, path: Str) -> Pin? {
+  file = try @trees.keys().first_where(open => @catalog.path(@folder, open).display() == path)
+  Pin { file, root: try @opened(file).costliest_root() }
+}
+
+// The files that may take more of their disks than they would have without readers.
+fn Store.files_grown_for_readers(self) -> List<FileNumber> {
+  @catalog.files.keys().filter(file => {
+    if not @catalog.is_owner(file) { return @delayed_removals.has(file) }
+    if @trees.get(file)?.costliest_root() is not none { return true }
+
+    needs_packing = @delayed_shrinks.has(file) or @catalog.entry(file).is_swollen
+    needs_packing and not @stalled.has(file) and not @is_moving(file) and @is_mounted(file)
+  })
+}
+
+// Rolls back, and gives the disks all the room that readers are keeping, or have left behind.
+fn Store.take_room_from_readers(edit self) {
+  grown = @files_grown_for_readers()
+  for file in grown { @dismissed.extend(@earlier_pins(file)) }
+  @roll_back()
+  for file in grown {
+    @delayed_shrinks.swap_remove(file)
+    if @catalog.is_owner(file) { @catalog.entry(file).needs_shrinking = true }
+  }
+
+  @finish_shrinking()
 }

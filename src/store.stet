@@ -9,7 +9,7 @@ import ./divide
 import ./mirror { Mirror }
 import ./ownership { FileNumber }
 import ./pace { Pace }
-import ./page { PageSize, max_key_size }
+import ./page { PageSize, Place, max_key_size }
 import ./page_file { Damaged, PageFile, is_lack_of_room }
 import ./place
 import ./readers { Pin, Readers, any_length }
@@ -38,6 +38,7 @@ pub type Store {
   stalled: Set<FileNumber> = Set(),  // files that lacked the room to shrink
   delayed_removals: Map<FileNumber, List<Pin>> = Map(),  // each with the pins that were in its way
   delayed_shrinks: Map<FileNumber, List<Pin>> = Map(),
+  dismissed: Set<Pin> = Set(),  // of readers that have given way
 }
 
 pub fn Store.create(folder: Path, page_size: PageSize) {
@@ -198,7 +199,9 @@ fn Store.close_idle_trees(edit self) {
   }
 }
 
-pub fn Store.get(edit self, key: [u8]) -> Int? { @tree(@catalog.ownership.owner(key)).get(key) }
+pub fn Store.get(edit self, key: [u8]) -> Int? {
+  @read_tree(@catalog.ownership.owner(key), (edit tree) => tree.get(key))
+}
 
 // Sets a key's value, or removes the key if `value` is none.
 pub fn Store.set(edit self, key: [u8], value: Int?) {
@@ -224,7 +227,7 @@ pub fn Store.set(edit self, key: [u8], value: Int?) {
 // Lets traffic fade. Call it now and then while the store stays open.
 pub fn Store.advance_to(edit self, now: Moment) { @catalog.period.advance_to(now) }
 
-// If the edits lack room, any split or join gives way to them.
+// If the edits lack room, readers give way to them, and then any split or join does.
 pub fn Store.commit(edit self) {
   claim if succeeds and old @has_changes { io.save returned _ }
 
@@ -236,9 +239,13 @@ pub fn Store.commit(edit self) {
   edits = @uncommitted.take()
   @write_changes() catch io.Error(cause) {
     @stalled.clear()
-    if not is_lack_of_room(cause) or not @has_work() { fail cause }
-    @give_way(cause)
-    @redo(edits)
+    @make_room(cause)
+    loop {
+      return @redo(edits) catch io.Error(next) {
+        @make_room(next)
+        continue
+      }
+    }
   }
 }
 
@@ -254,11 +261,16 @@ fn Store.write_changes(edit self) {
   for file, edit tree in @trees {
     tree.flush()
     @catalog.entry(file).root = tree.root
+    if not tree.pages.held.is_empty() { @catalog.entry(file).is_swollen = true }
   }
 
   @catalog.commits += 1
   @catalog.save(@folder)
-  for file in changed { @keep_pinned(file) }
+  for file in changed {
+    @dismissed.swap_remove(@catalog.pin(file))  // New readers may pin this page now.
+    @keep_pinned(file)
+  }
+
   for _, edit tree in @trees { tree.finish_commit() }
   @has_changes = false
 }
@@ -285,7 +297,9 @@ fn Store.save_catalog(self) {
 
 // Visits the items in key order.
 pub fn Store.each_item<E>(edit self, visit: fn([u8], Int) fails E) {
-  for range in copy @catalog.ownership.ranges { @tree(range.file).each_item(visit) }
+  for range in copy @catalog.ownership.ranges {
+    @read_tree(range.file, (edit tree) => tree.each_item(visit))
+  }
 }
 
 // Reads every page, and fails unless each file is sound and has only keys that it owns.
@@ -293,6 +307,6 @@ pub fn Store.check(edit self) {
   @commit()
   ownership = copy @catalog.ownership
   for range in ownership.ranges {
-    @tree(range.file).check(key => ownership.owner(key) == range.file)
+    @read_tree(range.file, (edit tree) => tree.check(key => ownership.owner(key) == range.file))
   }
 }

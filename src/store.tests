@@ -312,6 +312,7 @@ test "check accepts a key in the file that owns it, and in no other" {
     expect store.check() fails Damaged {
       file: "store/000{file}.pages",
       problem: "it has a key that belongs to another file",
+      link: none,
     }
   }
 }

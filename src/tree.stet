@@ -3,7 +3,7 @@
 part cutting, keeping, shrinking
 
 import bitset { BitSet }
-import ./page { Link, Page, Summary }
+import ./page { Link, Page, Place, Summary }
 import ./page_file { Damaged, PageFile }
 
 // An empty tree has no root, and no page in a tree is empty.
@@ -191,6 +191,18 @@ pub fn Tree.check(edit self, owns: fn([u8]) -> Bool) {
   if not is_ordered { fail @pages.damaged("its keys are out of order") }
   if not is_in_range {
     fail @pages.damaged("it has a key that belongs to another file")
+  }
+}
+
+// Reads the branches, and the leaf at `suspect` if the tree has that one.
+pub fn Tree.check_page(edit self, suspect: Place?) {
+  var pending: List<Link> = [@root else return]
+  while pending.pop() is some(link) {
+    if link.level == 0 and link.place != suspect { continue }
+
+    page = @pages.read(link)
+    if page.is_leaf() { continue }
+    for index in 0..page.count() { pending.push(page.link(index)) }
   }
 }
 

@@ -86,7 +86,7 @@ test "check finds a wrong branch whose checksum is right" {
   tree.set_root(root)
   commit(edit tree)
 
-  expect tree.check(_ => true) fails Damaged { file: "tree", problem: fault.problem }
+  expect tree.check(_ => true) fails Damaged { file: "tree", problem: fault.problem, link: none }
 }
 
 test "check finds a key that's in two leaves" {
