@@ -46,6 +46,10 @@ pub data Catalog {
 
   // This rises whenever a root or an owner changes.
   commits: Size = 0,
+
+  // The roots that each of the last few commits replaced, oldest first. Their trees are kept while
+  // a reader is arriving, since it may be about to pin them.
+  replaced: List<List<Pin>> = [],
 }
 
 Catalog is Bytes { is_saved = true }

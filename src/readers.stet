@@ -20,6 +20,9 @@ const zone_size = 1 << 41
 
 pub const any_length = zone_size - 1
 
+// A reader that's still making its pins locks a range that begins here, after the last zone.
+const arrivals = zone_count * zone_size
+
 fn zone_of(file: FileNumber) -> Int { file % zone_count * zone_size }
 
 fn Pin.offset(self) -> Int {
@@ -35,7 +38,14 @@ pub type Readers { folder: io.File }
 pub fn Readers.new(store: Path) -> Readers { Readers { folder: io.open("{store}/") } }
 
 // The pin lasts until this value is dropped.
-pub fn Readers.add(self, pin: Pin) { @lock(pin.offset(), 1) }
+pub fn Readers.add(self, pin: Pin) { @lock(pin.offset(), 1, :shared) }
+
+// Asks the editor to keep the trees of the last `lag` commits too, until `settle`.
+pub fn Readers.arrive(self, lag: Size) { @lock(arrivals, lag + 1, :shared) }
+pub fn Readers.settle(self) { @lock(arrivals, zone_size, :unlock) }
+
+// Whether a reader is arriving, and has asked for at least this lag.
+pub fn Readers.is_arriving(self, lag: Size) -> Bool { @is_locked(arrivals + lag, 1) }
 
 pub fn Readers.has(self, pin: Pin) -> Bool { @is_locked(pin.offset(), 1) }
 
@@ -54,10 +64,8 @@ fn Readers.locked_offsets(self, from: Int, count: Int) -> List<Int> fails io.Err
   @locked_offsets(from, half) + @locked_offsets(from + half, count - half)
 }
 
-fn Readers.lock(self, from: Int, count: Int) {
-  if Disk.lock(@folder.handle, from, count, :shared) is :failed(reason) {
-    fail @folder.error(reason)
-  }
+fn Readers.lock(self, from: Int, count: Int, mode: system.Lock) {
+  if Disk.lock(@folder.handle, from, count, mode) is :failed(reason) { fail @folder.error(reason) }
 }
 
 fn Readers.is_locked(self, from: Int, count: Int) -> Bool {

@@ -10,17 +10,30 @@ pub GaveWay is Shown {
   }
 }
 
-// An editor looks for pins after it has replaced the catalog, and before it frees any page. So the
-// pins were in time if their catalog is still the latest once they're all there.
+// If commits come faster than a reader can pin one, it asks for more and more of them to be kept.
+// So it catches up, and yet keeps only so much if it stalls here.
 fn Store.open_view(folder: Path) -> Store {
+  var lag: Size = 0
   loop {
-    readers = Readers(folder)
-    catalog = Catalog.load(folder)
-    for range in catalog.ownership.ranges { readers.add(catalog.pin(range.file)) }
-    if Catalog.load(folder).commits == catalog.commits {
-      return Store { folder, access: :reading, readers, catalog }
-    }
+    view = Store.arrive(folder, lag)
+    if view.settle() { return view }
+    lag = 2 * lag + 1
   }
+}
+
+fn Store.arrive(folder: Path, lag: Size) -> Store {
+  readers = Readers(folder)
+  readers.arrive(lag)
+  Store { folder, access: :reading, readers, catalog: Catalog.load(folder) }
+}
+
+// Pins the catalog's roots, and returns whether that was in time. An editor looks for pins after it
+// has replaced the catalog, and before it frees any page, so it was if the latest still keeps them.
+fn Store.settle(self) -> Bool {
+  for range in @catalog.ownership.ranges { @readers.add(@catalog.pin(range.file)) }
+  latest = Catalog.load(@folder)
+  @readers.settle()
+  latest.commits - @catalog.commits <= latest.replaced.size
 }
 
 // A reader isn't told when it gives way, since there may be no room for that. It finds that a file

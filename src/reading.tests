@@ -1,4 +1,5 @@
 import file_details
+import random
 import system { FakeDisk }
 import ./samples { Model, checked_items, model_of, sample_key, store_of }
 
@@ -235,4 +236,83 @@ test "a reader that's behind the edits still reports real damage" {
     io.open_to_write("store/0001.pages").write_at(0, junk)
     expect reader.check() fails Damaged { .. }
   }
+}
+
+test "a reader is in time if it's no more commits behind than it asked for" {
+  var store = store_of(0, 30)
+  size = size_on_disk()
+  (lag, commits) = (each(0, 1, 3), each(0, 1, 2, 3, 4, 9))
+  var reader = Store.arrive("store", lag)
+  is_reopened = each(true, false)
+  for value in 0..commits {
+    store.rewrite(30, value)
+    if is_reopened { store = reopened(store) }
+  }
+
+  expect size_on_disk() <= (2 + lag) * size
+  expect reader.settle() == (commits <= lag)
+  for value in 0..5 { store.rewrite(30, value) }
+  if commits <= lag {
+    expect checked_items(edit reader) == model_of(0, 30).sorted()
+  }
+
+  expect store.catalog.replaced.is_empty()
+}
+
+test "a reader that's stalled with the catalog open stops no sale on a full disk" {
+  var store = store_of(0, 3)
+  store.rewrite(3, 0)
+  _reader = (Store.arrive("store", 0), io.open("store/catalog"))
+  Fs.free_bytes = Fs.files["store/catalog"].size + 20
+  for value in 1..4 { expect store.rewrite(3, value) succeeds }
+}
+
+// A reader, with what was committed when it arrived.
+type Witness { reader: Store, model: Model, is_settled: Bool = false }
+
+test "each reader sees its own moment through edits, jobs, restarts and lack of room" (seed: u32) {
+  var rng = random.new(seed), store = split_store(30, [15]), model = model_of(0, 30)
+  var witnesses = List<Witness>()
+  is_cramped = rng.below(3) == 0
+  for _ in 0..250 {
+    key = sample_key(rng.below(40))
+    match rng.below(12) {
+      0 if not store.has_work() => _ = store.start_split(key) catch Obstacle(_) { continue }
+      1 if not store.has_work() => _ = store.start_join(key) catch Obstacle(_) { continue }
+      2 | 3 => _ = store.step(1 + rng.below(20))
+      4 if rng.below(3) == 0 => store = reopened(store)
+      4 => {
+        store.resume_removals()
+        store.resume_shrinking()
+      }
+      5 => witnesses.push(Witness { reader: Store.arrive("store", rng.below(12)), model })
+      6 | 7 if not witnesses.is_empty() => {
+        var witness = witnesses.swap_remove(rng.below(witnesses.size))
+        if witness.is_settled {
+          expect not witness.reader.gave_way(witness.model) or is_cramped
+        } else if witness.reader.settle() {
+          witness.is_settled = true
+          witnesses.push(witness)
+        }
+      }
+      else => if store.admits_edit(key) {
+        value: Int? = if rng.below(3) == 0 { none } else { rng.below(1000) }
+        store.set(key, value)
+        model.set(key, value)
+        file = store.catalog.ownership.owner(key)
+        if is_cramped { store.keep_pinned(file) }
+        is_kept = not store.tree(file).kept_roots().is_empty()
+        if is_cramped and is_kept and value is not none {
+          Disk.write_at.answer_next(:failed(:full))
+        }
+
+        store.commit()
+      }
+    }
+  }
+
+  witnesses.clear()
+  store.resume()
+  expect not store.has_delayed_work() and page_files().size == store.item_counts().size
+  expect checked_items(edit store) == model.sorted()
 }

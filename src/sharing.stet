@@ -4,8 +4,34 @@ part of store
 
 // The trees in a file that are being read, other than the last commit's.
 fn Store.earlier_pins(self, file: FileNumber, length: Size = any_length) -> List<Pin> {
-  @readers.pins(file, length)
-    .filter(pin => not @catalog.is_current(pin) and not @dismissed.has(pin))
+  // A reader makes its pins before it settles, so looking in this order can't miss both.
+  awaited = @awaited_pins().filter(pin => pin.file == file)
+  pins = Set.of(awaited + @readers.pins(file, length)).keys()
+  pins.filter(pin => not @catalog.is_current(pin) and not @dismissed.has(pin))
+}
+
+// The pins that arriving readers may be about to make.
+fn Store.awaited_pins(self) -> List<Pin> {
+  if @catalog.replaced.is_empty() or not @readers.is_arriving(1) { return [] }
+  @catalog.replaced.flat_map(pins => copy pins)
+}
+
+// Counts a commit in the catalog, and lists as many as arriving readers have asked for.
+fn Store.count_commit(edit self, take replaced: List<Pin>) {
+  @catalog.commits += 1
+  edit listed = @catalog.replaced
+  listed.push(replaced)
+  while not listed.is_empty() and not @readers.is_arriving(listed.size) { _ = listed.remove(0) }
+}
+
+// An arriving reader makes the catalog longer, and keeps an old one's room while it has that open.
+fn Store.save_commit(edit self) {
+  @catalog.save(@folder) catch cause {
+    if not is_lack_of_room(cause) { fail cause }
+
+    @catalog.replaced.clear()
+    if @readers.is_arriving(0) { @save_catalog() } else { @catalog.save(@folder) }
+  }
 }
 
 fn roots_of(pins: [Pin]) -> List<Size> { pins.filter_map(pin => pin.root) }
@@ -23,11 +49,12 @@ fn Store.free_unpinned(edit self, file: FileNumber) {
 
 // Returns whether readers need a file that owns no range. If so, it's cut down to what they need.
 fn Store.is_left_for_readers(edit self, file: FileNumber) -> Bool {
-  path = @catalog.path(@folder, file)
-  if @readers.pins(file).is_empty() or not io.exists(path) { return false }
+  pins = @earlier_pins(file)
 
   // A reader that has given way may have the file open, so just removing it would free nothing.
-  pins = @earlier_pins(file)
+  has_readers = not pins.is_empty() or not @readers.pins(file).is_empty()
+  if not has_readers or not @is_mounted(file) { return false }
+
   _ = Tree.open_to_edit(@open_pages(file), none, roots_of(pins))
   if not pins.is_empty() { @delayed_removals[file] = pins }
   not pins.is_empty()
@@ -40,7 +67,9 @@ pub fn Store.has_delayed_work(self) -> Bool {
 
 // Whether work that these pins delayed may get further now.
 fn Store.can_resume(self, pins: [Pin]) -> Bool {
-  pins.is_empty() or pins.any(pin => @dismissed.has(pin) or not @readers.has(pin))
+  awaited = @awaited_pins()
+  pins.is_empty()
+    or pins.any(pin => @dismissed.has(pin) or not (awaited.has(pin) or @readers.has(pin)))
 }
 
 pub fn Store.resume_removals(edit self) {

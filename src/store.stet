@@ -257,6 +257,11 @@ fn Store.write_changes(edit self) {
   if not @has_changes { return }
 
   changed = @trees.keys().filter(file => @is_changed(file))
+  var replaced = changed.map(file => @catalog.pin(file))
+  if @move?.plan.source is some(source) and not @catalog.is_owner(source) {
+    replaced.push(@catalog.pin(source))  // This is a join's switch.
+  }
+
   for file in changed { @free_unpinned(file) }
   for file, edit tree in @trees {
     tree.flush()
@@ -264,8 +269,8 @@ fn Store.write_changes(edit self) {
     if not tree.pages.held.is_empty() { @catalog.entry(file).is_swollen = true }
   }
 
-  @catalog.commits += 1
-  @catalog.save(@folder)
+  @count_commit(replaced)
+  @save_commit()
   for file in changed {
     @dismissed.swap_remove(@catalog.pin(file))  // New readers may pin this page now.
     @keep_pinned(file)
