@@ -123,10 +123,12 @@ pub fn Catalog.path(self, store: Path, file: FileNumber) -> Path { @entry(file).
 
 pub fn catalog_path(store: Path) -> Path { "{store}/catalog" }
 
-pub fn Catalog.save(self, store: Path) {
+pub fn Catalog.encode(self) -> List<u8> {
   body = bytes.encode(self)
-  io.save(catalog_path(store), concat([crc.crc32c(0, body).le_bytes(), body]))
+  concat([crc.crc32c(0, body).le_bytes(), body])
 }
+
+pub fn Catalog.save(self, store: Path) { io.save(catalog_path(store), @encode()) }
 
 pub fn Catalog.load(store: Path) -> Catalog {
   path = catalog_path(store)

@@ -1,5 +1,6 @@
 import cli
 import io
+import ./backup
 import ./catalog { Catalog }
 import ./options { FolderName, Options }
 import ./page { PageSize }
@@ -22,15 +23,16 @@ claim never uses Store.set except [session.Session.change_item]
 
 // Keeps stock in files that can be split and joined while edits go on.
 type Command =
-  | init(store: cli.File, Layout)    // make an empty store in a folder
-  | run(store: cli.File, Options)    // run the requests on standard input
-  | split(store: cli.File, Split)    // divide a file in two, by default the largest
+  | init(store: cli.File, Layout)  // make an empty store in a folder
+  | run(store: cli.File, Options)  // run the requests on standard input
+  | split(store: cli.File, Split)  // divide a file in two, by default the largest
   | join(store: cli.File, key: Sku)  // join the file that holds a key with the one before it
-  | get(store: cli.File, key: Sku)   // print an item's quantity
-  | list(store: cli.File)            // print every item, in key order
-  | ranges(store: cli.File)          // show which file holds each range of keys
-  | check(store: cli.File)           // read every page, and report any damage
-  | adopt(store: cli.File)           // say that no other store uses a moved one's files
+  | get(store: cli.File, key: Sku)  // print an item's quantity
+  | list(store: cli.File)  // print every item, in key order
+  | ranges(store: cli.File)  // show which file holds each range of keys
+  | check(store: cli.File)  // read every page, and report any damage
+  | backup(store: cli.File, folder: cli.File)  // copy the stock to an empty folder, as a store
+  | adopt(store: cli.File)  // say that no other store uses a moved one's files
 
 data Layout {
   page_size: PageSize = 4096,  // in bytes
@@ -63,12 +65,13 @@ fn perform(command: Command) -> Bool {
     :get(folder, key) => return print_quantity(folder.path(), key)
     :list(folder) => print_items(folder.path())
     :check(folder) => check(folder.path())
+    :backup(folder, target) => back_up(folder.path(), target.path())
     :adopt(folder) => {
       Store.adopt(folder.path())
       io.write_stdout("ok\n")
     }
 
-    // This takes no lock, so that it can watch a store that's being edited.
+    // This reads only the catalog, so it needs no pins.
     :ranges(folder) => io.write_stdout(report.ranges(Catalog.load(folder.path())))
   }
 
@@ -107,8 +110,18 @@ fn print_items(folder: Path) {
 fn check(folder: Path) {
   var store = Store.open(folder, :reading)
   store.check()
-  ranges = store.catalog.ownership.ranges
-  items = ranges.sum(range => Int(store.catalog.summary(range.file).items))
+  print_totals(store.catalog)
+}
+
+fn back_up(folder: Path, target: Path) {
+  var store = Store.open(folder, :reading)
+  backup.write(edit store, target)
+  print_totals(store.catalog)
+}
+
+fn print_totals(catalog: Catalog) {
+  ranges = catalog.ownership.ranges
+  items = ranges.sum(range => Int(catalog.summary(range.file).items))
   io.write_stdout(
     "ok: {items.with_noun("item", "items")} in {ranges.size.with_noun("file", "files")}\n"
   )

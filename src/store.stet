@@ -9,7 +9,7 @@ import ./divide
 import ./mirror { Mirror }
 import ./ownership { FileNumber }
 import ./pace { Pace }
-import ./page { PageSize, Place, max_key_size }
+import ./page { Link, PageSize, Place, max_key_size }
 import ./page_file { Damaged, PageFile, is_lack_of_room }
 import ./place
 import ./readers { Pin, Readers, any_length }
@@ -25,7 +25,7 @@ pub type Access = reading | editing
 data Assignment { key: List<u8>, value: Int? }
 
 pub type Store {
-  folder: Path,
+  pub readonly folder: Path,
   access: Access,
   lock: io.Lock? = none,  // an editor's turn
   readers: Readers,
@@ -314,4 +314,9 @@ pub fn Store.check(edit self) {
   for range in ownership.ranges {
     @read_tree(range.file, (edit tree) => tree.check(key => ownership.owner(key) == range.file))
   }
+}
+
+// Writes a file's tree to `target`, and returns the copy's root.
+pub fn Store.copy_file(edit self, file: FileNumber, edit target: PageFile) -> Link? {
+  @read_tree(file, (edit tree) => tree.copy_to(edit target))
 }

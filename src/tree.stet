@@ -173,6 +173,22 @@ fn Tree.write_drafts(edit self, link: Link) -> Link {
 
 pub fn Tree.finish_commit(edit self) { @pages.finish_commit() }
 
+// Writes each page to another file, with none free between them, and returns the copy's root.
+pub fn Tree.copy_to(edit self, edit target: PageFile) -> Link? {
+  @copy_under(try @root, edit target)
+}
+
+fn Tree.copy_under(edit self, link: Link, edit target: PageFile) -> Link {
+  var page = copy @pages.read(link)
+  if not page.is_leaf() {
+    for index in 0..page.count() {
+      page.set_link(index, @copy_under(page.link(index), edit target))
+    }
+  }
+
+  target.write(page)
+}
+
 // Reads every page, and fails unless the keys rise, each link is true to its page, and `owns`
 // accepts every key.
 pub fn Tree.check(edit self, owns: fn([u8]) -> Bool) {
