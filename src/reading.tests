@@ -316,3 +316,20 @@ test "each reader sees its own moment through edits, jobs, restarts and lack of 
   expect not store.has_delayed_work() and page_files().size == store.item_counts().size
   expect checked_items(edit store) == model.sorted()
 }
+
+test "a reader that gave way doesn't cost a later one the file that takes the same number" {
+  var store = split_store(9, [9])
+  _stalled = Store.open("store", :reading)
+  store.start_join("a")
+  store.finish_work()
+  Disk.write_at.answer_next(:failed(:full))
+  store.set(sample_key(0), 0)
+  store.start_split(sample_key(9))
+  store.finish_work()
+  expect page_files() == ["0001.pages", "0002.pages"]
+
+  var reader = Store.open("store", :reading)
+  store.start_join("a")
+  store.finish_work()
+  expect not reader.gave_way(model_of(0, 9))
+}

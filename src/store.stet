@@ -147,6 +147,7 @@ fn Store.remove_file(self, file: FileNumber) -> Bool {
 
 fn Store.forget_file(edit self, file: FileNumber) {
   @catalog.forget(file)
+  @dismissed.retain(pin => pin.file != file)  // A new file may get this number.
   @save_catalog() catch e {
     if not is_lack_of_room(e) { fail e }
   }
