@@ -333,3 +333,46 @@ test "a reader that gave way doesn't cost a later one the file that takes the sa
   store.finish_work()
   expect not reader.gave_way(model_of(0, 9))
 }
+
+test "a power cut while readers give way loses no confirmed edit, and leaves each key one owner" {
+  var store = split_store(24, [12, 20])
+  _reader = Store.open("store", :reading)
+  store.start_join(sample_key(20))
+  store.finish_work()
+  changes = each(0..=90)
+  has_finished = survives_power_cut(changes, (edit history) => {
+    store.set(sample_key(0), -1)
+    history.attempted.set(sample_key(0), -1)
+    Disk.write_at.answer_next(:failed(:full))
+    store.commit()
+    history.confirmed = history.attempted
+    expect not store.has_delayed_work()
+  })
+
+  expect has_finished or changes < 90
+}
+
+// Makes scattered edits beside that many readers, and returns whether they all had room.
+fn Store.trade(edit self, edit readers: Deque<Store>, reader_count: Int) -> Bool {
+  for turn in 0..30 {
+    if turn % 6 == 0 {
+      readers.push_back(Store.open(@folder, :reading))
+      if readers.size > reader_count { _ = readers.pop_front() }
+    }
+
+    @resume_removals()
+    for number in [turn * 37 % 90, turn * 53 % 90] { @set(sample_key(number), number) }
+    @step(10) catch io.Error { reason: :full, .. } { return false }
+    @resume_shrinking()
+  }
+
+  true
+}
+
+test "however little room there is, edits that fit without readers fit beside them" {
+  var store = split_store(90, [30, 60]), readers = Deque<Store>()
+  Fs.free_bytes = 1024 * (24 + 4 * each(0..20))
+  expect store.trade(edit readers, each(0, 1, 3))
+  expect checked_items(edit store) == model_of(0, 90).sorted()
+  for edit reader in readers { _ = reader.gave_way(model_of(0, 90)) }
+}

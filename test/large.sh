@@ -17,7 +17,13 @@ tail -n 1 replies | grep -q '^50001: ok sku-'  # The split ended before the sale
 [ "$(wc -c < store/0001.pages)" -lt $((size_before * 2 / 3)) ]
 [ "$("$PROGRAM" check store)" = 'ok: 1,000,000 items in 2 files' ]
 "$PROGRAM" list store | cmp - expected
+[ "$("$PROGRAM" backup store night)" = 'ok: 1,000,000 items in 2 files' ]
+"$PROGRAM" list night | cmp - expected
 
 "$PROGRAM" run store --max-size 1G --quiet-traffic 2000000 < /dev/null > replies
 [ "$("$PROGRAM" check store)" = 'ok: 1,000,000 items in 1 file' ]
 "$PROGRAM" list store | cmp - expected
+
+# Requests that are made from `list` go straight into a run on the same store.
+"$PROGRAM" list store | awk '{ print "sell", $1, $2 }' | "$PROGRAM" run store > replies
+[ "$(grep -c ' 0$' replies)" = 1000000 ]
