@@ -29,6 +29,18 @@ fn require_empty(folder: Path) {
 
 // Adds each file that it makes to `made`.
 fn fill(edit store: Store, folder: Path, edit made: List<Path>) {
+  // The catalog gets its name only after the check, and once all else has been synced.
+  claim before io.rename(_, _) { Store.check returned _ }
+  claim before io.rename(_, _) {
+    after Store.copy_file returned _ { PageFile.sync returned _ }
+  }
+
+  claim before io.rename(_, _) {
+    after create_like returned _ { io.sync(folder) returned _ }
+  }
+
+  claim if succeeds { io.rename returned _ }
+
   store.check()
   var catalog = Catalog {
     page_size: store.catalog.page_size,

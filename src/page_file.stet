@@ -345,7 +345,14 @@ pub fn PageFile.finish_commit(edit self) {
     @held.has(number) == ((old @held).has(number) or is_needed)
   }
 
-  for number in @released.take() {
+  released = @released.take()
+  for done, number in released {
+    invariant every page: Size {
+      is_released = released[..done].has(page)
+      @held.has(page) == ((old @held).has(page) or (is_released and @kept.has(page)))
+        and @free.has(page) == ((old @free).has(page) or (is_released and not @kept.has(page)))
+    }
+
     is_new = if @kept.has(number) { @held.add(number) } else { @free.add(number) }
     if not is_new { panic("a page was released twice") }
     @free_floor = min(@free_floor, number)

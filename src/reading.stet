@@ -13,6 +13,9 @@ pub GaveWay is Shown {
 // If commits come faster than a reader can pin one, it asks for more and more of them to be kept.
 // So it catches up, and yet keeps only so much if it stalls here.
 fn Store.open_view(folder: Path) -> Store {
+  claim if succeeds { last Store.settle returned true }
+  claim never uses files except [files.read, Readers.lock]
+
   var lag: Size = 0
   loop {
     view = Store.arrive(folder, lag)
@@ -30,6 +33,18 @@ fn Store.arrive(folder: Path, lag: Size) -> Store {
 // Pins the catalog's roots, and returns whether that was in time. An editor looks for pins after it
 // has replaced the catalog, and before it frees any page, so it was if the latest still keeps them.
 fn Store.settle(self) -> Bool {
+  claim before Catalog.load(_) {
+    every range in @catalog.ownership.ranges {
+      Readers.add(pin: @catalog.pin(range.file)) returned _
+    }
+  }
+
+  claim if succeeds and result {
+    any Catalog.load(_) returned latest {
+      latest.commits <= @catalog.commits + latest.replaced.size
+    }
+  }
+
   for range in @catalog.ownership.ranges { @readers.add(@catalog.pin(range.file)) }
   latest = Catalog.load(@folder)
   @readers.settle()

@@ -25,6 +25,23 @@ fn Store.roll_back(edit self) {
   @reserve_spares()
 }
 
+// Commits edits whose commit has failed, making room in one way after another until they fit.
+fn Store.redo_with_more_room(edit self, edits: [Assignment], cause: io.Error) {
+  claim if succeeds { io.save returned _ }
+  claim if succeeds {
+    after Store.roll_back returned _ { Store.redo(edits: edits) returned _ }
+  }
+
+  var latest = cause
+  loop {
+    @make_room(latest)
+    return @redo(edits) catch io.Error(next) {
+      latest = next
+      continue
+    }
+  }
+}
+
 // Rolls back a commit that failed, and finds it more room. If there's none, it fails with `cause`.
 fn Store.make_room(edit self, cause: io.Error) {
   if not is_lack_of_room(cause) { fail cause }
@@ -75,6 +92,8 @@ fn Store.redo(edit self, edits: [Assignment]) {
   claim if succeeds {
     after Tree.set returned _ { io.save returned _ }
   }
+
+  claim if succeeds { io.save returned _ }
 
   period = @catalog.period.number
   for assigned in edits {

@@ -42,6 +42,18 @@ fn Store.keep_pinned(edit self, file: FileNumber) {
   @opened(file).keep(roots_of(pins))
 }
 
+// Call this once the catalog is saved, with the files that the commit has changed.
+fn Store.keep_replaced(edit self, changed: [FileNumber]) {
+  claim if succeeds {
+    every file in changed { Readers.pins(file: file) returned _ }
+  }
+
+  for file in changed {
+    @dismissed.swap_remove(@catalog.pin(file))  // New readers may pin this page now.
+    @keep_pinned(file)
+  }
+}
+
 // Call this before writing to an open file, so that it doesn't grow for a reader that has ended.
 fn Store.free_unpinned(edit self, file: FileNumber) {
   if not @opened(file).pages.held.is_empty() { @keep_pinned(file) }

@@ -240,13 +240,7 @@ pub fn Store.commit(edit self) {
   edits = @uncommitted.take()
   @write_changes() catch io.Error(cause) {
     @stalled.clear()
-    @make_room(cause)
-    loop {
-      return @redo(edits) catch io.Error(next) {
-        @make_room(next)
-        continue
-      }
-    }
+    @redo_with_more_room(edits, cause)
   }
 }
 
@@ -255,9 +249,16 @@ fn Store.write_changes(edit self) {
   claim before PageFile.finish_commit(_) { io.save returned _ }
   claim if succeeds and old @has_changes { io.save returned _ }
 
+  // Nor are they freed until the pins on each changed file have been looked for after that.
+  claim before PageFile.finish_commit(_) {
+    after io.save returned _ {
+      Store.keep_replaced(_, (old self).changed_files()) returned _
+    }
+  }
+
   if not @has_changes { return }
 
-  changed = @trees.keys().filter(file => @is_changed(file))
+  changed = @changed_files()
   var replaced = changed.map(file => @catalog.pin(file))
   if @move?.plan.source is some(source) and not @catalog.is_owner(source) {
     replaced.push(@catalog.pin(source))  // This is a join's switch.
@@ -272,14 +273,12 @@ fn Store.write_changes(edit self) {
 
   @count_commit(replaced)
   @save_commit()
-  for file in changed {
-    @dismissed.swap_remove(@catalog.pin(file))  // New readers may pin this page now.
-    @keep_pinned(file)
-  }
-
+  @keep_replaced(changed)
   for _, edit tree in @trees { tree.finish_commit() }
   @has_changes = false
 }
+
+fn Store.changed_files(self) -> List<FileNumber> { @trees.keys().filter(file => @is_changed(file)) }
 
 fn Store.is_changed(self, file: FileNumber) -> Bool {
   tree = @opened(file)
