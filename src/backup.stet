@@ -4,7 +4,7 @@ import file_details
 import io
 import ./catalog { Catalog, FileEntry, catalog_path }
 import ./page_file { PageFile }
-import ./store { Store }
+import ./store { GaveWay, Store }
 
 pub fn write(edit store: Store, folder: Path) {
   is_new = not io.exists(folder)
@@ -75,6 +75,7 @@ fn create_like(original: Path, path: Path, edit made: List<Path>) -> io.File {
   if io.stat_no_follow(original)?.kind != :link {
     file = io.create_new(path, replacing: original)
     made.push(path)
+    if not io.exists(original) { fail GaveWay {} }  // Its permissions have gone with it.
     return file
   }
 
