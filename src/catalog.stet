@@ -132,7 +132,9 @@ pub fn Catalog.save(self, store: Path) { io.save(catalog_path(store), @encode())
 
 pub fn Catalog.load(store: Path) -> Catalog {
   path = catalog_path(store)
-  var catalog = decode(io.read(path))
+
+  // `io.read` gives up on a file that keeps being replaced, as this one is by a busy editor.
+  var catalog = decode(io.open(path).read_all())
     else fail Damaged { file: path.display(), problem: "it isn't a whole catalog" }
   catalog.period.advance_to(Clock.now())
   catalog

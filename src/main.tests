@@ -935,3 +935,18 @@ test "of two backups into one folder at once, one succeeds and the other leaves 
     check_concurrent("backup s night", "backup t night", reads: ["list night"], busy: ["busy"])
   })
 }
+
+test "wherever a reader pauses for a whole run, it shows the stock from before or after that"
+    with scenarios {
+  set_time_limit(120s)
+  with_store(() => {
+    _ = run_command("run s", input: "set masa 10\nset sal 10\nsplit at n\n")
+    sales = "sell masa 1\nsell sal 1\n"
+    check_concurrent(
+      each("list s", "check s", "backup s night"),
+      "run s --batch 1",
+      reads: ["list s"],
+      second_input: "{sales}join a\nwait\n{sales}split at o\nwait\n{sales}",
+    )
+  })
+}

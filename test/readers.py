@@ -2,6 +2,7 @@
 """Runs the built program's readers beside editors that sell, split, join and get killed."""
 import os
 import resource
+import shutil
 import subprocess
 from concurrent.futures import ThreadPoolExecutor
 from subprocess import PIPE
@@ -99,3 +100,17 @@ stock(
 assert moment_of(stock("list", "cramped")) == 2 * ITEMS
 assert report_after(ITEMS).startswith(first_line + pager.stdout.read())
 assert pager.wait() == 2 and "gave way" in pager.stderr.read()
+
+# A reader finishes even if several commits come during each of its system calls.
+slowly = "strace -o /dev/null -e inject=fcntl,openat2,preadv2:delay_enter=10000".split()
+if shutil.which("strace") and subprocess.run([*slowly, "true"]).returncode == 0:
+    with subprocess.Popen(["yes", "receive masa 1"], stdout=PIPE) as till:
+        command = [PROGRAM, "run", "cramped", "--batch", "1"]
+        with subprocess.Popen(command, stdin=till.stdout, stdout=subprocess.DEVNULL) as editor:
+            try:
+                command = [*slowly, PROGRAM, "get", "cramped", key_of(ITEMS)]
+                assert int(subprocess.check_output(command, timeout=60)) == ITEMS
+            finally:
+                editor.kill()
+else:
+    print("strace can't run here, so a slow reader wasn't tried")
