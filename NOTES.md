@@ -52,7 +52,7 @@
 - The file `spare` holds 256 KB, so that `split --to` works when the store's own disk is full. Each
   other folder with a file of the store's has such a spare too, which a split to it makes before it
   copies. A folder that an earlier version used gets one at the next editing command, if it has room.
-  Edits never use a spare.
+  Edits never use a spare, except to borrow it for a catalog while a reader is starting.
 - If an edit lacks room after a job's switch, the shrinking is finished at once and the edit is tried
   again. A finished job isn't undone.
 - `init` refuses a folder that has a `catalog`, a `spare` or a `0001.pages` that isn't empty.
@@ -74,5 +74,7 @@
   don't match the catalog is reported as damaged.
 - An older catalog that's restored by itself isn't detected if its pages are still whole. The store
   reads as it was then, and an editor discards the newer pages.
+- The second operand counts as a place that the program may use, since it's `backup`'s folder. So if the
+  key given to `get` or `join` names a folder above the store, links on the way to it aren't followed.
 - Only 128 files stay open. With more, scattered edits are about six times slower.
 - A run ends if it can't write its replies, even to a file on a disk that a job has filled.
