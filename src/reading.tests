@@ -311,8 +311,9 @@ test "each reader sees its own moment through edits, jobs, restarts and lack of 
     }
   }
 
+  // Shrinking that was under way beside a reader is followed by one more pass.
   witnesses.clear()
-  store.resume()
+  for _ in 0..2 { store.resume() }
   expect not store.has_delayed_work() and page_files().size == store.item_counts().size
   expect checked_items(edit store) == model.sorted()
 }

@@ -220,7 +220,8 @@ test "whatever page is pinned, and whatever is in it, edits go on" (
   tree.rewrite(1)
   pinned = Int(number) % (tree.pages.length + 1)
   if tree.pages.is_free(pinned) {
-    io.open_to_write("tree").write_at(1024 * pinned, concat([[level, 0, 2, 0], junk]))
+    io.open_to_write("tree")
+      .write_at(1024 * pinned, concat([[level, 0, 2, 0], junk.first_items(1020)]))
   }
 
   tree.keep([pinned])
