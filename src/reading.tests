@@ -259,6 +259,19 @@ test "a reader is in time if it's no more commits behind than it asked for" {
   expect store.catalog.replaced.is_empty()
 }
 
+test "a commit that's listed for one arriving reader is kept for any other that relies on it" {
+  var store = store_of(0, 30), reader = Store.arrive("store", 0)
+  other = Store.arrive("store", 1)
+  store.rewrite(30, -1)
+  _ = take other
+
+  // The next editor writes over every free page, and hasn't yet saved its catalog.
+  store = reopened(store)
+  for number in 0..30 { store.set(sample_key(number), -2) }
+  store.tree(first_file).flush()
+  expect reader.settle() and not reader.gave_way(model_of(0, 30))
+}
+
 test "a reader that's stalled with the catalog open stops no sale on a full disk" {
   var store = store_of(0, 3)
   store.rewrite(3, 0)

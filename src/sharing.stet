@@ -12,7 +12,7 @@ fn Store.earlier_pins(self, file: FileNumber, length: Size = any_length) -> List
 
 // The pins that arriving readers may be about to make.
 fn Store.awaited_pins(self) -> List<Pin> {
-  if @catalog.replaced.is_empty() or not @readers.is_arriving(1) { return [] }
+  if @catalog.replaced.is_empty() or not @readers.is_arriving(0) { return [] }
   @catalog.replaced.flat_map(pins => copy pins)
 }
 
