@@ -1,8 +1,7 @@
 # Notes
 
 ## Open questions about the spec
-- **Should a reader give way to a split or a join too?** It only does so to an edit. A job that lacks
-  room which a reader is keeping is refused, as for any other lack of room, and the reader finishes.
+None.
 
 ## Rules that must always hold
 1. Every key belongs to exactly one file, wherever a kill or a power cut lands.
@@ -17,17 +16,25 @@
 10. A split or a join that lacks room never stops, loses or repeats a sale.
 11. A report or a backup shows the stock of one moment, with every edit confirmed before it began.
 12. Reading never stops, loses or repeats a sale.
+13. A reader doesn't give way to a split or a join. A job that lacks the room which a reader keeps is
+    refused, and can be asked for again.
+14. What a transfer takes from one item is just what it gives to the other. No crash, report or backup
+    shows one half without the other.
 
 ## Other rules that a user would notice
 - A new file may go to another disk, but not to another server. One process drives all the files.
 - A stock record is a key and a whole quantity that's never negative.
-- Only edits count as traffic, so that reading never writes.
+- Only edits count as traffic, so that reading never writes. A transfer that's made counts once for
+  each of its two items.
 - A key is one printable word of at most 255 bytes, so that it fits in a page. Keys are compared
   byte by byte, so case and accents matter.
 - `receive` adds an unknown item. `sell` and `remove` refuse one. An item with 0 stays listed.
+- A transfer is refused for the first of these: a malformed line, the same key twice, a sale that would
+  be refused, or a quantity at TO that would be too large. It adds an unknown TO even if N is 0.
 - `run` skips blank lines and those that begin with #. It refuses a last line that has no line
   break, since that may have been cut short.
-- Only edits to the file that's being copied are slowed, on either side of a split's cut.
+- Only edits to the file that's being copied are slowed, on either side of a split's cut. A transfer
+  waits as a whole if either of its items is in that file.
 - Lines take effect in order, so a slowed edit holds up those behind it. After a crash, edits that
   weren't confirmed may have been kept, but only along with all the earlier ones.
 - One split or join runs at a time. One that's stopped before its switch is dropped, and the next
