@@ -224,6 +224,23 @@ test "a reader gives way neither to a job, nor to an edit that its room is of no
   expect store.dismissed.is_empty() and not reader.gave_way(model_of(0, 200))
 }
 
+test "a job that lacks the room which a reader keeps is refused, and can be asked for again" {
+  var store = split_store(200, [150]), reader = Store.open("store", :reading)
+  for number in 0..150 { store.set(sample_key(number), number) }
+  store.commit()
+  Fs.max_file_size = Fs.files["store/0001.pages"].size
+  kind = each(Kind.all)
+  for is_being_read in [true, false] {
+    if kind is :split { store.start_split(sample_key(140)) } else { store.start_join("a") }
+    store.finish_work()
+    expect (store.take_shortage() is not none) == is_being_read
+    expect checked_items(edit reader) == model_of(0, 200).sorted()
+    reader = Store.open("store", :reading)  // This one keeps no room.
+  }
+
+  expect store.item_counts() == if kind is :split { [140, 10, 50] } else { [200] }
+}
+
 test "a reader that's behind the edits still reports real damage" {
   var store = store_of(0, 60), reader = Store.open("store", :reading)
   store.set(sample_key(59), -1)
