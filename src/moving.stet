@@ -169,6 +169,12 @@ fn Store.set_in_source(edit self, key: [u8], value: Int?) {
     released_before = source.pages.released.size
     source.set(key, value, period)
     move.mirror.forget(source.pages.released[released_before..], edit target)
+  })
+}
+
+// Call this once for each edit of the source, since the pacer might not let in a second part of it.
+fn Store.record_setback(edit self) {
+  @with_move((edit move, edit source, edit _) => {
     move.pace.record_edit(move.mirror.backlog(edit source))
   })
 }

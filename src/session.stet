@@ -53,7 +53,7 @@ pub fn run_job(take store: Store, options: Options, job: Job) -> Bool {
 fn Session.run_to_end(edit self) -> Bool {
   // No reply is printed until every edit so far has been followed by a commit that succeeded.
   claim before io.write_stdout(_) {
-    after Store.set returned _ { Store.commit returned _ }
+    after Store.set_together returned _ { Store.commit returned _ }
   }
 
   loop {

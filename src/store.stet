@@ -21,8 +21,8 @@ const max_open_files = 128
 
 pub type Access = reading | editing
 
-// An edit's outcome, which is the same however often it's applied.
-data Assignment { key: List<u8>, value: Int? }
+// An edit's outcome for one key, which is the same however often it's applied.
+pub data Assignment { key: List<u8>, value: Int? }
 
 pub type Store {
   pub readonly folder: Path,
@@ -205,23 +205,39 @@ pub fn Store.get(edit self, key: [u8]) -> Int? {
 }
 
 // Sets a key's value, or removes the key if `value` is none.
-pub fn Store.set(edit self, key: [u8], value: Int?) {
-  require @access is :editing, key.size <= max_key_size, @admits_edit(key)
+pub fn Store.set(edit self, key: [u8], value: Int?) { @set_together([Assignment { key, value }]) }
+
+// Sets several keys as one edit, so that a commit has all of them or none.
+pub fn Store.set_together(edit self, assignments: [Assignment]) {
+  require @access is :editing
+  require assignments.all(assigned => assigned.key.size <= max_key_size)
+  require assignments.all(assigned => @admits_edit(assigned.key))
 
   // So the next commit isn't skipped, and can make this edit again.
   claim if succeeds {
-    @has_changes and @uncommitted.last() == Assignment { key, value }
+    @has_changes and @uncommitted.last_items(assignments.size) == assignments
   }
 
-  file = @catalog.ownership.owner(key)
+  // Opening a file may take a commit, which has to come before the first key is set.
+  for assigned in assignments { _ = @tree(@catalog.ownership.owner(assigned.key)).root }
+  @assign(assignments)
+}
+
+fn Store.assign(edit self, assignments: [Assignment]) {
   period = @catalog.period.number
-  if @move?.plan.source == file {
-    @set_in_source(key, value)
-  } else {
-    @tree(file).set(key, value, period)
+  var is_paced = false
+  for assigned in assignments {
+    file = @catalog.ownership.owner(assigned.key)
+    if @move?.plan.source == file {
+      @set_in_source(assigned.key, assigned.value)
+      is_paced = true
+    } else {
+      @tree_beside_others(file).set(assigned.key, assigned.value, period)
+    }
   }
 
-  @uncommitted.push(Assignment { key, value })
+  if is_paced { @record_setback() }
+  @uncommitted.extend(assignments)
   @has_changes = true
 }
 

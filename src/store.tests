@@ -602,6 +602,73 @@ test "a job gives way to edits even in the commit that closing files takes" {
   expect store.take_shortage() is not none and checked_items(edit store) == model.sorted()
 }
 
+// Gives the items with these numbers this value, as one edit.
+fn Store.set_items(edit self, numbers: [Int], value: Int, edit model: Model) {
+  @set_together(numbers.map(number => Assignment { key: sample_key(number).into_bytes(), value }))
+  for number in numbers { model.set(sample_key(number), value) }
+}
+
+test "closing files never commits part of an edit" {
+  set_time_limit(120s)
+  count = max_open_files + 5
+  var store = split_store(count, List.filled_by(count - 1, index => index + 1))
+
+  // The limit is met at the edit's first file, at its second, or by neither.
+  for open_count in max_open_files - 2..=max_open_files {
+    for pair in [[0, count - 1], [count - 1, 0], [count - 2, count - 1]] {
+      store = reopened(store)
+      for number in 0..open_count { store.set(sample_key(number), number) }
+      var model = Model {}
+      store.set_items(pair, -1, edit model)
+      expect store.trees.size <= max_open_files
+
+      var reader = Store.open("store", :reading)
+      expect pair.all(number => reader.get(sample_key(number)) == number)
+      store.commit()
+      reader = Store.open("store", :reading)
+      expect pair.all(number => reader.get(sample_key(number)) == -1)
+
+      for number in pair { store.set(sample_key(number), number) }
+      store.commit()
+    }
+  }
+}
+
+test "an edit of two keys gets through whole, even if its first key undoes too much copying" {
+  var (store, _) = moving_store(each(Direction.all), 100)
+  var rng = random.new(each(0..5)), model = model_of(0, 100), waits = 0
+  while store.step(1) is none {
+    for value in 0..25 {
+      pair = [rng.below(100), rng.below(100)]
+      if not pair.all(number => store.admits_edit(sample_key(number))) {
+        waits += 1
+        break
+      }
+
+      store.set_items(pair, value, edit model)
+    }
+  }
+
+  expect waits > 0 and checked_items(edit store) == model.sorted()
+}
+
+test "an edit of two files is kept whole or not at all, wherever the power fails or room runs out" {
+  var store = split_store(24, [15], each_destination())
+  if each(Kind.all) is :split { store.start_split(sample_key(2)) } else { store.start_join("a") }
+  expect store.step(1) is none
+  lacks_room = each(true, false)
+  changes = each(0..=90)
+  has_finished = survives_power_cut(changes, (edit history) => {
+    store.set_items([0, 23], -1, edit history.attempted)
+    if lacks_room { Disk.write_at.answer_next(:failed(:full)) }
+    store.commit()
+    history.confirmed = history.attempted
+    expect (store.take_shortage() is not none) == lacks_room
+  })
+
+  expect has_finished or changes < 90
+}
+
 test "a file that's shrinking stays open, so that it doesn't lose its place" {
   var store = store_of(0, 60)
   store.start_split(sample_key(20))
