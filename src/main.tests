@@ -53,6 +53,83 @@ test "edits are confirmed or refused, line by line" with scenarios {
   })
 }
 
+// Runs each request, and expects its reply.
+fn expect_replies(exit_code: u8, exchanges: [(Text, Text)]) {
+  input = lines(exchanges.map(((request, _)) => copy request))
+  stdout = lines(List.filled_by(exchanges.size, index => "{index + 1}: {exchanges[index].1}"))
+  expect run_command("run s", input: input) == CommandResult { exit_code, stdout }
+}
+
+test "a transfer is made or refused as one edit, within a file or between two" with scenarios {
+  scenarios.run(main, autostart: false, () => {
+    expect run_command("init s") == CommandResult {}
+    ranges = [
+      "ok",
+      "  FROM     BELOW  FILE        ITEMS     SIZE  TRAFFIC",
+      "  (start)  (end)  0001.pages      3  4.0 KiB        6",
+    ]
+    expect_replies(0, [
+      ("set bodega/masa 10", "ok bodega/masa 10"),
+      ("set tienda/masa 1", "ok tienda/masa 1"),
+      ("transfer bodega/masa tienda/masa 4", "ok bodega/masa 6 tienda/masa 5"),
+      ("transfer bodega/masa centro/masa 6", "ok bodega/masa 0 centro/masa 6"),
+      ("get bodega/masa", "ok bodega/masa 0"),
+      ("ranges", ranges.join("\n")),
+    ])
+    expect_replies(1, [
+      ("transfer tienda/masa centro/masa 6", "refused: only 5 in stock"),
+      ("transfer sur/masa centro/masa 1", "refused: no such item"),
+      ("transfer tienda/masa tienda/masa 2", "refused: the two keys are the same"),
+      ("transfer sur/masa sur/masa 1", "refused: the two keys are the same"),
+    ])
+    expect_replies(1, [
+      ("transfer tienda/masa 2", "refused: not a request"),
+      ("transfer tienda/masa centro/masa 1 2", "refused: not a request"),
+      (
+        "transfer tienda/masa tienda/masa -1",
+        "refused: a quantity is a whole number from 0 to 9223372036854775807",
+      ),
+      (
+        "transfer sur/masa {"x".repeat(256)} 1",
+        "refused: a key is one printable word of at most 255 bytes",
+      ),
+      ("transfer bodega/masa norte/masa 0", "ok bodega/masa 0 norte/masa 0"),
+    ])
+
+    input = "split at tienda\nwait\ntransfer tienda/masa bodega/masa 5\nsell bodega/masa 2\n"
+    title = "split 0001.pages at tienda into 0002.pages"
+    stdout = lines([
+      "1: started {title}",
+      "1: ok {title}: copied 0 pages, 0 went stale, edits waited 0 times",
+      "2: ok",
+      "3: ok tienda/masa 0 bodega/masa 5",
+      "4: ok bodega/masa 3",
+    ])
+    expect run_command("run s", input: input) == CommandResult { stdout }
+    expect run_command("list s")
+      == CommandResult { stdout: "bodega/masa 3\ncentro/masa 6\nnorte/masa 0\ntienda/masa 0\n" }
+  })
+}
+
+test "a transfer that either item refuses changes neither, and isn't traffic" with scenarios {
+  with_store(() => {
+    most = Int.max_value()
+    _ = run_command("run s", input: "set a 3\nset z {most - 1}\nsplit at m\n")
+    before = (Catalog.load("s").recent_edits(1), Catalog.load("s").recent_edits(2))
+    expect_replies(1, [
+      ("transfer a z 2", "refused: the quantity would be too large"),
+      ("transfer a z 4", "refused: only 3 in stock"),
+      ("transfer a new 4", "refused: only 3 in stock"),
+      ("transfer unknown new 0", "refused: no such item"),
+      ("transfer a z 1", "ok a 2 z {most}"),
+    ])
+
+    expect run_command("list s").stdout == "a 2\nz {most}\n"
+    catalog = Catalog.load("s")
+    expect (catalog.recent_edits(1), catalog.recent_edits(2)) == (before.0 + 1, before.1 + 1)
+  })
+}
+
 test "a missing or damaged store exits with 2" with scenarios {
   with_store(() => {
     expect run_command("list elsewhere").exit_code == 2
@@ -226,6 +303,27 @@ test "edits are confirmed during a join, and slowed only if they're to the file 
   })
 }
 
+test "a transfer is slowed during a join just if either of its items is in the file that's copied"
+    with scenarios {
+  with_store(() => {
+    add_stock(1000)
+    expect run_command("split s --at sku-0600").exit_code == 0
+    (from, to) = each((0, 200), (0, 600), (600, 0), (600, 800))
+    offsets = List.filled_by(400, number => number * 37 % 200)
+    transfers = offsets.map(offset => "transfer {sku(from + offset)} {sku(to + offset)} 1")
+    run = run_command("run s --batch 20 --step 2", input: "join a\n{lines(transfers)}")
+
+    replies = run.stdout.lines()
+    finished = replies.find_where(reply => reply.starts_with("1: ok join")) else panic("it ends")
+    expect run.exit_code == 0 and 5 < finished < 300
+    expect replies[finished].contains("waited 0 times") == (max(from, to) < 600)
+    expect run_command("list s").stdout == lines(List.filled_by(1000, number => {
+      change = Int(to <= number < to + 200) - Int(from <= number < from + 200)
+      "{sku(number)} {100 + 2 * change}"
+    }))
+  })
+}
+
 test "ranges counts the edits before it, and their traffic fades between runs" with scenarios {
   with_store(() => {
     shown = run_command("run s", input: "set masa 1\n".repeat(8) + "ranges\n").stdout
@@ -247,15 +345,23 @@ test "jobs go on while no input comes, and wait holds later lines back" with sce
   })
 }
 
-type Verb = set | receive | sell | remove | get | split | join
-data Line { verb: Verb, item: u8, count: u8 }
+type Verb = set | receive | sell | remove | transfer | get | split | join
+data Line { verb: Verb, item: u8, other_item: u8, count: u8 }
 
 // Returns the reply that an edit or a `get` should have, from a plain map.
-fn Line.reply(self, key: Str, edit stock: Map<Text, Int>) -> Text {
+fn Line.reply(self, key: Str, other: Str, edit stock: Map<Text, Int>) -> Text {
   held = copy stock.get(key)
   match (@verb, held) {
-    (:sell | :remove, none) => return "refused: no such item"
-    (:sell, some(quantity)) if quantity < @count => return "refused: only {quantity} in stock"
+    (:transfer, _) if key == other => return "refused: the two keys are the same"
+    (:sell | :remove | :transfer, none) => return "refused: no such item"
+    (:sell | :transfer, some(quantity)) if quantity < @count => {
+      return "refused: only {quantity} in stock"
+    }
+    (:transfer, some(quantity)) => {
+      stock[key] = quantity - @count
+      stock.get_or_insert(other, 0) += @count
+      return "ok {key} {stock[key]} {other} {stock[other]}"
+    }
     (:sell, some(quantity)) => stock[key] = quantity - @count
     (:receive, _) => stock[key] = (held else 0) + @count
     (:set, _) => stock[key] = @count
@@ -273,14 +379,16 @@ test "splits and joins change no reply, and no item" (script: List<Line>) with s
     var input = "", expected = List<Text>()
     for index, line in script {
       key = sku(Int(line.item) % 8 * 30)
+      other = sku(Int(line.other_item) % 8 * 30)
       input.add(match line.verb {
         :set | :receive | :sell => "{line.verb.name} {key} {line.count}\n"
         :remove | :get | :join => "{line.verb.name} {key}\n"
+        :transfer => "transfer {key} {other} {line.count}\n"
         :split => "split at {key}\n"
       })
 
       if line.verb is :split | :join { continue }
-      expected.push("{index + 1}: {line.reply(key, edit stock)}")
+      expected.push("{index + 1}: {line.reply(key, other, edit stock)}")
     }
 
     run = run_command("run s --batch 3 --step 1", input: input)

@@ -1,7 +1,7 @@
 // The lines that `run` accepts.
-import ./stock { Edit, Quantity, Sku }
+import ./stock { Edit, Quantity, Sku, Transfer }
 
-pub type Request = change(Sku, Edit) | get(Sku) | job(Job) | wait | ranges
+pub type Request = change(Sku, Edit) | transfer(Transfer) | get(Sku) | job(Job) | wait | ranges
 
 // A split or a join. Unless a split is at a key, the engine picks the key.
 pub type Job = split_largest | split_holding(List<u8>) | split_at(List<u8>) | join(List<u8>)
@@ -11,6 +11,7 @@ pub table Mistake | message: Str {
   unknown         | "not a request"
   bad_key         | "a key is one printable word of at most 255 bytes"
   bad_quantity    | "a quantity is a whole number from 0 to 9223372036854775807"
+  same_keys       | "the two keys are the same"
   unfinished      | "the input ends in the middle of a line"
 }
 
@@ -27,6 +28,9 @@ pub fn parse(line: [u8]) -> Request? {
     ["receive", key, count] => :change(parse_key(key), :receive(parse_quantity(count)))
     ["sell", key, count] => :change(parse_key(key), :sell(parse_quantity(count)))
     ["remove", key] => :change(parse_key(key), :remove)
+    ["transfer", from, to, count] => {
+      :transfer(transfer(parse_key(from), parse_key(to), parse_quantity(count)))
+    }
     ["get", key] => :get(parse_key(key))
     ["split"] => :job(:split_largest)
     ["split", "holding", key] => :job(:split_holding(parse_key(key).into_bytes()))
@@ -36,6 +40,11 @@ pub fn parse(line: [u8]) -> Request? {
     ["ranges"] => :ranges
     else => fail Mistake.unknown
   }
+}
+
+fn transfer(take from: Sku, take to: Sku, count: Quantity) -> Transfer {
+  if from == to { fail Mistake.same_keys }
+  Transfer { from, to, count }
 }
 
 fn parse_key(word: Str) -> Sku { Sku.of(word) else fail Mistake.bad_key }

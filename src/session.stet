@@ -6,8 +6,8 @@ import ./options { Options }
 import ./page_file { Damaged }
 import ./report
 import ./requests { Job, Request }
-import ./stock { Edit, Sku }
-import ./store { NoNewFile, Obstacle, Plan, Store }
+import ./stock { Edit, Refusal, Sku, Transfer }
+import ./store { Assignment, NoNewFile, Obstacle, Plan, Store }
 import ./traffic { half_life }
 
 // A label begins each reply. It's the number of the line that asked, or "auto".
@@ -125,7 +125,12 @@ fn Session.answer_batch(edit self) {
 }
 
 fn Session.holds_back(edit self, request: Request) -> Bool {
-  is_slowed = request is :change(key, _) and not @store.admits_edit(key)
+  is_slowed = match request {
+    :change(key, _) => not @store.admits_edit(key)
+    :transfer(moved) => not @store.admits_edit(moved.from) or not @store.admits_edit(moved.to)
+    :get(_) | :job(_) | :wait | :ranges => false
+  }
+
   if is_slowed and edit @running is some(running) { running.waits += 1 }
   is_slowed or (request is :wait and @has_work())
 }
@@ -133,7 +138,8 @@ fn Session.holds_back(edit self, request: Request) -> Bool {
 fn Session.answer(edit self, request: Request) {
   match request {
     :change(key, change) => @change_item(key, change)
-    :get(key) => @reply_with_item(key, @store.get(key))
+    :transfer(moved) => @transfer(moved)
+    :get(key) => @reply_with_items([(key, @store.get(key))])
     :job(job) => @queue.push_back(Ticket { label: "{@line_number}", job })
     :wait => {
       @refuse_dropped_job()
@@ -168,14 +174,35 @@ fn Session.change_item(edit self, key: Sku, change: Edit) {
 
   // allow(slow-guard): it's a binary search of the ranges.
   @store.set(key, after)
-  @reply_with_item(key, after)
+  @reply_with_items([(key, after)])
 }
 
-fn Session.reply_with_item(edit self, key: Sku, held: Int?) {
-  match held {
-    some(quantity) => @replies.add("{@line_number}: ok {key} {quantity}\n")
-    none => @replies.add("{@line_number}: ok {key} none\n")
+fn Session.transfer(edit self, moved: Transfer) {
+  Transfer { from, to, count } = moved
+  (left, total) = {
+    (Edit.sell(count).apply(@store.get(from)), Edit.receive(count).apply(@store.get(to)))
+  } catch Refusal(refusal) {
+    return @refuse("{@line_number}", "{refusal}")
   }
+
+  @store.set_together([
+    Assignment { key: from.bytes, value: left },
+    Assignment { key: to.bytes, value: total },
+  ])
+
+  @reply_with_items([(from, left), (to, total)])
+}
+
+fn Session.reply_with_items(edit self, items: [(Str, Int?)]) {
+  @replies.add("{@line_number}: ok")
+  for (key, held) in items {
+    match held {
+      some(quantity) => @replies.add(" {key} {quantity}")
+      none => @replies.add(" {key} none")
+    }
+  }
+
+  @replies.add("\n")
 }
 
 // Takes a step of the store's work, or else starts the next job.

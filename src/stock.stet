@@ -11,6 +11,7 @@ fn is_sku(text: Str) -> Bool {
 
 pub type Quantity = Int where it >= 0
 pub type Edit = set(Quantity) | receive(Quantity) | sell(Quantity) | remove
+pub data Transfer { from: Sku, to: Sku, count: Quantity } where from != to
 pub type Refusal = unknown_item | not_enough(held: Quantity) | too_many
 
 pub Refusal is Shown {
