@@ -1058,3 +1058,59 @@ test "wherever a reader pauses for a whole run, it shows the stock from before o
     )
   })
 }
+
+// What `list` prints for 200 items of 100, once one of each pair has given 1 to the other.
+fn items_after_transfers(pairs: [(Int, Int)]) -> Text {
+  lines(List.filled_by(200, number => {
+    change = pairs.count(pair => pair.1 == number) - pairs.count(pair => pair.0 == number)
+    "{sku(number)} {100 + change}"
+  }))
+}
+
+test "whatever fails during a job, each transfer is whole or isn't made, and none is repeated"
+    with scenarios {
+  set_time_limit(120s)
+  with_store(() => {
+    add_stock(200)
+    expect run_command("split s --at sku-0120").exit_code == 0
+    pairs: List<(Int, Int)> = [(110, 190), (191, 20), (21, 111), (130, 199), (119, 120)]
+    transfers = pairs.map(((from, to)) => "transfer {sku(from)} {sku(to)} 1")
+    input = lines([each("split at sku-0030", "join a")] + transfers)
+    replies = simulate(() => run_command("run s --batch 2 --step 1", input: input)).stdout
+
+    expect run_command("run s").exit_code == 0
+    power_loss()
+    items = run_command("list s").stdout
+    kept = items.count(" 99\n")
+    expect kept >= replies.count(" 101\n") and items == items_after_transfers(pairs[..kept])
+  })
+}
+
+test "a transfer that meets a damaged file, or lacks room in one, changes neither item"
+    with scenarios {
+  with_store(() => {
+    add_stock(200)
+    expect run_command("split s --at sku-0010").exit_code == 0
+    sound = io.read("s/0002.pages")
+    if each(true, false) { write_file("s/0002.pages", "junk") } else { limit_file_size(sound.size) }
+
+    (from, to) = each((0, 199), (199, 0))
+    run = run_command("run s", input: "transfer {sku(from)} {sku(to)} 1\n")
+    write_file("s/0002.pages", sound)
+    expect is_failure(run, "s/0002.pages")
+    expect run_command("list s").stdout == items_after_transfers([])
+  })
+}
+
+test "a reader or another run sees both halves of a transfer, or neither" with scenarios {
+  with_store(() => {
+    _ = run_command("run s", input: "set masa 10\nset sal 10\nsplit at n\n")
+    check_concurrent(
+      each("list s", "backup s night", "run s"),
+      "run s",
+      reads: ["list s", "list night"],
+      first_input: "transfer masa sal 6\n",
+      second_input: "transfer masa sal 7\n",
+    )
+  })
+}
