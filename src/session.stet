@@ -178,6 +178,33 @@ fn Session.change_item(edit self, key: Sku, change: Edit) {
 }
 
 fn Session.transfer(edit self, moved: Transfer) {
+  // One item loses just what the other gains, which is what was asked for, and was in stock.
+  claim before Store.set_together(_, assignments) {
+    assignments is [giver, taker]
+      and giver.key == moved.from.bytes
+      and taker.key == moved.to.bytes
+      and giver.key != taker.key
+      and giver.value is some(left)
+      and taker.value is some(total)
+      and left >= 0
+      and any Store.get(_, asked) returned held {
+        asked == giver.key and held == left + moved.count
+      }
+      and any Store.get(_, asked) returned held {
+        asked == taker.key and (held else 0) == total - moved.count
+      }
+  }
+
+  // It's made once, or else refused, which is only for lack of stock or too large a quantity.
+  claim Store.set_together.calls.size <= 1
+  claim if succeeds { (Store.set_together returned _) != (Session.refuse called) }
+  claim before Session.refuse(_, _, _) {
+    any Store.get(_, asked) returned held {
+      (asked == moved.from.bytes and (held else -1) < moved.count)
+        or (asked == moved.to.bytes and (held else 0) + moved.count > Int.max_value())
+    }
+  }
+
   Transfer { from, to, count } = moved
   (left, total) = {
     (Edit.sell(count).apply(@store.get(from)), Edit.receive(count).apply(@store.get(to)))

@@ -205,7 +205,13 @@ pub fn Store.get(edit self, key: [u8]) -> Int? {
 }
 
 // Sets a key's value, or removes the key if `value` is none.
-pub fn Store.set(edit self, key: [u8], value: Int?) { @set_together([Assignment { key, value }]) }
+pub fn Store.set(edit self, key: [u8], value: Int?) {
+  claim if succeeds {
+    @has_changes and @uncommitted.last() == Assignment { key, value }
+  }
+
+  @set_together([Assignment { key, value }])
+}
 
 // Sets several keys as one edit, so that a commit has all of them or none.
 pub fn Store.set_together(edit self, assignments: [Assignment]) {
@@ -218,12 +224,24 @@ pub fn Store.set_together(edit self, assignments: [Assignment]) {
     @has_changes and @uncommitted.last_items(assignments.size) == assignments
   }
 
+  // They're set once, and no catalog is saved between the first key and the last.
+  claim if succeeds { Store.assign(assignments: assignments) returned _ }
+  claim Store.assign.calls.size <= 1
+  claim never uses Tree.set except [Store.assign, Store.commit]
+
   // Opening a file may take a commit, which has to come before the first key is set.
   for assigned in assignments { _ = @tree(@catalog.ownership.owner(assigned.key)).root }
   @assign(assignments)
 }
 
 fn Store.assign(edit self, assignments: [Assignment]) {
+  claim never uses io.save
+  claim if succeeds {
+    every assigned in assignments {
+      Tree.set(key: assigned.key, value: assigned.value) returned _
+    }
+  }
+
   period = @catalog.period.number
   var is_paced = false
   for assigned in assignments {
