@@ -139,7 +139,7 @@ fn Session.answer(edit self, request: Request) {
   match request {
     :change(key, change) => @change_item(key, change)
     :transfer(moved) => @transfer(moved)
-    :get(key) => @reply_with_items([(key, @store.get(key))])
+    :get(key) => @reply_with_item(key, @store.get(key))
     :job(job) => @queue.push_back(Ticket { label: "{@line_number}", job })
     :wait => {
       @refuse_dropped_job()
@@ -172,9 +172,8 @@ fn Session.change_item(edit self, key: Sku, change: Edit) {
   before = @store.get(key)
   after = change.apply(before) catch refusal { return @refuse("{@line_number}", "{refusal}") }
 
-  // allow(slow-guard): it's a binary search of the ranges.
   @store.set(key, after)
-  @reply_with_items([(key, after)])
+  @reply_with_item(key, after)
 }
 
 fn Session.transfer(edit self, moved: Transfer) {
@@ -206,30 +205,28 @@ fn Session.transfer(edit self, moved: Transfer) {
   }
 
   Transfer { from, to, count } = moved
-  (left, total) = {
+  outcome = {
     (Edit.sell(count).apply(@store.get(from)), Edit.receive(count).apply(@store.get(to)))
   } catch Refusal(refusal) {
     return @refuse("{@line_number}", "{refusal}")
   }
 
+  (some(left), some(total)) = outcome else panic("only `remove` unlists an item")
+
+  // allow(slow-guard): it's a binary search of the ranges for each key.
   @store.set_together([
     Assignment { key: from.bytes, value: left },
     Assignment { key: to.bytes, value: total },
   ])
 
-  @reply_with_items([(from, left), (to, total)])
+  @replies.add("{@line_number}: ok {from} {left} {to} {total}\n")
 }
 
-fn Session.reply_with_items(edit self, items: [(Str, Int?)]) {
-  @replies.add("{@line_number}: ok")
-  for (key, held) in items {
-    match held {
-      some(quantity) => @replies.add(" {key} {quantity}")
-      none => @replies.add(" {key} none")
-    }
+fn Session.reply_with_item(edit self, key: Sku, held: Int?) {
+  match held {
+    some(quantity) => @replies.add("{@line_number}: ok {key} {quantity}\n")
+    none => @replies.add("{@line_number}: ok {key} none\n")
   }
-
-  @replies.add("\n")
 }
 
 // Takes a step of the store's work, or else starts the next job.

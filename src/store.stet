@@ -210,6 +210,7 @@ pub fn Store.set(edit self, key: [u8], value: Int?) {
     @has_changes and @uncommitted.last() == Assignment { key, value }
   }
 
+  // allow(slow-guard): it's a binary search of the ranges.
   @set_together([Assignment { key, value }])
 }
 
@@ -229,8 +230,11 @@ pub fn Store.set_together(edit self, assignments: [Assignment]) {
   claim Store.assign.calls.size <= 1
   claim never uses Tree.set except [Store.assign, Store.commit]
 
-  // Opening a file may take a commit, which has to come before the first key is set.
-  for assigned in assignments { _ = @tree(@catalog.ownership.owner(assigned.key)).root }
+  // Making way for another file takes a commit, which has to come before the first key is set.
+  if @trees.size + assignments.size > max_open_files {
+    for assigned in assignments { _ = @tree(@catalog.ownership.owner(assigned.key)).root }
+  }
+
   @assign(assignments)
 }
 
