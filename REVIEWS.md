@@ -91,3 +91,69 @@ README.md or NOTES.md names or allows each of these, but they could hurt a shop.
   disk full.
 - **A packed file that has reached the file size limit can't be split,** though that would make it smaller.
 - **Joining away a file that has a link of its own removes just the link.** Its pages stay on the other disk.
+
+## 2027-01-08, a second review, at caa360f
+The code hasn't changed since the review above, so its findings stand.
+
+### What I tried
+- 17,000 random runs of the built program against a model, under a tracer that stood in for two disks. It
+  made them full, failed single calls, and cut the power, tearing the writes and dropping the names that
+  weren't synced. No confirmed edit was lost, and no stalled reader's list was wrong. In the 9,000 that only
+  lacked room, no reader or dropped job stopped a sale.
+- README.md's way out of a full disk, 150 times, with kills, power cuts and readers. It always worked.
+- Stores written by four earlier versions, signals, a terminal or a socket as input, a catalog or a spare
+  that's a link, and a hundred million items in up to 256 files.
+- Thousands of splits and joins of one store, and gaps in NOTES.md that the review above doesn't list.
+
+No disk was really full or unmounted, and I ran everything as one user.
+
+### Bugs
+**5. Splitting and joining again makes a file grow and grow, though its stock stays the same.**
+
+    stock init shop
+    seq -f 'set sku-%06g 100' 20000 | stock run shop > /dev/null
+    seq 1000 | awk '{printf "split at sku-%06d\njoin sku-000001\n", $1 * 7919 % 20000}' |
+      stock run shop > /dev/null
+    stock ranges shop
+
+- Right answer: about the 388 KiB that it began with. No item has changed, and README.md and NOTES.md say
+  that a split or a join packs the file that stays.
+- What it did: the file is 9.6 MiB, or 25 times as large. It's 928 KiB after 100 rounds, 2.8 MiB after 365,
+  and about 44 MiB after 3,000. Its backup is as large, and `--max-size 1M` then cuts it into 14 files.
+  Loading its `list` into a new store gives 388 KiB again.
+- It also happens when the engine picks the keys. After 365 rounds of ten new items, `stock split` and
+  `stock join`, the file is 3.4 MiB. With the same items and no jobs, it's 544 KiB.
+
+**6. With very many files, taking a reader's room back ends the run.** This one is minor. It needs a full
+disk, and a hard limit on open files that's below the store's number of files.
+
+1. Under `ulimit -n 1024`, load 110,000 items, and split at every hundredth, which makes 1,100 files.
+2. Stall a `list`, sell one item from each file in each of two runs, and end the `list`.
+3. Fill the disk, and give `run` one more sale.
+
+- Right answer: the sale is made (rule 12), as it is on a disk of that size if there was no reader. NOTES.md
+  says that only 128 files stay open.
+- What it did: `stock: "shop/spare": too many files are open`, with exit code 2 and no sale. The next run
+  made it.
+
+### For the owner to decide
+README.md or NOTES.md names or allows each of these, but they could hurt a shop. I saw each one.
+- **"The first few edits that got no reply" can be 4,096.** Of 6,000 sales sent to `run shop > /dev/full`,
+  that many were made. Someone who checks a few, as README.md says, and sends the rest again sells thousands
+  twice. NOTES.md allows a job to cause this, by filling the disk that the replies go to.
+- **Sales that would fit are stopped because their batch doesn't.** With 200,000 items and 2 MB free, or
+  under `ulimit -f 6000`, a sale of every 200th item ends the run with none made. With `--batch 100`, all
+  1,000 are made. README.md doesn't give that way out. Should the run try a smaller batch?
+- **One damaged page hides all the stock after it.** With one byte changed, `list` printed 323 of 20,000
+  items, and nothing from the sound second file. `backup` fails, and so do `set` and `remove` on that page.
+  So the sales since the last backup can only be saved by a `get` of each key that one knows.
+- **`split --to annex` doesn't notice that the disk isn't mounted,** even if the store's other file there is
+  missing. With an empty folder in the disk's place, it said `ok`. Once the disk was back, the new file was
+  missing, and `check` failed.
+- **A missing disk stops sales on the other disks too, if a file there is still to be shrunk.** A `list`
+  that outlasts a `split` is enough to leave one so. Every later `run` then ends at once with 2.
+- **A backup doesn't keep the owner or the mode of the store's folder.** Root's backup of a user's 0700
+  store is a 0755 folder of root's, with 0644 files. Those modes let anyone read the stock, and wouldn't let
+  that user save a catalog after README.md's restore.
+- **The spare can take the room that sales need.** A store with no spare yet, such as a restored backup,
+  can't make one sale with 256 KB free.
