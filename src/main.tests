@@ -1114,3 +1114,23 @@ test "a reader or another run sees both halves of a transfer, or neither" with s
     )
   })
 }
+
+test "a run whose store is restored beside it stops, and harms neither store" with scenarios {
+  with_store(() => {
+    add_stock(2000)
+    expect run_command("backup s night").exit_code == 0
+    process = start_command("run s")
+    process.type_text("sell sku-0001 1\n")
+    expect becomes_true(1s, () => process.stdout() == "1: ok sku-0001 99\n")
+
+    io.rename("s", "broken")
+    copy_folder("night", "s")
+    before = files_outside("nowhere")
+    process.type_text("sell sku-0001 1\nsell sku-1000 1\nsell sku-1999 1\n")
+    process.close_input()
+    expect process.wait_for_exit(1m) == 2 and process.stderr().contains("was moved or replaced")
+    expect process.stdout() == "1: ok sku-0001 99\n" and files_outside("nowhere") == before
+    expect run_command("get broken sku-0001").stdout == "99\n"
+    expect run_command("list s") == run_command("list night")
+  })
+}
