@@ -11,7 +11,8 @@ None.
 5. A split gives disk space back, and a stopped split or join doesn't keep any for good.
 6. Nobody takes more than is in stock, and a refused edit changes nothing.
 7. A damaged file is reported, and never read as stock.
-8. A store never changes or removes a file that isn't its own.
+8. A store never changes or removes a file that isn't its own, even once its folder has been moved or
+   replaced under an editor.
 9. Until someone adopts it, a copy never changes or removes the original's files.
 10. A split or a join that lacks room never stops, loses or repeats a sale.
 11. A report or a backup shows the stock of one moment, with every edit confirmed before it began.
@@ -65,7 +66,8 @@ None.
 - `init` refuses a folder that has a `catalog`, a `spare` or a `0001.pages` that isn't empty.
 - A store also learns its place at `init`. For a copied or moved store, a link counts as leading
   outside if it can't be followed, and so does one at a single file, the catalog or a spare.
-- `init`, `run`, `split`, `join` and `adopt` are the editors, and wait for each other.
+- `init`, `run`, `split`, `join` and `adopt` are the editors, and wait for each other. One whose folder
+  is moved while it waits stops too, and so does one whose folder is inside another that's moved.
 - If an edit lacks room, the readers that keep some in its file give way one at a time, beginning
   with the one that keeps the most. If the disk is still full, so does every other reader that keeps
   any room, on whatever disk. Only then does a job give way.

@@ -128,7 +128,17 @@ pub fn Catalog.encode(self) -> List<u8> {
   concat([crc.crc32c(0, body).le_bytes(), body])
 }
 
-pub fn Catalog.save(self, store: Path) { io.save(catalog_path(store), @encode()) }
+// Returns the checksum that it was saved with.
+pub fn Catalog.save(self, store: Path) -> ignorable u32? {
+  saved = @encode()
+  io.save(catalog_path(store), saved)
+  saved.le32(0)
+}
+
+// This tells one catalog from another, without reading the rest.
+pub fn saved_checksum(store: Path) -> u32? {
+  io.open(catalog_path(store)).read_exact(0, 4)?.le32(0)
+}
 
 pub fn Catalog.load(store: Path) -> Catalog {
   path = catalog_path(store)

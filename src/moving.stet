@@ -99,7 +99,7 @@ pub fn Store.start_join(edit self, key: [u8]) -> ignorable Plan {
 
   // This is saved before the first copy, so that the target is packed even if the join is stopped.
   @catalog.entry(target).needs_shrinking = true
-  @save_catalog() catch cause {
+  @save_catalog() catch io.Error(cause) {
     if not is_lack_of_room(cause) { fail cause }
     @give_way(cause)
   }
@@ -125,14 +125,14 @@ fn Store.create_file(edit self, source: FileNumber, folder: Str?) -> FileNumber 
   }
 
   @catalog.files[file] = entry
-  @save_catalog() catch cause {
+  @save_catalog() catch io.Error(cause) {
     if not is_lack_of_room(cause) { fail cause }
     @forget_file(file)
     fail NoNewFile { cause }
   }
 
   path = @catalog.path(@folder, file)
-  _ = io.create_new(path, replacing: @catalog.path(@folder, source)) catch cause {
+  _ = @turn().create_new(path, replacing: @catalog.path(@folder, source)) catch io.Error(cause) {
     @forget_file(file)  // Nothing was made, so later runs needn't look for it.
     fail NoNewFile { cause }
   }
@@ -185,6 +185,7 @@ pub fn Store.step(edit self, budget: Size) -> ignorable Switch? {
   require @access is :editing, budget > 0
 
   @commit()
+  @check_turn()
 
   // Shrinking that a reader delayed doesn't wait for a move, which may take a long time.
   if @file_to_shrink() is some(file) { @shrink_step(file, budget) }
@@ -220,7 +221,7 @@ fn Store.switch_owner(edit self, plan: Plan) -> Switch {
 
       // If the spare can't be removed, the trimmed pages may still fit.
       if @spare_beside(plan.source) is some(path) {
-        spare.release(path) catch _ {}
+        spare.release(@turn(), path) catch io.Error(_) {}
       }
     }
     :join => {
@@ -274,6 +275,7 @@ fn Store.shrink_step(edit self, file: FileNumber, budget: Size, floor: Size = 0)
         @stalled.add(file)
         @roll_back()
       }
+      Moved(_) => fail e
     }
   }
 }

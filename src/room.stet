@@ -13,7 +13,7 @@ pub fn Store.take_shortage(edit self) -> io.Error? { @shortage.take() }
 fn Store.roll_back(edit self) {
   open_files = @trees.keys()
   @trees.clear()
-  @catalog = Catalog { ..Catalog.load(@folder), place: @catalog.place }
+  @catalog = Catalog { ..@turn().load_catalog(), place: @catalog.place }
   @has_changes = false
 
   // Opening a file cuts off the pages that were added to its end.
@@ -105,7 +105,7 @@ fn Store.redo(edit self, edits: [Assignment]) {
   @write_changes()
 }
 
-fn Store.reserve_own_spare(self) { spare.reserve(@folder, spare.path(@folder)) }
+fn Store.reserve_own_spare(self) { spare.reserve(@turn(), spare.path(@folder)) }
 
 fn Store.reserve_spares(edit self) {
   @reserve_own_spare()
@@ -132,10 +132,10 @@ fn Store.reserve_spare_beside(edit self, file: FileNumber) {
     if spare.is_whole(path) { return }
 
     // The disk may fill before the next run, so the room has to outlast a power cut.
-    spare.reserve(@folder, path)
+    spare.reserve(@turn(), path)
     io.sync(path)
     io.sync_parent(path)
-  } catch e {
+  } catch io.Error(e) {
     if not is_lack_of_room(e) { Log.line("couldn't set room aside for a split: {e}") }
   }
 }
@@ -156,6 +156,6 @@ fn Store.remove_unneeded_spare(self, leaving: FileNumber) {
   path = @spare_beside(leaving) else return
   folder = @catalog.entry(leaving).folder
   if not @catalog.files.any((file, entry) => entry.folder == folder and @is_needed(file)) {
-    io.remove(path)
+    @turn().remove(path)
   }
 }

@@ -3,12 +3,12 @@
 import io
 import ./input { Input }
 import ./options { Options }
-import ./page_file { Damaged }
 import ./report
 import ./requests { Job, Request }
 import ./stock { Edit, Refusal, Sku, Transfer }
 import ./store { Assignment, NoNewFile, Obstacle, Plan, Store }
 import ./traffic { half_life }
+import ./turn { Turn }
 
 // A label begins each reply. It's the number of the line that asked, or "auto".
 data Ticket { label: Text, job: Job }
@@ -56,9 +56,20 @@ fn Session.run_to_end(edit self) -> Bool {
     after Store.set_together returned _ { Store.commit returned _ }
   }
 
+  // Nor is one printed unless the store was still in its place after that commit.
+  claim before io.write_stdout(_) {
+    after io.save returned _ { Turn.check returned _ }
+  }
+
+  // Whatever it changes by name, it first looks whether that name is still its own.
+  claim never uses io.save except [Turn.save_catalog]
+  claim never uses io.open_to_write except [Turn.open_to_write]
+  claim never uses io.create_new except [Turn.create_new]
+  claim never uses io.remove except [Turn.remove]
+
   loop {
     if not @has_work() {
-      if @input.is_finished() { return not @has_refused }
+      if @input.is_finished() { break }
       @input.wait_for_line(@patience())
     }
 
@@ -75,6 +86,9 @@ fn Session.run_to_end(edit self) -> Bool {
     // However many readers end, `wait` and the next job get a turn that has no shrinking.
     if not was_shrinking { @resume_shrinking() }
   }
+
+  @store.check_turn()
+  not @has_refused
 }
 
 fn Session.resume_shrinking(edit self) {
@@ -254,8 +268,7 @@ fn Session.start(edit self, ticket: Ticket) {
     reason = match e {
       Obstacle(obstacle) => copy obstacle.message
       NoNewFile(failure) => "can't make the new file: {failure.cause.unquoted()}"
-      io.Error(failure) => fail failure
-      Damaged(damage) => fail damage
+      else => fail e
     }
 
     return @refuse_job(ticket, reason)
@@ -298,6 +311,9 @@ fn Session.refuse_dropped_job(edit self) {
 fn Session.confirm(edit self) {
   @store.commit()
   @refuse_dropped_job()
-  if not @replies.is_empty() { io.write_stdout(@replies) }
+  if @replies.is_empty() { return }
+
+  @store.check_turn()
+  io.write_stdout(@replies)
   @replies.clear()
 }

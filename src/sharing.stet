@@ -26,11 +26,11 @@ fn Store.count_commit(edit self, take replaced: List<Pin>) {
 
 // An arriving reader makes the catalog longer, and keeps an old one's room while it has that open.
 fn Store.save_commit(edit self) {
-  @catalog.save(@folder) catch cause {
+  @turn().save_catalog(@catalog) catch io.Error(cause) {
     if not is_lack_of_room(cause) { fail cause }
 
     @catalog.replaced.clear()
-    if @readers.is_arriving(0) { @save_catalog() } else { @catalog.save(@folder) }
+    if @readers.is_arriving(0) { @save_catalog() } else { @turn().save_catalog(@catalog) }
   }
 }
 

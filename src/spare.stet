@@ -4,6 +4,7 @@
 import io
 import ./catalog { catalog_path }
 import ./page_file { is_lack_of_room }
+import ./turn { Turn }
 
 // This is enough for the pages along a cut, and a new catalog.
 const spare_size = 256 * 1024
@@ -18,19 +19,19 @@ pub fn path_in(store: Path, folder: Str, tag: u32) -> Path {
 pub fn is_whole(spare: Path) -> Bool { io.stat(spare)?.size == spare_size }
 
 // Holds as much of the room as the disk has. Whoever may write the catalog may write this too.
-pub fn reserve(store: Path, spare: Path) {
+pub fn reserve(turn: Turn, spare: Path) {
   {
     file = if io.exists(spare) {
-      io.open_to_write(spare, create: false)
+      turn.open_to_write(spare)
     } else {
-      io.create_new(spare, replacing: catalog_path(store))
+      turn.create_new(spare, replacing: catalog_path(turn.folder))
     }
 
     missing = spare_size - file.size()
     if missing > 0 { file.add(List.filled(missing, u8(0))) }
-  } catch e {
+  } catch io.Error(e) {
     if not is_lack_of_room(e) { fail e }
   }
 }
 
-pub fn release(spare: Path) { io.remove(spare, durable: false) }
+pub fn release(turn: Turn, spare: Path) { turn.remove(spare, durable: false) }

@@ -15,6 +15,7 @@ import ./place
 import ./readers { Pin, Readers, any_length }
 import ./spare
 import ./tree { Tree }
+import ./turn { Moved, Turn }
 
 // This bounds memory and file handles. A store may have more files.
 const max_open_files = 128
@@ -27,7 +28,7 @@ pub data Assignment { key: List<u8>, value: Int? }
 pub type Store {
   pub readonly folder: Path,
   access: Access,
-  lock: io.Lock? = none,  // an editor's turn
+  editors_turn: Turn? = none,
   readers: Readers,
   pub readonly catalog: Catalog,  // Its roots are those of the last commit.
   trees: Map<FileNumber, Tree> = Map(),
@@ -43,7 +44,7 @@ pub type Store {
 
 pub fn Store.create(folder: Path, page_size: PageSize) {
   io.make_folders(folder)
-  _lock = io.lock("{folder}/")
+  var turn = Turn.wait_for(folder)
   if io.exists(catalog_path(folder)) {
     io.sync(folder)  // The run that made it may have been killed first.
     fail io.error(catalog_path(folder), :exists)
@@ -53,11 +54,11 @@ pub fn Store.create(folder: Path, page_size: PageSize) {
   if io.exists(spare.path(folder)) { fail io.error(spare.path(folder), :exists) }
 
   // An empty file is from a run that was stopped here. Any other may be somebody's stock.
-  catalog = Catalog { ..Catalog(page_size, Clock.now()), place: io.real_path(folder) }
+  catalog = Catalog { ..Catalog(page_size, Clock.now()), place: turn.place }
   file = io.open_to_write(catalog.path(folder, first_file))
   if file.size() > 0 { fail file.error(:exists) }
 
-  catalog.save(folder)
+  turn.save_catalog(catalog)
 }
 
 // A store has one editor, which waits for its turn, and any number of readers, which don't.
@@ -65,7 +66,13 @@ pub fn Store.open(folder: Path, access: Access) -> Store {
   // Nobody gets to edit a store that hasn't passed the check for a copy, and nor does this.
   claim if succeeds and access is :editing { place.check(folder) returned _ }
   claim before Store.prepare_to_edit(_) { place.check(folder) returned _ }
-  claim never uses files except [files.read, io.lock, io.sync, Readers.lock, Store.prepare_to_edit]
+  claim never uses files except [
+    files.read,
+    Turn.wait_for,
+    io.sync,
+    Readers.lock,
+    Store.prepare_to_edit,
+  ]
 
   if access is :reading { return Store.open_view(folder) }
 
@@ -85,18 +92,25 @@ fn Store.take_turn(folder: Path) -> Store {
   // An editor builds only on a catalog that's durable.
   claim before Catalog.load(_) { io.sync(folder) returned _ }
 
-  lock = io.lock("{folder}/")
+  var turn = Turn.wait_for(folder)
 
   // A run may have been killed before its last catalog was durable. A power cut would then bring
   // back the one before, whose pages this run is about to reuse.
   io.sync(folder)
 
-  Store { folder, access: :editing, lock, readers: Readers(folder), catalog: Catalog.load(folder) }
+  readers = Readers(folder)
+  catalog = turn.load_catalog()
+  Store { folder, access: :editing, editors_turn: turn, readers, catalog }
 }
+
+fn Store.turn(self) -> edit Turn { @editors_turn else panic("only an editor writes") }
+
+// Fails if this editor's folder has been moved or replaced.
+pub fn Store.check_turn(self) { @turn().check() }
 
 fn Store.prepare_to_edit(edit self) {
   // If there's no room to save the place now, the next commit does.
-  @record_place() catch e {
+  @record_place() catch io.Error(e) {
     if not is_lack_of_room(e) { fail e }
   }
 
@@ -108,10 +122,9 @@ fn Store.prepare_to_edit(edit self) {
 }
 
 fn Store.record_place(edit self) {
-  here = io.real_path(@folder)
-  if @catalog.place == here { return }
+  if @catalog.place == @turn().place { return }
 
-  @catalog.place = here
+  @catalog.place = @turn().place
   @save_catalog()
 }
 
@@ -125,6 +138,7 @@ fn Store.remove_unowned_files(edit self) {
 
     // A broken disk that holds no stock mustn't stop the store. The next run tries again.
     is_gone = (not @is_left_for_readers(file) and @remove_file(file)) catch e {
+      if e is Moved(_) { fail e }
       Log.line("couldn't remove a file that's no longer needed: {e}")
       false
     }
@@ -141,25 +155,26 @@ fn Store.remove_file(self, file: FileNumber) -> Bool {
   path = @catalog.path(@folder, file)
   if @catalog.entry(file).tag is not none and not io.exists(path) { return false }
 
-  io.remove(path)
+  @turn().remove(path)
   true
 }
 
 fn Store.forget_file(edit self, file: FileNumber) {
   @catalog.forget(file)
   @dismissed.retain(pin => pin.file != file)  // A new file may get this number.
-  @save_catalog() catch e {
+  @save_catalog() catch io.Error(e) {
     if not is_lack_of_room(e) { fail e }
   }
 }
 
-fn Store.tree(edit self, file: FileNumber) -> edit Tree fails io.Error | Damaged {
+fn Store.tree(edit self, file: FileNumber) -> edit Tree fails io.Error | Damaged | Moved {
   if @trees.size >= max_open_files and not @trees.has(file) { @close_idle_trees() }
   @tree_beside_others(file)
 }
 
 // Like `tree`, but it closes no others. That takes a commit, and one may be under way.
-fn Store.tree_beside_others(edit self, file: FileNumber) -> edit Tree fails io.Error | Damaged {
+fn Store.tree_beside_others(edit self, file: FileNumber) -> edit Tree
+    fails io.Error | Damaged | Moved {
   if not @trees.has(file) { @trees[file] = @open_tree(file) }
   @opened(file)
 }
@@ -170,7 +185,7 @@ fn Store.opened(self, file: FileNumber) -> edit Tree {
 
 fn Store.open_pages(self, file: FileNumber) -> PageFile {
   path = @catalog.path(@folder, file)
-  opened = if @access is :reading { io.open(path) } else { io.open_to_write(path, create: false) }
+  opened = if @access is :reading { io.open(path) } else { @turn().open_to_write(path) }
   PageFile(opened, @catalog.page_size)
 }
 
@@ -296,6 +311,7 @@ fn Store.write_changes(edit self) {
 
   if not @has_changes { return }
 
+  @check_turn()
   changed = @changed_files()
   var replaced = changed.map(file => @catalog.pin(file))
   if @move?.plan.source is some(source) and not @catalog.is_owner(source) {
@@ -325,16 +341,16 @@ fn Store.is_changed(self, file: FileNumber) -> Bool {
 
 // Commits a step of a split or a join, which has to get through even if the disk is full.
 fn Store.commit_with_spare_room(edit self) {
-  spare.release(spare.path(@folder))
+  spare.release(@turn(), spare.path(@folder))
   @has_changes = true
   @write_changes()
   @reserve_own_spare()
 }
 
 // Saves a change that's only to the catalog. No tree is harmed if this fails.
-fn Store.save_catalog(self) {
-  spare.release(spare.path(@folder))
-  @catalog.save(@folder)
+fn Store.save_catalog(edit self) {
+  spare.release(@turn(), spare.path(@folder))
+  @turn().save_catalog(@catalog)
   @reserve_own_spare()
 }
 

@@ -41,3 +41,24 @@ if "$PROGRAM" join moved sal 2> error; then exit 1; fi
 [ "$("$PROGRAM" adopt moved)" = ok ]
 "$PROGRAM" join moved sal > replies
 "$PROGRAM" list moved | diff - items
+
+# A run stops once its folder has been moved, even if it's working from inside that folder.
+"$PROGRAM" backup moved night > replies
+for name in "$PWD/shop" .; do
+  rm -rf shop broken
+  cp -a night shop
+  : > replies
+  code=0
+  {
+    echo 'sell sal 1'
+    for _ in $(seq 300); do [ -s replies ] || sleep 0.1; done
+    mv shop broken
+    cp -a night shop
+    echo 'sell sal 1'
+  } | (cd shop && "$PROGRAM" run "$name") > replies 2> error || code=$?
+  [ "$code" = 2 ]
+  grep -q 'was moved or replaced' error
+  [ "$(cat replies)" = '1: ok sal 3' ]
+  [ "$("$PROGRAM" get broken sal)" = 3 ]
+  diff -r night shop
+done
