@@ -1219,3 +1219,25 @@ test "a run stops if a backup is restored into its own folder" with scenarios {
     expect process.stdout() == "1: ok sku-0001 99\n" and files_outside("nowhere") == before
   })
 }
+
+fn swap_files(first: Path, second: Path) {
+  io.rename(first, "x")
+  io.rename(second, first)
+  io.rename("x", second)
+}
+
+test "a run reports two files whose names were swapped, and leaves both as they were"
+    with scenarios {
+  with_store(() => {
+    add_stock(2000)
+    expect run_command("split s --at sku-1990").exit_code == 0
+    swap_files("s/0001.pages", "s/0002.pages")
+    before = files_in("s")
+    expect is_failure(run_command("run s", input: "get sku-1999\n"), "damaged")
+    is_unchanged = files_in("s") == before
+    expect is_unchanged
+
+    swap_files("s/0001.pages", "s/0002.pages")
+    expect run_command("check s") == CommandResult { stdout: "ok: 2,000 items in 2 files\n" }
+  })
+}
