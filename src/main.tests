@@ -1241,3 +1241,58 @@ test "a run reports two files whose names were swapped, and leaves both as they 
     expect run_command("check s") == CommandResult { stdout: "ok: 2,000 items in 2 files\n" }
   })
 }
+
+// Gives the store a file of each kind: a tall tree, a short one, two single pages, one that was
+// emptied, one that was never used, and what a stopped split left. Returns their paths.
+fn add_each_kind_of_file() -> List<Path> {
+  add_stock(1500)
+  splits = [1300, 1470, 1480, 1490, 1500].map(number => "split at {sku(number)}")
+  removals = List.filled_by(10, index => "remove {sku(1490 + index)}")
+  expect run_command("run s", input: lines(splits + ["wait"] + removals)).exit_code == 0
+
+  var store = Store.open("s", :editing)
+  store.start_split(sku(500))
+  expect store.step(5) is none
+  store.catalog.files.keys().sorted().map(file => store.catalog.path("s", file))
+}
+
+// Runs an editor for each range, and expects that none changes or removes these files.
+fn expect_left_alone(paths: [Path]) {
+  before = paths.map(path => io.read(path))
+  for number in [0, 1300, 1470, 1480, 1490, 1500] {
+    key = sku(number)
+    catalog = Catalog.load("s")
+    name = catalog.path("s", catalog.ownership.owner(key)).display()
+    if not paths.any(path => path.display() == name) { continue }
+
+    for request in ["get {key}", "set {key} 1", "split at {key}x", "join {key}"] {
+      result = run_command("run s", input: "{request}\n")
+      is_unchanged = paths.map(path => read_file_bytes(path.display()) else []) == before
+      expect is_unchanged and result.exit_code == 2 and result.stderr.contains("is damaged")
+    }
+  }
+}
+
+test "whichever file a file of stock is mistaken for, no editor changes it" with scenarios {
+  with_store(() => {
+    paths = add_each_kind_of_file()
+    stock = each(0..4)
+    other = each(stock + 1..paths.size)
+    swap_files(paths[stock], paths[other])
+    expect_left_alone([paths[stock], paths[other]])
+
+    swap_files(paths[stock], paths[other])
+    expect run_command("check s") == CommandResult { stdout: "ok: 1,490 items in 6 files\n" }
+  })
+}
+
+test "whichever file of stock another store's file replaces, no editor changes that"
+    with scenarios {
+  with_store(() => {
+    path = add_each_kind_of_file()[each(0..4)]
+    expect run_command("init t --page-size 1024") == CommandResult {}
+    _ = run_command("run t", input: lines(List.filled_by(3000, number => "set {sku(number)} 7")))
+    io.rename("t/0001.pages", path)
+    expect_left_alone([path])
+  })
+}

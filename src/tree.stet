@@ -27,6 +27,11 @@ pub fn Tree.open_to_edit(
   pinned: [Size] = [],
   copies: [Size] = [],
 ) -> Tree {
+  // Nothing is freed or cut off until the file has been found to have this root.
+  claim before PageFile.reclaim(_, _) {
+    root is none or any PageFile.load(_, link) returned _ { root == link }
+  }
+
   var tree = Tree { pages, root }, in_use = BitSet.of(copies)
   if root is some(link) { tree.mark_pages(link, edit in_use) }
   tree.keep(pinned)
