@@ -1,7 +1,9 @@
 # Notes
 
 ## Open questions about the spec
-None.
+- Should a file with no items be recognizable? Files have no header, so another store's file that's put in
+  an empty one's place looks like what a killed commit leaves, and an editor cuts it off. Telling them apart
+  would take a new layout for the files, or an extra save of the catalog before an empty file is written.
 
 ## Rules that must always hold
 1. Every key belongs to exactly one file, wherever a kill or a power cut lands.
@@ -12,7 +14,7 @@ None.
 6. Nobody takes more than is in stock, and a refused edit changes nothing.
 7. A damaged file is reported, and never read as stock.
 8. A store never changes or removes a file that isn't its own, even once its folder has been moved or
-   replaced under an editor.
+   replaced under an editor. Nor does it change one that doesn't match its catalog.
 9. Until someone adopts it, a copy never changes or removes the original's files.
 10. A split or a join that lacks room never stops, loses or repeats a sale.
 11. A report or a backup shows the stock of one moment, with every edit confirmed before it began.
@@ -80,7 +82,8 @@ None.
 - A backup keeps the traffic too. It has no spare until it's first edited.
 - What a killed backup leaves has no catalog, and has to be removed before that folder is used again.
 - Copy or restore a store's files together, including those behind links. A file whose pages
-  don't match the catalog is reported as damaged.
+  don't match the catalog is reported as damaged. A leftover file that holds another file's stock is
+  reported on standard error, and isn't removed.
 - An older catalog that's restored by itself isn't detected if its pages are still whole. The store
   reads as it was then, and an editor discards the newer pages.
 - The second operand counts as a place that the program may use, since it's `backup`'s folder. So if the

@@ -234,6 +234,9 @@ fn PageFile.load(self, link: Link) -> Page {
   fail @damaged("page {number} is malformed")
 }
 
+// Fails unless the file has the page that a saved link names.
+pub fn PageFile.verify(self, link: Link) { _ = @load(link) }
+
 // The result is only for reading. To change a page, use `take_page`.
 pub fn PageFile.read(edit self, link: Link) -> edit Page fails Damaged | io.Error {
   match link.place {

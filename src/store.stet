@@ -137,13 +137,34 @@ fn Store.remove_unowned_files(edit self) {
     @delayed_removals.swap_remove(file)
 
     // A broken disk that holds no stock mustn't stop the store. The next run tries again.
-    is_gone = (not @is_left_for_readers(file) and @remove_file(file)) catch e {
+    is_gone = {
+      @rule_out_mix_up(file)
+      not @is_left_for_readers(file) and @remove_file(file)
+    } catch e {
       if e is Moved(_) { fail e }
       Log.line("couldn't remove a file that's no longer needed: {e}")
       false
     }
 
     if is_gone { @forget_file(file) }
+  }
+}
+
+// A file that has no tree can't be known by its root. So before its pages are given up, this makes
+// sure that it isn't another of the store's files, under the wrong name.
+fn Store.rule_out_mix_up(self, file: FileNumber) {
+  opened = io.open(@catalog.path(@folder, file)) catch io.Error { reason: :missing, .. } { return }
+  pages = PageFile(opened, @catalog.page_size)
+  if pages.length == 0 { return }
+
+  for range in @catalog.ownership.ranges {
+    root = @catalog.entry(range.file).root else continue
+    pages.verify(root) catch Damaged(_) { continue }
+
+    // A split or a join may have left a copy of that page here.
+    @open_pages(range.file).verify(root) catch Damaged(_) | io.Error(_) {
+      fail pages.damaged("it has the stock of {@catalog.name(range.file)}")
+    }
   }
 }
 
@@ -195,6 +216,7 @@ fn Store.open_tree(self, file: FileNumber) -> Tree {
   match @access {
     :reading => Tree.open_to_read(pages, root)
     :editing => {
+      if root is none { @rule_out_mix_up(file) }
       pins = @earlier_pins(file, pages.length)
       copies = if @move is some(move) and file == move.plan.target {
         move.mirror.pages()

@@ -1045,3 +1045,10 @@ test "a join from another folder doesn't use up the spare to get through its swi
   store.finish_work()
   expect store.take_shortage() is not none and store.item_counts() == [120, 80]
 }
+
+test "an emptied file that still has a copy of another's root isn't taken for that one" {
+  _ = split_store(2, [0])
+  io.copy_file("store/0002.pages", "store/0001.pages")
+  expect items_after_opening() == model_of(0, 2).sorted()
+  expect Fs.files["store/0001.pages"].is_empty()
+}

@@ -33,7 +33,11 @@ pub fn Tree.open_to_edit(
   }
 
   var tree = Tree { pages, root }, in_use = BitSet.of(copies)
-  if root is some(link) { tree.mark_pages(link, edit in_use) }
+  if root is some(link) {
+    tree.pages.verify(link)
+    tree.mark_pages(link, edit in_use)
+  }
+
   tree.keep(pinned)
   tree.pages.reclaim(in_use)
   tree
