@@ -1296,3 +1296,22 @@ test "whichever file of stock another store's file replaces, no editor changes t
     expect_left_alone([path])
   })
 }
+
+test "a copy that's made around the original's other disk is refused until it's adopted"
+    with scenarios {
+  with_store(() => {
+    add_stock(200)
+    (target, trial): (Path, Path) = each(("/here/big/s/data", "big/s"), ("/here/big", "big"))
+    io.make_folders(target)
+    file_details.make_symlink(target, "s/annex")
+    expect run_linked("split s --to annex").exit_code == 0
+    copy_folder("s", trial)
+
+    expect is_displaced(run_linked("join {trial} sku-0001"))
+    expect is_displaced(run_linked("run {trial} --batch 1", "sell sku-0199 1\n".repeat(3)))
+    expect run_linked("check s") == CommandResult { stdout: "ok: 200 items in 2 files\n" }
+
+    expect run_linked("adopt {trial}").exit_code == 0
+    expect run_linked("run {trial}", "sell sku-0199 1\n").stdout == "1: ok sku-0199 99\n"
+  })
+}
