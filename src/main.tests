@@ -1315,3 +1315,28 @@ test "a copy that's made around the original's other disk is refused until it's 
     expect run_linked("run {trial}", "sell sku-0199 1\n").stdout == "1: ok sku-0199 99\n"
   })
 }
+
+test "whichever name is a link, and wherever that leads, a copy leaves the original's files alone"
+    with scenarios {
+  with_store(() => {
+    add_stock(100)
+    io.make_folders("s/shelf")
+    expect run_command("split s --at sku-0090 --to shelf").exit_code == 0
+    entries = io.walk("s", _ => true)
+    entry = entries[each(0..entries.size)]
+
+    // The link leads beside the copy, into its folder, or further down.
+    io.make_folders("big/inner")
+    target = each("big/moved", "big/inner/moved")
+    start = each("/here/", "../".repeat(1 + entry.name.count("/")))
+    io.rename(entry.path, system.any_path(target))
+    file_details.make_symlink(system.any_path("{start}{target}"), entry.path)
+    originals = files_outside("nowhere")
+    trial: Path = each("big", "big/inner", "big/trial")
+    copy_folder("s", trial)
+
+    _ = run_linked("run {trial}", "sell sku-0001 1\nsell sku-0095 1\nsplit at sku-0097\njoin a\n")
+    is_unchanged = originals.all(((path, bytes)) => read_file_bytes(path) == bytes)
+    expect is_unchanged
+  })
+}
