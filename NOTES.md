@@ -66,8 +66,8 @@
 - If an edit lacks room after a job's switch, the shrinking is finished at once and the edit is tried
   again. A finished job isn't undone.
 - `init` refuses a folder that has a `catalog`, a `spare` or a `0001.pages` that isn't empty.
-- A store also learns its place at `init`. For a copied or moved store, a link counts as leading
-  outside if it can't be followed, and so does one at a single file, the catalog or a spare.
+- A store also learns its place at `init`. For a copied or moved store, a link counts even if it can't
+  be followed, and so does one at a single file, the catalog or a spare. One that no file is behind doesn't.
 - `init`, `run`, `split`, `join` and `adopt` are the editors, and wait for each other. One whose folder
   is moved while it waits stops too, and so does one whose folder is inside another that's moved.
 - If an edit lacks room, the readers that keep some in its file give way one at a time, beginning

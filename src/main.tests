@@ -617,14 +617,13 @@ test "a store is in the same place however its path is spelled" with scenarios {
   })
 }
 
-test "a copy with no file outside its folder can be edited, and remembers its own place"
+test "a copy that reaches no file through a link can be edited, and remembers its own place"
     with scenarios {
   with_annex(() => {
-    // The copy has the annex's files themselves, or a link that's unused and one that stays inside.
+    // The copy has the annex's files themselves, or a link that's unused.
     follows_links = each(true, false)
     io.make_folders("s/shelf")
-    file_details.make_symlink("shelf", "s/near")
-    expect run_linked("split s --to {if follows_links { "annex" } else { "near" }}").exit_code == 0
+    expect run_linked("split s --to {if follows_links { "annex" } else { "shelf" }}").exit_code == 0
     copy_folder("s", "t", follows_links)
     expect run_linked("run t", "sell sku-0099 1\n").stdout == "1: ok sku-0099 99\n"
     expect run_linked("get s sku-0099").stdout == "100\n"
@@ -632,6 +631,19 @@ test "a copy with no file outside its folder can be edited, and remembers its ow
     file_details.make_symlink("../big", "t/far")
     expect run_linked("split t --to far").exit_code == 0
     expect run_linked("run t") == CommandResult {}
+  })
+}
+
+test "a moved store needs adopting even if its link stays inside its folder" with scenarios {
+  with_store(() => {
+    add_stock(100)
+    io.make_folders("s/shelf")
+    file_details.make_symlink("shelf", "s/near")
+    expect run_command("split s --to near").exit_code == 0
+    io.rename("s", "t")
+    expect is_displaced(run_command("run t"))
+    expect run_command("adopt t").exit_code == 0
+    expect run_command("run t", input: "sell sku-0099 1\n").stdout == "1: ok sku-0099 99\n"
   })
 }
 

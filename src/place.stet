@@ -9,34 +9,29 @@ pub data Displaced { store: Text, from: Text }
 pub Displaced is Shown {
   fn text(self) -> LogLine {
     advice: LogLine = "If no other store uses those now, run: stock adopt {@store}"
-    "{@store} was copied or moved from {@from}, and links to files outside its folder. {advice}"
+    "{@store} was copied or moved from {@from}, and reaches files through a link. {advice}"
   }
 }
 
 // Fails if the store was last edited somewhere else, and may share files with one that's there.
 pub fn check(store: Path, catalog: Catalog) {
   from = catalog.place else return
-  if from != io.real_path(store) and has_file_outside(store, catalog) {
+  if from != io.real_path(store) and has_linked_file(store, catalog) {
     fail Displaced { store: store.display(), from }
   }
 }
 
-fn has_file_outside(store: Path, catalog: Catalog) -> Bool {
+fn has_linked_file(store: Path, catalog: Catalog) -> Bool {
   for file, entry in catalog.files {
-    if entry.folder is some(name) and leads_outside(store, "{store}/{name}") { return true }
-    if leads_outside(store, entry.path(store, file)) { return true }
+    if entry.folder is some(name) and is_link("{store}/{name}") { return true }
+    if is_link(entry.path(store, file)) { return true }
   }
 
-  leads_outside(store, catalog_path(store))
-    or leads_outside(store, spare.path(store))
-    or catalog.spares.any((folder, tag) => leads_outside(store, spare.path_in(store, folder, tag)))
+  is_link(catalog_path(store))
+    or is_link(spare.path(store))
+    or catalog.spares.any((folder, tag) => is_link(spare.path_in(store, folder, tag)))
 }
 
-// A link counts even if it can't be followed now, since its disk may be mounted or allowed later.
-fn leads_outside(store: Path, path: Path) -> Bool {
-  if not io.exists(path) { return false }
-
-  (io.stat(path) is none or not io.is_within(path, store)) catch io.Error { reason: :denied, .. } {
-    true
-  }
-}
+// Where a link leads doesn't matter. The original may reach even a place inside the copy's folder,
+// and a link that can't be followed now may lead to a disk that's mounted or allowed later.
+fn is_link(path: Path) -> Bool { io.stat_no_follow(path)?.kind == :link }
