@@ -1352,3 +1352,74 @@ test "whichever name is a link, and wherever that leads, a copy leaves the origi
     expect is_unchanged
   })
 }
+
+fn damage_page(path: Str, number: Int) {
+  var bytes = read_file_bytes(path) else panic("the file is there")
+  bytes[1024 * number + 10] ^= 1
+  write_file(path, bytes)
+}
+
+test "an automatic split that meets a damaged page is put off, and a sound item is sold"
+    with scenarios {
+  with_store(() => {
+    add_stock(2000)
+    damage_page("s/0001.pages", 30)
+    for (cut, left) in [(1000, 99), (999, 98)] {
+      stdout = lines([
+        "auto: started split 0001.pages at {sku(cut)} into 0002.pages",
+        "auto: refused: \"s/0001.pages\" is damaged: page 30 has the wrong checksum",
+        "1: ok",
+        "2: ok sku-0001 {left}",
+      ])
+      run = run_command("run s --max-size 20K", input: "wait\nsell sku-0001 1\n")
+      expect run == CommandResult { exit_code: 1, stdout } and page_files().size == 1
+    }
+
+    expect run_command("split s").exit_code == 2
+  })
+}
+
+test "an automatic split of a file on a missing disk is tried again after ten minutes"
+    with scenarios {
+  with_annex(() => {
+    expect run_linked("split s --at sku-0010 --to annex").exit_code == 0
+    io.rename("big", "away")
+    process = start_command("STOCK_DISKS=big run s --max-size 2K")
+    process.type_text("wait\nsell sku-0001 1\n")
+    stdout = lines([
+      "auto: refused: \"s/{Catalog.load("s").name(2)}\": no such file or folder",
+      "1: ok",
+      "2: ok sku-0001 99",
+    ])
+    expect becomes_true(5s, () => process.stdout() == stdout)
+
+    io.rename("away", "big")
+    wait(590s)
+    expect process.stdout() == stdout
+    wait(20s)
+    process.close_input()
+    expect process.stdout().contains("auto: ok split") and process.wait_for_exit(5s) == 1
+  })
+}
+
+test "a damaged file is a refusal for an automatic join, and a failure for any request"
+    with scenarios {
+  scenarios.run(main, autostart: false, () => {
+    expect run_command("init shop") == CommandResult {}
+    input = "set arroz 5\nset masa 10\nset sal 4\nsplit at masa\nwait\n"
+    expect run_command("run shop", input: input).exit_code == 0
+    write_file("shop/0002.pages", "this is no stock\n")
+
+    refusal = "auto: refused: \"shop/0002.pages\" is damaged: it's cut short\n"
+    expect run_command("run shop --max-size 1M", input: "wait\nsell arroz 1\n")
+      == CommandResult { exit_code: 1, stdout: "{refusal}1: ok\n2: ok arroz 4\n" }
+    expect run_command("run shop --max-size 1M", input: "wait\ntransfer arroz frijol 3\nwait\n")
+      == CommandResult { exit_code: 1, stdout: "{refusal}1: ok\n2: ok arroz 1 frijol 3\n3: ok\n" }
+
+    expect is_failure(run_command("run shop", input: "sell sal 1\n"), "damaged")
+    expect is_failure(run_command("join shop masa"), "damaged")
+    expect run_command("run shop", input: "get arroz\nget frijol\n")
+      == CommandResult { stdout: "1: ok arroz 1\n2: ok frijol 3\n" }
+    expect is_failure(run_command("check shop"), "0002.pages")
+  })
+}
