@@ -1423,3 +1423,79 @@ test "a damaged file is a refusal for an automatic join, and a failure for any r
     expect is_failure(run_command("check shop"), "0002.pages")
   })
 }
+
+// Sells one of each item that can be read beside automatic jobs, and expects each sale to be made.
+fn expect_sound_items_sold(count: Size, options: Str) {
+  var reader = Store.open("s", :reading), sound = List<(Text, Int)>()
+  for number in 0..count by 13 {
+    held = reader.get(sku(number)) catch _ { continue }
+    if held is some(quantity) { sound.push((sku(number), quantity)) }
+  }
+
+  _ = take reader
+  sales = sound.map(((key, _)) => "sell {key} 1")
+  run = run_command("run s {options}", input: lines(sales + ["wait"] + sales))
+  replies = run.stdout.lines().filter(reply => reply.contains(": ok sku-"))
+  expected = [1, 2].flat_map(sold => sound.map(((key, held)) => "ok {key} {held - sold}"))
+  expect replies.map(reply => copy reply.cut(':').1?.trim() else "") == expected
+  expect run.exit_code == Int(run.stdout.contains("auto: refused: "))
+  expect Catalog.load("s").files.size == current_layout().size
+}
+
+test "whichever page is damaged or file is missing, no automatic job stops a sound item's sale"
+    with scenarios {
+  with_store(() => {
+    add_stock(500)
+    expect run_command("split s --at {each("sku-0150", "sku-0350")}").exit_code == 0
+
+    // This puts a low page at the end of its file, where shrinking meets it.
+    expect run_command("run s", input: "sell sku-0001 1\n").exit_code == 0
+    path = page_files()[each(0, 1)]
+    page_count = io.read(system.any_path(path)).size / 1024
+    page = each(0..=page_count)
+    if page < page_count { damage_page(path, page) } else { scenarios.remove_file(path) }
+
+    jobs = each("--max-size 5K", "--max-size 1M --quiet-traffic 1000000")
+    for _ in 0..2 { expect_sound_items_sold(500, "{jobs} --batch 4 --step 1") }
+  })
+}
+
+test "an edit isn't stopped by a damaged page that it brings to an automatic split's cut"
+    with scenarios {
+  sim.set_max_delay(0ms)  // The split starts after the first batch, and the second has the edits.
+  with_store(() => {
+    add_stock(2000)
+    position = io.read("s/0001.pages").find_bytes(sku(989)) else panic("it's in stock")
+    damage_page("s/0001.pages", position / 1024)
+
+    // These are all the items between that page and the cut.
+    removals = List.filled_by(10, index => "remove {sku(990 + index)}")
+    input = lines(List.filled(50, "get a") + removals + ["sell sku-1999 1"])
+    run = run_command("run s --max-size 30K --batch 50 --step 1", input: input)
+    expect run.stdout.contains("auto: started split 0001.pages at sku-1000 ")
+    expect run.stdout.contains("61: ok sku-1999 99\n") and run.exit_code == 1
+    expect run.stdout.ends_with("has the wrong checksum\n") and page_files().size == 1
+  })
+}
+
+test "trouble in shrinking ends a later run just if the job that left it to do was asked for"
+    with scenarios {
+  with_store(() => {
+    add_stock(2000)
+    expect run_command("run s", input: "sell sku-0001 1\n").exit_code == 0
+    reader = Store.open("s", :reading)
+    was_asked_for = each(true, false)
+    expect run_command(if was_asked_for { "split s" } else { "run s --max-size 30K" }).exit_code
+      == 0
+    _ = take reader
+
+    if each(true, false) { io.remove("s/0001.pages") } else { write_file("s/0001.pages", "junk") }
+    run = run_command("run s", input: "wait\nsell sku-1999 1\n")
+    if was_asked_for {
+      expect is_failure(run, "s/0001.pages")
+    } else {
+      expect run.exit_code == 0 and run.stdout == "1: ok\n2: ok sku-1999 99\n"
+      expect run.stderr.contains("s/0001.pages")
+    }
+  })
+}
