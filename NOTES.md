@@ -23,6 +23,7 @@
     refused, and can be asked for again.
 14. What a transfer takes from one item is just what it gives to the other. No crash, report or backup
     shows one half without the other.
+15. An automatic split or join never stops the sale of a sound item.
 
 ## Other rules that a user would notice
 - A new file may go to another disk, but not to another server. One process drives all the files.
@@ -41,14 +42,16 @@
 - Lines take effect in order, so a slowed edit holds up those behind it. After a crash, edits that
   weren't confirmed may have been kept, but only along with all the earlier ones.
 - One split or join runs at a time. One that's stopped before its switch is dropped, and the next
-  `run`, `split` or `join` removes what it copied. That command also finishes any shrinking, and
-  fails if the file that's to be shrunk is missing.
+  `run`, `split` or `join` removes what it copied. That command also finishes any shrinking.
 - A job that lacks room only after its switch is done, and its reply is `ok`. The run says on
   standard error that it couldn't shrink the file, and tries again with the next job or command.
 - The ten minutes' pause is for the one automatic job that failed, and lasts only for that run. Other
   jobs go on, and so does that one if it's asked for. It's retried when no other job is waiting.
-- If shrinking meets a damaged page, that command reports it and fails. The file isn't packed, and
-  later commands don't try again.
+- If shrinking meets a damaged page, the file isn't packed, and later commands don't try again. If the
+  file is missing, they do. Either way, the command reports it, and fails only if the job that left the
+  shrinking to do was asked for. After an automatic job, it doesn't change the exit code.
+- For an automatic job, a file of pages that can't be opened, read or written counts as missing. A catalog
+  that can't be saved, other than for lack of room, still ends the run.
 - If a leftover file's disk isn't mounted, the first such command that finds the file removes it. One
   that an earlier version named, with no tag, is only looked for once.
 - The upper side of a split moves. Without `--to`, its file goes beside the old one. Either way,

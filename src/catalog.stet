@@ -19,12 +19,20 @@ pub data FileEntry {
 
   // Readers have kept pages in the file since it was last packed, so it may have grown for them.
   is_swollen: Bool = false,
+
+  // Nobody asked for the shrinking that it needs, so trouble in that stops no command.
+  shrinks_unasked: Bool = false,
 }
 
 // The store's own folder is locked, so only a file in another one needs a tag.
 pub fn FileEntry.new(folder: Str?) -> FileEntry {
   name = folder else return FileEntry {}
   FileEntry { folder: name, tag: new_tag() }
+}
+
+pub fn FileEntry.schedule_shrinking(edit self, is_unasked: Bool) {
+  @needs_shrinking = true
+  @shrinks_unasked = is_unasked
 }
 
 pub fn new_tag() -> u32 { u32(Random.below(1 << 32)) }
@@ -106,6 +114,9 @@ fn FileEntry.base_name(self, file: FileNumber) -> Text {
   number = file.zero_pad(4)
   if @tag is some(tag) { "{number}-{tag.hex(8)}.pages" } else { "{number}.pages" }
 }
+
+// Whether a call failed on a file of pages. Unlike the catalog, most edits can do without it.
+pub fn is_about_pages(failure: io.Error) -> Bool { failure.path.ends_with(".pages") }
 
 pub fn FileEntry.path(self, store: Path, file: FileNumber) -> Path {
   match @folder {

@@ -1499,3 +1499,40 @@ test "trouble in shrinking ends a later run just if the job that left it to do w
     }
   })
 }
+
+test "an automatic split that meets damage only after its switch is done, and the run goes on"
+    with scenarios {
+  with_store(() => {
+    add_stock(2000)
+    expect run_command("run s", input: "sell sku-0001 1\n").exit_code == 0
+
+    // That sale has put the first leaf near the end of the file, where shrinking meets it.
+    leaf = io.read("s/0001.pages").chunks(1024).list().find_last_where(page => page.le16(0) == 0)
+    damage_page("s/0001.pages", leaf else panic("it has leaves"))
+
+    run = run_command("run s --max-size 30K", input: "wait\nsell sku-0100 1\n")
+    expect run.exit_code == 0 and run.stdout.contains("auto: ok split")
+    expect run.stdout.ends_with("1: ok\n2: ok sku-0100 99\n")
+    expect run.stderr.contains("\"s/0001.pages\" is damaged: ")
+  })
+}
+
+test "whatever fails during an automatic job, every confirmed edit is kept" with scenarios {
+  set_time_limit(120s)
+  with_store(() => {
+    add_stock(200)
+    expect run_command("split s --at sku-0020").exit_code == 0
+    jobs = each("--max-size 3K", "--max-size 1M --quiet-traffic 1000000")
+    sold = [110, 10, 111, 190, 99, 11]
+    input = lines(sold.map(number => "sell {sku(number)} 1"))
+    replies = simulate(() => run_command("run s --batch 2 --step 1 {jobs}", input: input)).stdout
+
+    expect run_command("run s").exit_code == 0
+    power_loss()
+    items = run_command("list s").stdout
+    kept = items.count(" 99\n")
+    expect kept >= replies.count(" 99\n")
+    expect items
+      == lines(List.filled_by(200, number => "{sku(number)} {100 - Int(sold[..kept].has(number))}"))
+  })
+}

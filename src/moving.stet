@@ -7,7 +7,15 @@ part of store
 // A split moves the source's keys from `boundary` on to a new file. A join moves all of them to the
 // neighbor on the other side of `boundary`.
 pub type Kind = split | join
-pub data Plan { kind: Kind, source: FileNumber, target: FileNumber, boundary: List<u8> }
+
+// If nobody asked for a move, it's automatic, and trouble with its files only drops it.
+pub data Plan {
+  kind: Kind,
+  source: FileNumber,
+  target: FileNumber,
+  boundary: List<u8>,
+  is_automatic: Bool,
+}
 
 // `target_length` is how many pages the target's file goes back to if the move is dropped.
 type Move { plan: Plan, mirror: Mirror, pace: Pace, target_length: Size }
@@ -30,6 +38,8 @@ pub fn Store.is_shrinking(self) -> Bool { @file_to_shrink() is not none }
 fn Store.is_moving(self, file: FileNumber) -> Bool {
   @move is some(move) and (file == move.plan.source or file == move.plan.target)
 }
+
+fn Store.has_automatic_move(self) -> Bool { @move?.plan.is_automatic == true }
 
 fn Store.file_to_shrink(self) -> FileNumber? {
   @catalog.ownership.ranges.first_where(range => @can_shrink(range.file))?.file
@@ -63,24 +73,30 @@ pub fn Store.dividing_key(edit self, file: FileNumber) -> List<u8> {
 
 // Starts to split the file that owns `cut`. The new file goes in `folder`, inside the store's, or
 // by default beside the old one.
-pub fn Store.start_split(edit self, cut: [u8], folder: Str? = none) -> ignorable Plan {
+pub fn Store.start_split(
+  edit self,
+  cut: [u8],
+  folder: Str? = none,
+  is_automatic: Bool = false,
+) -> ignorable Plan {
   require @access is :editing, not @has_work()
 
   if @catalog.ownership.ranges.any(range => range.from == cut) { fail Obstacle.already_split }
 
   @commit()
   source = @catalog.ownership.owner(cut)
-  _ = @tree(source).root  // If the source is out of reach, that's more than a refusal.
+  _ = Mirror(cut).backlog(edit @tree(source))  // If this can't be read, no file is left behind.
   destination: Text? = if folder is some(name) { name } else { @catalog.entry(source).folder }
-  plan = Plan { kind: :split, source, target: @create_file(source, destination), boundary: cut }
-  @reserve_spare_beside(plan.target)
+  target = @create_file(source, destination)
+  plan = Plan { kind: :split, source, target, boundary: cut, is_automatic }
+  @reserve_spare_beside(target)
   @start(plan, Mirror(cut))
   plan
 }
 
 // Starts to join the file that owns `key` with the one before it, or if it's the first, with the
 // next. The smaller is copied into the larger.
-pub fn Store.start_join(edit self, key: [u8]) -> ignorable Plan {
+pub fn Store.start_join(edit self, key: [u8], is_automatic: Bool = false) -> ignorable Plan {
   require @access is :editing, not @has_work()
 
   @commit()
@@ -94,11 +110,11 @@ pub fn Store.start_join(edit self, key: [u8]) -> ignorable Plan {
     (upper.file, lower.file)
   }
 
-  plan = Plan { kind: :join, source, target, boundary: upper.from }
+  plan = Plan { kind: :join, source, target, boundary: upper.from, is_automatic }
   @start(plan, Mirror([]))
 
   // This is saved before the first copy, so that the target is packed even if the join is stopped.
-  @catalog.entry(target).needs_shrinking = true
+  @catalog.entry(target).schedule_shrinking(is_automatic)
   @save_catalog() catch io.Error(cause) {
     if not is_lack_of_room(cause) { fail cause }
     @give_way(cause)
@@ -146,12 +162,25 @@ fn Store.create_file(edit self, source: FileNumber, folder: Str?) -> FileNumber 
 }
 
 fn Store.start(edit self, plan: Plan, take mirror: Mirror) {
-  backlog = mirror.backlog(edit @tree(plan.source))
-  length = @tree(plan.target).pages.length
+  // Both trees stay open from here on.
+  if @trees.size + 2 > max_open_files { @close_idle_trees() }
+  backlog = mirror.backlog(edit @tree_beside_others(plan.source))
+  length = @tree_beside_others(plan.target).pages.length
   target_length = if @is_put_off(plan.target) { 0 } else { length }
   for file in [plan.source, plan.target] { @delayed_shrinks.swap_remove(file) }
   @move = Move { plan, mirror, pace: Pace(backlog), target_length }
-  _ = @tree(plan.source).root  // Both trees stay open from here on.
+}
+
+// Returns what an automatic move met, if that has dropped one since the last call.
+pub fn Store.take_trouble(edit self) -> Text? { @trouble.take() }
+
+// Drops an automatic move whose target has no uncommitted edits. This writes nothing, and the
+// room comes back with the store's other work.
+fn Store.abandon_move(edit self, trouble: Str) {
+  move = @move.take() else panic("a move is under way")
+  _ = @trees.swap_remove(move.plan.target)
+  if move.plan.kind is :split { @delayed_removals[move.plan.target] = [] }
+  @trouble = trouble
 }
 
 // Calls `work` with the move, its source and its target.
@@ -174,13 +203,21 @@ fn Store.set_in_source(edit self, key: [u8], value: Int?) {
 
 // Call this once for each edit of the source, since the pacer might not let in a second part of it.
 fn Store.record_setback(edit self) {
-  @with_move((edit move, edit source, edit _) => {
-    move.pace.record_edit(move.mirror.backlog(edit source))
-  })
+  edit move = @move else panic("a move is under way")
+  edit source = @trees.get(move.plan.source) else panic("a move's source is open")
+
+  // Only a split reads pages for this, and they may be ones that the edit didn't need.
+  backlog = move.mirror.backlog(edit source) catch e {
+    if not move.plan.is_automatic { fail e }
+    return @abandon_move("{e}")
+  }
+
+  move.pace.record_edit(backlog)
 }
 
 // Commits, and then copies or moves up to `budget` pages. If the copy catches up, the same step
-// switches owners, so that no edit can come between. A move that lacks room is dropped.
+// switches owners, so that no edit can come between. A move that lacks room is dropped, and so is
+// an automatic one that can't use its files.
 pub fn Store.step(edit self, budget: Size) -> ignorable Switch? {
   require @access is :editing, budget > 0
 
@@ -191,9 +228,17 @@ pub fn Store.step(edit self, budget: Size) -> ignorable Switch? {
   if @file_to_shrink() is some(file) { @shrink_step(file, budget) }
   if @move is none { return none }
 
-  @copy_step(budget) catch io.Error(cause) {
-    if not is_lack_of_room(cause) { fail cause }
-    @give_way(cause)
+  @copy_step(budget) catch e {
+    match e {
+      io.Error(cause) if is_lack_of_room(cause) => @give_way(cause)
+      io.Error(cause) if not is_about_pages(cause) => fail cause
+      io.Error(_) | Damaged(_) if @has_automatic_move() => {
+        @abandon_move("{e}")
+        @roll_back()
+      }
+      else => fail e
+    }
+
     none
   }
 }
@@ -217,7 +262,7 @@ fn Store.switch_owner(edit self, plan: Plan) -> Switch {
     :split => {
       // allow(slow-guard): it's one pass over the ranges for each split.
       @catalog.ownership.split(plan.boundary, plan.target)
-      @catalog.entry(plan.source).needs_shrinking = true
+      @catalog.entry(plan.source).schedule_shrinking(plan.is_automatic)
 
       // If the spare can't be removed, the trimmed pages may still fit.
       if @spare_beside(plan.source) is some(path) {
@@ -246,6 +291,7 @@ fn Store.switch_owner(edit self, plan: Plan) -> Switch {
 }
 
 fn Store.shrink_step(edit self, file: FileNumber, budget: Size, floor: Size = 0) {
+  is_unasked = @catalog.entry(file).shrinks_unasked
   {
     _ = @tree_beside_others(file).root
     @free_unpinned(file)
@@ -267,11 +313,13 @@ fn Store.shrink_step(edit self, file: FileNumber, budget: Size, floor: Size = 0)
         @catalog.entry(file).needs_shrinking = false
         @catalog.entry(file).is_swollen = false
         @commit_with_spare_room()
-        fail damage
+        if not is_unasked { fail damage }
+        Log.line("couldn't shrink {@catalog.name(file)}: {damage}")
       }
       io.Error(cause) => {
-        if not is_lack_of_room(cause) { fail cause }
-        Log.line("no room to shrink {@catalog.name(file)}, so that's left for later: {cause}")
+        if not is_lack_of_room(cause) and not (is_unasked and is_about_pages(cause)) { fail cause }
+        problem: LogLine = if is_lack_of_room(cause) { "no room to" } else { "couldn't" }
+        Log.line("{problem} shrink {@catalog.name(file)}, so that's left for later: {cause}")
         @stalled.add(file)
         @roll_back()
       }

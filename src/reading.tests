@@ -407,3 +407,27 @@ test "however little room there is, edits that fit without readers fit beside th
   expect checked_items(edit store) == model_of(0, 90).sorted()
   for edit reader in readers { _ = reader.gave_way(model_of(0, 90)) }
 }
+
+test "an edit that takes a reader's room isn't stopped by an automatic job's broken file" {
+  var store = split_store(90, [20, 60]), model = model_of(0, 90)
+  _reader = Store.open("store", :reading)
+  store.rewrite(20, 0)
+  plan = if each(Kind.all) is :split {
+    store.start_split(sample_key(70), is_automatic: true)
+  } else {
+    store.start_join(sample_key(60), is_automatic: true)
+  }
+
+  expect store.step(3) is none
+  path = store.catalog.path("store", each(plan.source, plan.target)).display()
+  Fs.denied = [path]
+  Disk.write_at.answer_next(:failed(:full))
+  for number in 0..20 { store.set_items([number], -1, edit model) }
+  store.commit()
+  expect store.take_trouble() == "\"{path}\": access is denied"
+
+  Fs.denied = []
+  store = reopened(store)
+  store.resume()
+  expect page_files().size == 3 and checked_items(edit store) == model.sorted()
+}

@@ -18,7 +18,14 @@ fn Store.roll_back(edit self) {
 
   // Opening a file cuts off the pages that were added to its end.
   for file in open_files {
-    if @is_needed(file) { @trees[file] = @open_tree(file) }
+    if not @is_needed(file) { continue }
+
+    // One that can't be opened now only stops whoever asked for it.
+    @trees[file] = @open_tree(file) catch e {
+      if e is Moved(_) or (@is_moving(file) and not @has_automatic_move()) { fail e }
+      if @is_moving(file) { @abandon_move("{e}") }
+      continue
+    }
   }
 
   @remove_unowned_files()
@@ -63,7 +70,6 @@ fn Store.give_way(edit self, cause: io.Error) {
   dropped = @move.take()
   @roll_back()
   if dropped is some(move) {
-    @shortage = cause
     @stalled.clear()
 
     // Edits may have put pages after a join's copies. The free pages that its target began with
@@ -74,6 +80,7 @@ fn Store.give_way(edit self, cause: io.Error) {
   }
 
   @finish_shrinking()
+  if dropped is not none { @shortage = cause }
 }
 
 fn Store.finish_shrinking(edit self) {

@@ -1,8 +1,10 @@
 // Runs requests against a store. Each turn answers a batch of lines, confirms them once they're
 // durable, and then takes one step of any split or join.
 import io
+import ./catalog { is_about_pages }
 import ./input { Input }
 import ./options { Options }
+import ./page_file { Damaged }
 import ./report
 import ./requests { Job, Request }
 import ./stock { Edit, Refusal, Sku, Transfer }
@@ -12,6 +14,8 @@ import ./turn { Turn }
 
 // A label begins each reply. It's the number of the line that asked, or "auto".
 data Ticket { label: Text, job: Job }
+
+fn Ticket.is_automatic(self) -> Bool { @label == own_label }
 
 // The job that's being copied. `waits` counts the turns in which it held an edit back.
 data Running { ticket: Ticket, title: Text, waits: Int = 0 }
@@ -75,10 +79,10 @@ fn Session.run_to_end(edit self) -> Bool {
 
     @input.collect(@options.batch)
     @store.advance_to(Clock.now())
-    @store.resume_removals()
 
     @answer_batch()
     @confirm()
+    @store.resume_removals()
     was_shrinking = @store.is_shrinking()
     @work()
     @confirm()
@@ -264,10 +268,12 @@ fn Session.release_due_jobs(edit self) {
 }
 
 fn Session.start(edit self, ticket: Ticket) {
-  plan = @start_move(ticket.job) catch e {
+  plan = @start_move(ticket) catch e {
     reason = match e {
       Obstacle(obstacle) => copy obstacle.message
       NoNewFile(failure) => "can't make the new file: {failure.cause.unquoted()}"
+      Damaged(damage) if ticket.is_automatic() => "{damage}"
+      io.Error(cause) if ticket.is_automatic() and is_about_pages(cause) => "{cause}"
       else => fail e
     }
 
@@ -279,17 +285,17 @@ fn Session.start(edit self, ticket: Ticket) {
   @running = Running { ticket, title }
 }
 
-fn Session.start_move(edit self, job: Job) -> Plan {
-  cut = match job {
+fn Session.start_move(edit self, ticket: Ticket) -> Plan {
+  cut = match ticket.job {
     // allow(slow-guard): it's one pass over the ranges for each join.
-    :join(key) => return @store.start_join(key)
+    :join(key) => return @store.start_join(key, ticket.is_automatic())
     :split_at(key) => copy key
     :split_holding(key) => @store.dividing_key(@store.catalog.ownership.owner(key))
     :split_largest => @store.dividing_key(@store.catalog.largest_file())
   }
 
   // allow(slow-guard): it's one pass over the ranges for each split.
-  @store.start_split(cut, @options.to)
+  @store.start_split(cut, @options.to, ticket.is_automatic())
 }
 
 fn Session.refuse(edit self, label: Str, reason: Str) {
@@ -299,13 +305,18 @@ fn Session.refuse(edit self, label: Str, reason: Str) {
 
 fn Session.refuse_job(edit self, ticket: Ticket, reason: Str) {
   @refuse(ticket.label, reason)
-  if ticket.label == own_label { @postponed[ticket.job] = Clock.monotonic() + retry_delay }
+  if ticket.is_automatic() { @postponed[ticket.job] = Clock.monotonic() + retry_delay }
 }
 
 fn Session.refuse_dropped_job(edit self) {
-  cause = @store.take_shortage() else return
-  running = @running.take() else panic("`start` began the move")
-  @refuse_job(running.ticket, "no room to {running.title}: {cause.unquoted()}")
+  running = @running else return
+  reason = match @store.take_shortage() {
+    some(cause) => "no room to {running.title}: {cause.unquoted()}"
+    none => @store.take_trouble() else return
+  }
+
+  @refuse_job(running.ticket, reason)
+  @running = none
 }
 
 fn Session.confirm(edit self) {

@@ -4,7 +4,7 @@
 part moving, reading, room, sharing
 
 import io
-import ./catalog { Catalog, FileEntry, catalog_path, first_file, new_tag }
+import ./catalog { Catalog, FileEntry, catalog_path, first_file, is_about_pages, new_tag }
 import ./divide
 import ./mirror { Mirror }
 import ./ownership { FileNumber }
@@ -36,6 +36,7 @@ pub type Store {
   uncommitted: List<Assignment> = [],
   move: Move? = none,
   shortage: io.Error? = none,  // why a move was dropped, until the caller asks
+  trouble: Text? = none,  // the same, for an automatic move that couldn't use one of its files
   stalled: Set<FileNumber> = Set(),  // files that lacked the room to shrink
   delayed_removals: Map<FileNumber, List<Pin>> = Map(),  // each with the pins that were in its way
   delayed_shrinks: Map<FileNumber, List<Pin>> = Map(),
