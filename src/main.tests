@@ -1536,3 +1536,24 @@ test "whatever fails during an automatic job, every confirmed edit is kept" with
       == lines(List.filled_by(200, number => "{sku(number)} {100 - Int(sold[..kept].has(number))}"))
   })
 }
+
+test "a split that lacked the room which a reader kept is made once that reader has ended"
+    with scenarios {
+  with_store(() => {
+    add_stock(6000)
+    leave_room(140 * 1024)
+    reader = Store.open("s", :reading)
+    sales = List.filled_by(200, index => "sell {sku(30 * index)} 1")
+    expect run_command("run s --batch 5", input: lines(sales)).exit_code == 0
+    refused = run_command("split s")
+    expect refused.exit_code == 1 and refused.stdout.ends_with("the disk is full\n")
+
+    _ = take reader
+    expect run_command("run s", input: "sell sku-0001 1\n").exit_code == 0
+    split = run_command("split s")
+    expect split.exit_code == 0
+      and split.stdout.lines() is [_, reply]
+      and reply.starts_with("1: ok ")
+    expect run_command("check s") == CommandResult { stdout: "ok: 6,000 items in 2 files\n" }
+  })
+}
