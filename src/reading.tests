@@ -431,3 +431,71 @@ test "an edit that takes a reader's room isn't stopped by an automatic job's bro
   store.resume()
   expect page_files().size == 3 and checked_items(edit store) == model.sorted()
 }
+
+// How a reader comes to keep room: in a file that's edited, that's split, or that's joined away.
+type Keeping = edited(from: Int) | split | joined
+
+// A store of three files on a disk with `room` to spare, in which `reader` may be keeping some.
+fn store_after(keeping: Keeping, room: Int, edit reader: Store?, is_read: Bool) -> Store {
+  Fs.free_bytes = 1 << 30
+  var store = split_store(240, [90, 160])
+  if is_read { reader = Store.open("store", :reading) }
+  size = size_on_disk()
+  match keeping {
+    :edited(from) => for number in from..from + 70 {
+      store.set(sample_key(number), number)
+      if number % 5 == 4 { store.commit() }
+    }
+    :split => store.start_split(sample_key(170))
+    :joined => store.start_join(sample_key(160))
+  }
+
+  store.finish_work()
+  Fs.free_bytes = max(room + size - size_on_disk(), 0)
+  store
+}
+
+// Starts a split of the first file, or a join of it, which may only get as far as one step.
+fn Store.begin_job(edit self, kind: Kind) {
+  if kind is :split { @start_split(sample_key(20)) } else { @start_join("a") }
+  @step(1)
+}
+
+fn each_keeping() -> Keeping { each(:edited(0), :edited(90), :edited(170), :split, :joined) }
+
+type Ending = before_the_run | before_the_job | during_the_job
+
+test "however little room there is, a job that fits without readers fits once they've ended" {
+  (keeping, kind, room) = (each_keeping(), each(Kind.all), 1024 * 4 * each(4..12))
+  var reader: Store? = none, store = store_after(keeping, room, edit reader, is_read: false)
+  store.begin_job(kind)
+  store.finish_work()
+  if store.take_shortage() is not none {
+    expect room < 40 * 1024
+    return
+  }
+
+  counts = store.item_counts()
+  _ = take store
+  io.remove_tree("store")
+  store = store_after(keeping, room, edit reader, is_read: true)
+  ending = each(Ending.all)
+  if ending is not :during_the_job { reader = none }
+  if ending is :before_the_run { store = reopened(store) }
+  store.finish_work()
+  store.begin_job(kind)
+  reader = none
+  store.finish_work()
+  expect store.take_shortage() is none and store.item_counts() == counts
+  expect checked_items(edit store) == model_of(0, 240).sorted()
+}
+
+test "a job that takes an ended reader's room costs a running reader nothing" {
+  var ended: Store? = none
+  var store = store_after(each_keeping(), 1024 * 4 * each(4..12), edit ended, is_read: true)
+  var running = Store.open("store", :reading)
+  ended = none
+  store.begin_job(each(Kind.all))
+  store.finish_work()
+  expect store.dismissed.is_empty() and not running.gave_way(model_of(0, 240))
+}
