@@ -20,7 +20,7 @@
 11. A report or a backup shows the stock of one moment, with every edit confirmed before it began.
 12. Reading never stops, loses or repeats a sale.
 13. A reader doesn't give way to a split or a join. A job that lacks the room which a reader keeps is
-    refused, and can be asked for again.
+    refused, and can be asked for again. Room that only ended readers kept stops no job.
 14. What a transfer takes from one item is just what it gives to the other. No crash, report or backup
     shows one half without the other.
 15. An automatic split or join never stops the sale of a sound item.
@@ -61,7 +61,11 @@
 - Neighbors are joined automatically if they're in one folder, and together have at most half of
   `--max-size` and at most `--quiet-traffic`. That includes files that were split by hand.
 - Sizes count the pages in use. A file reuses its free pages, but only a split or a join packs it,
-  or an edit that finds the disk full after a reader has kept room in that file.
+  or an edit or a job that finds the disk full after a reader has kept room in that file.
+- A job that finds the disk full begins its copy again after that packing, with no second `started`, and
+  its reply counts only the last copy. It's refused if the files are then no smaller than at its last new
+  beginning, so that readers which come and go can't keep it from ending. A file isn't packed below the
+  last page that a running reader needs.
 - The file `spare` holds 256 KB, so that `split --to` works when the store's own disk is full. Each
   other folder with a file of the store's has such a spare too, which a split to it makes before it
   copies. A folder that an earlier version used gets one at the next editing command, if it has room.
@@ -75,7 +79,7 @@
   is moved while it waits stops too, and so does one whose folder is inside another that's moved.
 - If an edit lacks room, the readers that keep some in its file give way one at a time, beginning
   with the one that keeps the most. If the disk is still full, so does every other reader that keeps
-  any room, on whatever disk. Only then does a job give way.
+  any room, on whatever disk. Only then does a job give way, or begin again.
 - A reader that has given way goes on until it needs a page that's gone. While it's stalled, it may
   come to keep room again, though never more than one tree in each file, and then gives way again.
 - If a page is damaged that only a reader still uses, the store is sound, so that reader says that it

@@ -23,6 +23,11 @@ pub fn Tree.keep(edit self, roots: [Size]) {
   @pages.keep(wanted)
 }
 
+// How many pages the file can't go below while the trees with these roots are being read.
+pub fn Tree.length_for(edit self, roots: [Size]) -> Size {
+  roots.filter_map(root => @pages_under(root).last()).max().map(last => last + 1) else 0
+}
+
 // A reader that has given way still has its pin, so this may be any page, or part of one. Whatever
 // it holds mustn't stop an editor.
 fn Tree.pages_under(edit self, root: Size) -> BitSet {

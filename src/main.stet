@@ -18,7 +18,14 @@ claim never uses io.File.resize except [PageFile.truncate]
 claim never uses PageFile.finish_commit except [Store.write_changes]
 claim never uses PageFile.reclaim except [Tree.open_to_edit]
 claim never uses PageFile.keep except [Tree.keep]
-claim never uses PageFile.read_bytes except [PageFile.load, Tree.shrink_step, Tree.keep]
+
+claim never uses PageFile.read_bytes except [
+  PageFile.load,
+  Tree.shrink_step,
+  Tree.keep,
+  Tree.length_for,
+]
+
 claim never uses Store.set except [session.Session.change_item]
 claim never uses Store.set_together except [Store.set, session.Session.transfer]
 

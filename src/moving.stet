@@ -18,7 +18,13 @@ pub data Plan {
 }
 
 // `target_length` is how many pages the target's file goes back to if the move is dropped.
-type Move { plan: Plan, mirror: Mirror, pace: Pace, target_length: Size }
+type Move {
+  plan: Plan,
+  mirror: Mirror,
+  pace: Pace,
+  target_length: Size,
+  size_at_restart: Int? = none,  // of all the files, if it has started again for lack of room
+}
 
 // A finished move. The counts are of pages.
 pub data Switch { copied: Int, outdated: Int }
@@ -83,11 +89,16 @@ pub fn Store.start_split(
 
   if @catalog.ownership.ranges.any(range => range.from == cut) { fail Obstacle.already_split }
 
-  @commit()
+  @prepare_to_move()
   source = @catalog.ownership.owner(cut)
   _ = Mirror(cut).backlog(edit @tree(source))  // If this can't be read, no file is left behind.
   destination: Text? = if folder is some(name) { name } else { @catalog.entry(source).folder }
-  target = @create_file(source, destination)
+  target = @create_file(source, destination) catch NoNewFile(failure) {
+    if failure.cause.reason is not :full { fail failure }
+    @take_room_from_ended_readers()
+    @create_file(source, destination)
+  }
+
   plan = Plan { kind: :split, source, target, boundary: cut, is_automatic }
   @reserve_spare_beside(target)
   @start(plan, Mirror(cut))
@@ -99,7 +110,7 @@ pub fn Store.start_split(
 pub fn Store.start_join(edit self, key: [u8], is_automatic: Bool = false) -> ignorable Plan {
   require @access is :editing, not @has_work()
 
-  @commit()
+  @prepare_to_move()
   index = max(@catalog.ownership.index_of(key), 1)
   upper = @catalog.ownership.ranges.get(index) else fail Obstacle.only_file
   lower = @catalog.ownership.ranges[index - 1]
@@ -110,16 +121,11 @@ pub fn Store.start_join(edit self, key: [u8], is_automatic: Bool = false) -> ign
     (upper.file, lower.file)
   }
 
+  // Without the spare, there may be no room even to save the catalog.
+  if not spare.is_whole(spare.path(@folder)) { @take_room_from_ended_readers() }
+
   plan = Plan { kind: :join, source, target, boundary: upper.from, is_automatic }
   @start(plan, Mirror([]))
-
-  // This is saved before the first copy, so that the target is packed even if the join is stopped.
-  @catalog.entry(target).schedule_shrinking(is_automatic)
-  @save_catalog() catch io.Error(cause) {
-    if not is_lack_of_room(cause) { fail cause }
-    @give_way(cause)
-  }
-
   plan
 }
 
@@ -161,14 +167,26 @@ fn Store.create_file(edit self, source: FileNumber, folder: Str?) -> FileNumber 
   file
 }
 
+// Commits, and makes way for a move's two trees.
+fn Store.prepare_to_move(edit self) {
+  if @trees.size + 2 > max_open_files { @close_idle_trees() } else { @commit() }
+}
+
+// Both trees stay open from here on.
 fn Store.start(edit self, plan: Plan, take mirror: Mirror) {
-  // Both trees stay open from here on.
-  if @trees.size + 2 > max_open_files { @close_idle_trees() }
   backlog = mirror.backlog(edit @tree_beside_others(plan.source))
   length = @tree_beside_others(plan.target).pages.length
   target_length = if @is_put_off(plan.target) { 0 } else { length }
   for file in [plan.source, plan.target] { @delayed_shrinks.swap_remove(file) }
   @move = Move { plan, mirror, pace: Pace(backlog), target_length }
+  if plan.kind is :split { return }
+
+  // This is saved before the first copy, so that the target is packed even if the join is stopped.
+  @catalog.entry(plan.target).schedule_shrinking(plan.is_automatic)
+  @save_catalog() catch io.Error(cause) {
+    if not is_lack_of_room(cause) { fail cause }
+    @give_way(cause)
+  }
 }
 
 // Returns what an automatic move met, if that has dropped one since the last call.
@@ -228,9 +246,13 @@ pub fn Store.step(edit self, budget: Size) -> ignorable Switch? {
   if @file_to_shrink() is some(file) { @shrink_step(file, budget) }
   if @move is none { return none }
 
-  @copy_step(budget) catch e {
+  {
+    @copy_step(budget) catch io.Error(cause) {
+      @restart_or_give_way(cause)
+      none
+    }
+  } catch e {
     match e {
-      io.Error(cause) if is_lack_of_room(cause) => @give_way(cause)
       io.Error(cause) if not is_about_pages(cause) => fail cause
       io.Error(_) | Damaged(_) if @has_automatic_move() => {
         @abandon_move("{e}")

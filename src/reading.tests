@@ -485,6 +485,9 @@ test "however little room there is, a job that fits without readers fits once th
   store.finish_work()
   store.begin_job(kind)
   reader = none
+
+  // Even its first step may have lacked the room that the reader was still keeping.
+  if ending is :during_the_job and store.take_shortage() is not none { store.begin_job(kind) }
   store.finish_work()
   expect store.take_shortage() is none and store.item_counts() == counts
   expect checked_items(edit store) == model_of(0, 240).sorted()
@@ -498,4 +501,114 @@ test "a job that takes an ended reader's room costs a running reader nothing" {
   store.begin_job(each(Kind.all))
   store.finish_work()
   expect store.dismissed.is_empty() and not running.gave_way(model_of(0, 240))
+}
+
+test "a job gets an ended reader's room even if there's none to start it" {
+  var reader: Store? = none, store = store_after(:joined, 0, edit reader, is_read: true)
+  io.remove("store/spare")
+  Fs.free_bytes = 0
+  reader = none
+  kind = each(Kind.all)
+  if kind is :split { store.start_split(sample_key(85)) } else { store.start_join("a") }
+  expect store.take_shortage() is none and not store.has_delayed_work()
+}
+
+test "readers that come and go can't keep a job that doesn't fit from ending" {
+  var store = split_store(240, [90]), steps = 0
+  Fs.free_bytes = 20 * 1024
+  store.start_split(sample_key(100))
+  while store.move is not none {
+    reader = Store.open("store", :reading)
+    for _ in 0..2 { store.rewrite(5, steps) }
+    _ = take reader
+    store.step(30)
+    steps += 1
+    expect steps < 10
+  }
+
+  expect store.take_shortage() is not none and steps > 1
+}
+
+test "a power cut while a job takes an ended reader's room loses no confirmed edit" {
+  var store = split_store(24, [15])
+  reader = Store.open("store", :reading)
+  for _ in 0..2 {
+    for number in 0..24 { store.set(sample_key(number), number) }
+    store.commit()
+  }
+
+  _ = take reader
+  if each(Kind.all) is :split { store.start_split(sample_key(2)) } else { store.start_join("a") }
+  changes = 2 * each(0..=most_changes)
+  has_finished = survives_power_cut(changes, (edit history) => {
+    Disk.write_at.answer_next(:failed(:full))
+    store.step(1)
+    expect store.move is not none
+    store.finish_work_with_edits(edit history)
+    expect store.take_shortage() is none
+  })
+
+  expect has_finished or changes < 2 * most_changes
+}
+
+test "a job doesn't give way to an edit while its own file has an ended reader's room" {
+  var reader: Store? = none, store = store_after(:edited(0), 1 << 20, edit reader, is_read: true)
+  var model = model_of(0, 240)
+  reader = none
+  store = reopened(store)
+
+  // This makes the second file small, so that a join of it needs little of that room.
+  for number in 100..160 {
+    store.set(sample_key(number), none)
+    model.set(sample_key(number), none)
+  }
+
+  kind = each(Kind.all)
+  if kind is :split { store.start_split(sample_key(80)) } else { store.start_join("a") }
+  store.step(1)
+  Fs.free_bytes = 0
+
+  // These need more pages, in the swollen file and in one that has none free.
+  for key in ["k0085a", "k0085b", "k0085c", "k0085d", "z"].map(key => key.pad_end(255, 'x')) {
+    if not store.admits_edit(key) { continue }
+    store.set(key, 1)
+    model.set(key, 1)
+  }
+
+  store.finish_work()
+  expect store.take_shortage() is none
+    and store.item_counts().size == if kind is :split { 4 } else { 2 }
+  expect checked_items(edit store) == model.sorted()
+}
+
+test "a store agrees with a map as jobs begin again on a full disk, beside readers" (seed: u32) {
+  var rng = random.new(seed), store = split_store(90, [30, 60]), model = model_of(0, 90)
+  var reader: Store? = none
+  for turn in 0..120 {
+    key = sample_key(rng.below(100))
+    match rng.below(10) {
+      0 if not store.has_work() => _ = store.start_split(key) catch Obstacle(_) { continue }
+      1 if not store.has_work() => _ = store.start_join(key) catch Obstacle(_) { continue }
+      2 => reader = if reader is none { Store.open("store", :reading) } else { none }
+      3 | 4 => {
+        store.commit()
+        if store.move is not none { Fs.free_bytes = 1024 * rng.below(4) }
+        store.step(1 + rng.below(8))
+        Fs.free_bytes = 1 << 30
+      }
+      else => if store.admits_edit(key) {
+        store.set(key, turn)
+        model.set(key, turn)
+        if store.move is not none and rng.below(4) == 0 {
+          Disk.write_at.answer_next(:failed(:full))
+          store.commit()
+        }
+      }
+    }
+  }
+
+  reader = none
+  for _ in 0..2 { store.resume() }
+  expect page_files().size == store.item_counts().size
+  expect checked_items(edit store) == model.sorted()
 }

@@ -58,11 +58,47 @@ fn Store.make_room(edit self, cause: io.Error) {
     @roll_back()
   } else if cause.reason is :full and not @files_grown_for_readers().is_empty() {
     @take_room_from_readers()
+  } else if @move is not none {
+    @restart_or_give_way(cause)
   } else if @has_work() {
     @give_way(cause)
   } else {
     fail cause
   }
+}
+
+// Rolls back when room runs out during a move. That starts again if readers that have ended left
+// some, and otherwise gives way.
+fn Store.restart_or_give_way(edit self, cause: io.Error) {
+  if not is_lack_of_room(cause) { fail cause }
+  if cause.reason is not :full or (@files_to_pack().is_empty() and not @has_delayed_work()) {
+    return @give_way(cause)
+  }
+
+  // Packing moves the source's pages, so their copies would be of no use.
+  dropped = @move.take() else panic("a move is under way")
+  @move = Move { ..dropped, mirror: Mirror(dropped.mirror.from) }
+  @roll_back()
+  @take_room_from_ended_readers()
+  if @move is none { return }  // It was automatic, and has met trouble.
+
+  // Each new start needs more room than the last had, so readers can't keep a move from ending.
+  size = @size_of_files()
+  if dropped.size_at_restart is some(earlier) and size >= earlier { return @give_way(cause) }
+
+  @start(dropped.plan, Mirror(dropped.mirror.from)) catch Damaged(damage) {
+    if not dropped.plan.is_automatic { fail damage }
+    @abandon_move("{damage}")
+  }
+
+  edit move = @move else return
+  move.size_at_restart = size
+  move.target_length = min(move.target_length, dropped.target_length)
+}
+
+fn Store.size_of_files(self) -> Int {
+  paths = @catalog.files.keys().map(file => @catalog.path(@folder, file))
+  paths.sum(path => (io.stat(path)?.size else 0) catch _ { 0 })  // A disk may be out of reach.
 }
 
 // Rolls back, drops any move, and gives back all the room that jobs have taken.
@@ -108,6 +144,8 @@ fn Store.redo(edit self, edits: [Assignment]) {
     @tree_beside_others(file).set(assigned.key, assigned.value, period)
   }
 
+  // A move that has started again hasn't counted these edits.
+  if @move?.pace.admits_edit() == true { @record_setback() }
   @has_changes = true
   @write_changes()
 }

@@ -105,10 +105,13 @@ fn Store.files_grown_for_readers(self) -> List<FileNumber> {
   @catalog.files.keys().filter(file => {
     if not @catalog.is_owner(file) { return @delayed_removals.has(file) }
     if @trees.get(file)?.costliest_root() is not none { return true }
-
-    needs_packing = @delayed_shrinks.has(file) or @catalog.entry(file).is_swollen
-    needs_packing and not @stalled.has(file) and not @is_moving(file) and @is_mounted(file)
+    @needs_packing(file) and not @is_moving(file)
   })
+}
+
+fn Store.needs_packing(self, file: FileNumber) -> Bool {
+  is_grown = @delayed_shrinks.has(file) or @catalog.entry(file).is_swollen
+  is_grown and not @stalled.has(file) and @is_mounted(file)
 }
 
 // Rolls back, and gives the disks all the room that readers are keeping, or have left behind.
@@ -122,4 +125,33 @@ fn Store.take_room_from_readers(edit self) {
   }
 
   @finish_shrinking()
+}
+
+fn Store.files_to_pack(self) -> List<FileNumber> {
+  @catalog.ownership.ranges.map(range => range.file).filter(file => @needs_packing(file))
+}
+
+// Gives the disks the room that only ended readers kept. Any move must have no copies.
+fn Store.take_room_from_ended_readers(edit self) {
+  files = @files_to_pack()
+  @resume_removals()
+  @resume_shrinking()
+  for file in files {
+    var floor: Size = 0
+    if not @catalog.entry(file).needs_shrinking {
+      // Moving a running reader's pages would gain nothing, and make it keep more.
+      roots = roots_of(@readers.pins(file).filter(pin => not @dismissed.has(pin)))
+      floor = @tree_beside_others(file).length_for(roots) catch Damaged(_) | io.Error(_) {
+        continue
+      }
+
+      @catalog.entry(file).schedule_shrinking(is_unasked: true)
+    }
+
+    while @catalog.entry(file).needs_shrinking and not @is_put_off(file) {
+      @shrink_step(file, urgent_budget, floor)
+    }
+
+    if @trees.size > max_open_files and not @is_moving(file) { _ = @trees.swap_remove(file) }
+  }
 }
