@@ -234,8 +234,11 @@ fn PageFile.load(self, link: Link) -> Page {
   fail @damaged("page {number} is malformed")
 }
 
-// Fails unless the file has the page that a saved link names.
-pub fn PageFile.verify(self, link: Link) { _ = @load(link) }
+// Fails unless the file itself has the page that a saved link names, and then caches that.
+pub fn PageFile.verify(edit self, link: Link) {
+  page = @load(link)
+  _ = @cache(link.level).put(link.number(), page, 0)
+}
 
 // The result is only for reading. To change a page, use `take_page`.
 pub fn PageFile.read(edit self, link: Link) -> edit Page fails Damaged | io.Error {

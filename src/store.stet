@@ -155,7 +155,7 @@ fn Store.remove_unowned_files(edit self) {
 // sure that it isn't another of the store's files, under the wrong name.
 fn Store.rule_out_mix_up(self, file: FileNumber) {
   opened = io.open(@catalog.path(@folder, file)) catch io.Error { reason: :missing, .. } { return }
-  pages = PageFile(opened, @catalog.page_size)
+  var pages = PageFile(opened, @catalog.page_size)
   if pages.length == 0 { return }
 
   for range in @catalog.ownership.ranges {
