@@ -49,7 +49,8 @@
   jobs go on, and so does that one if it's asked for. It's retried when no other job is waiting.
 - If shrinking meets a damaged page, the file isn't packed, and later commands don't try again. If the
   file is missing, they do. Either way, the command reports it, and fails only if the job that left the
-  shrinking to do was asked for. After an automatic job, it doesn't change the exit code.
+  shrinking to do was asked for. After an automatic job, it doesn't change the exit code. Shrinking that an
+  earlier version left counts as asked for.
 - For an automatic job, a file of pages that can't be opened, read or written counts as missing. A catalog
   that can't be saved, other than for lack of room, still ends the run.
 - If a leftover file's disk isn't mounted, the first such command that finds the file removes it. One

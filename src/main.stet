@@ -11,6 +11,7 @@ import ./session
 import ./stock { Sku }
 import ./store { Store }
 import ./tree { Tree }
+import ./turn { Turn }
 
 // The claims on these functions would be of no use if there were ways around them.
 claim never uses io.File.write_at except [PageFile.write, PageFile.sync]
@@ -28,6 +29,10 @@ claim never uses PageFile.read_bytes except [
 
 claim never uses Store.set except [session.Session.change_item]
 claim never uses Store.set_together except [Store.set, session.Session.transfer]
+claim never uses io.save except [Turn.save_catalog]
+claim never uses io.open_to_write except [Turn.open_to_write, Store.create, backup.write]
+claim never uses io.create_new except [Turn.create_new, backup.write]
+claim never uses io.remove except [Turn.remove, backup.write]
 
 // Keeps stock in files that can be split and joined while edits go on.
 type Command =

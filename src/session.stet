@@ -65,12 +65,6 @@ fn Session.run_to_end(edit self) -> Bool {
     after io.save returned _ { Turn.check returned _ }
   }
 
-  // Whatever it changes by name, it first looks whether that name is still its own.
-  claim never uses io.save except [Turn.save_catalog]
-  claim never uses io.open_to_write except [Turn.open_to_write]
-  claim never uses io.create_new except [Turn.create_new]
-  claim never uses io.remove except [Turn.remove]
-
   loop {
     if not @has_work() {
       if @input.is_finished() { break }

@@ -69,7 +69,8 @@ pub fn Store.open(folder: Path, access: Access) -> Store {
   claim before Store.prepare_to_edit(_) { place.check(folder) returned _ }
   claim never uses files except [
     files.read,
-    Turn.wait_for,
+    io.Folder.open_to_edit,
+    io.Folder.lock,
     io.sync,
     Readers.lock,
     Store.prepare_to_edit,

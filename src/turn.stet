@@ -1,5 +1,6 @@
 // An editor's turn at a store. Its lock and its open files follow the store's folder if that's
-// moved, but a path then leads to whatever took its place. So each use of a path goes through here.
+// moved, but a path then leads to whatever took its place. So each change that's made by a path
+// goes through here.
 import file_details
 import io
 import ./catalog { Catalog, saved_checksum }
