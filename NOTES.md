@@ -1,10 +1,5 @@
 # Notes
 
-## Open questions about the spec
-- Should a file with no items be recognizable? Files have no header, so another store's file that's put in
-  an empty one's place looks like what a killed commit leaves, and an editor cuts it off. Telling them apart
-  would take a new layout for the files, or an extra save of the catalog before an empty file is written.
-
 ## Rules that must always hold
 1. Every key belongs to exactly one file, wherever a kill or a power cut lands.
 2. No confirmed edit is lost, even if it was made during a copy.
@@ -13,17 +8,16 @@
 5. A split gives disk space back, and a stopped split or join doesn't keep any for good.
 6. Nobody takes more than is in stock, and a refused edit changes nothing.
 7. A damaged file is reported, and never read as stock.
-8. A store never changes or removes a file that isn't its own, even once its folder has been moved or
-   replaced under an editor. Nor does it change one that doesn't match its catalog.
-9. Until someone adopts it, a copy never changes or removes the original's files.
-10. A split or a join that lacks room never stops, loses or repeats a sale.
-11. A report or a backup shows the stock of one moment, with every edit confirmed before it began.
-12. Reading never stops, loses or repeats a sale.
-13. A reader doesn't give way to a split or a join. A job that lacks the room which a reader keeps is
+8. A store changes and removes only its own files, and only if they match its catalog. That holds for an
+   editor whose folder has been moved or replaced, and for a copy that nobody has adopted.
+   [Known limits](README.md#known-limits) has the cases that can't be told apart, such as a file with no items.
+9. No reader, and no split or join that lacks room, ever stops, loses or repeats a sale. Nor does an
+   automatic one stop the sale of a sound item, whatever it meets.
+10. A report or a backup shows the stock of one moment, with every edit confirmed before it began.
+11. A reader doesn't give way to a split or a join. A job that lacks the room which a reader keeps is
     refused, and can be asked for again. Room that only ended readers kept stops no job.
-14. What a transfer takes from one item is just what it gives to the other. No crash, report or backup
+12. What a transfer takes from one item is just what it gives to the other. No crash, report or backup
     shows one half without the other.
-15. An automatic split or join never stops the sale of a sound item.
 
 ## Other rules that a user would notice
 - A new file may go to another disk, but not to another server. One process drives all the files.
