@@ -53,6 +53,64 @@ test "edits are confirmed or refused, line by line" with scenarios {
   })
 }
 
+test "stock with odd keys and quantities goes through a split and an automatic join"
+    with scenarios {
+  with_store(() => {
+    most = Int.max_value()
+    input = lines([
+      "# delivery",
+      "",
+      "receive maíz 4",
+      "set Masa {most}",
+      "receive Masa 1",
+      "set masa 10",
+      "set sal 2",
+      "sell sal 2",
+      "remove chile",
+      "get chile",
+    ])
+    stdout = lines([
+      "3: ok maíz 4",
+      "4: ok Masa {most}",
+      "5: refused: the quantity would be too large",
+      "6: ok masa 10",
+      "7: ok sal 2",
+      "8: ok sal 0",
+      "9: refused: no such item",
+      "10: ok chile none",
+      "11: refused: the input ends in the middle of a line",
+    ])
+    expect run_command("run s", input: input + "set sal 1")
+      == CommandResult { exit_code: 1, stdout }
+
+    split = "split 0001.pages at sal into 0002.pages"
+    expect run_command("split s --at sal") == CommandResult {
+      stdout: lines([
+        "1: started {split}",
+        "1: ok {split}: copied 0 pages, 0 went stale, edits waited 0 times",
+      ]),
+    }
+
+    expect run_command("split s --holding sal")
+      == CommandResult { exit_code: 1, stdout: "1: refused: the file has fewer than two items\n" }
+    expect run_command("get s sal") == CommandResult { stdout: "0\n" }
+    expect run_command("get s SAL")
+      == CommandResult { exit_code: 1, stderr: "stock: no such item\n" }
+
+    join = "join 0002.pages into 0001.pages"
+    expect run_command("run s --max-size 1M", input: "wait\n") == CommandResult {
+      stdout: lines([
+        "auto: started {join}",
+        "auto: ok {join}: copied 1 page, 0 went stale, edits waited 0 times",
+        "1: ok",
+      ]),
+    }
+
+    expect run_command("list s")
+      == CommandResult { stdout: "Masa {most}\nmasa 10\nmaíz 4\nsal 0\n" }
+  })
+}
+
 // Runs each request, and expects its reply.
 fn expect_replies(exit_code: u8, exchanges: [(Text, Text)]) {
   input = lines(exchanges.map(((request, _)) => copy request))
