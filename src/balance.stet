@@ -1,4 +1,4 @@
-// When the engine splits and joins files by itself.
+// Which automatic job the files call for. A job is automatic if nobody asked for it.
 import ./catalog { Catalog }
 import ./ownership { FileNumber }
 import ./requests { Job }

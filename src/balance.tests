@@ -9,7 +9,7 @@ fn catalog_of(files: [(Size, Size)]) -> Catalog {
     if index > 0 { catalog.ownership.split("{index + 1}", index + 1) }
     var summary = Summary { pages }
     for _ in 0..edits { summary.traffic.add(Traffic.of_one_edit(0)) }
-    catalog.files[index + 1] = FileEntry { root: Link { place: :saved(0, 0), level: 0, summary } }
+    catalog.files[index + 1] = FileEntry { root: Link { address: :saved(0, 0), level: 0, summary } }
   }
 
   catalog

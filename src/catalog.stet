@@ -20,9 +20,12 @@ pub data FileEntry {
   // Readers have kept pages in the file since it was last packed, so it may have grown for them.
   is_swollen: Bool = false,
 
-  // Nobody asked for the shrinking that it needs, so trouble in that stops no command.
-  shrinks_unasked: Bool = false,
+  // Its latest shrinking is automatic, so trouble in that stops no command.
+  is_shrinking_automatic: Bool = false,
 }
+
+// Catalogs save that field under its earlier name.
+pub FileEntry is Bytes { is_shrinking_automatic as "shrinks_unasked" }
 
 // The store's own folder is locked, so only a file in another one needs a tag.
 pub fn FileEntry.new(folder: Str?) -> FileEntry {
@@ -30,9 +33,9 @@ pub fn FileEntry.new(folder: Str?) -> FileEntry {
   FileEntry { folder: name, tag: new_tag() }
 }
 
-pub fn FileEntry.schedule_shrinking(edit self, is_unasked: Bool) {
+pub fn FileEntry.schedule_shrinking(edit self, is_automatic: Bool) {
   @needs_shrinking = true
-  @shrinks_unasked = is_unasked
+  @is_shrinking_automatic = is_automatic
 }
 
 pub fn new_tag() -> u32 { u32(Random.below(1 << 32)) }

@@ -8,11 +8,11 @@ fn sample_catalog() -> Catalog {
   summary = Summary { items: 3, bytes: 40, pages: 1, traffic: Traffic { units: 5, period: 6 } }
   catalog.files[2] = FileEntry {
     folder: "annex",
-    root: Link { place: :saved(7, 99), level: 0, summary },
+    root: Link { address: :saved(7, 99), level: 0, summary },
     needs_shrinking: true,
     tag: 8,
     is_swollen: true,
-    shrinks_unasked: true,
+    is_shrinking_automatic: true,
   }
 
   catalog.spares["annex"] = 9

@@ -313,7 +313,7 @@ fn Store.switch_owner(edit self, plan: Plan) -> Switch {
 }
 
 fn Store.shrink_step(edit self, file: FileNumber, budget: Size, floor: Size = 0) {
-  is_unasked = @catalog.entry(file).shrinks_unasked
+  is_automatic = @catalog.entry(file).is_shrinking_automatic
   {
     _ = @tree_beside_others(file).root
     @free_unpinned(file)
@@ -335,11 +335,14 @@ fn Store.shrink_step(edit self, file: FileNumber, budget: Size, floor: Size = 0)
         @catalog.entry(file).needs_shrinking = false
         @catalog.entry(file).is_swollen = false
         @commit_with_spare_room()
-        if not is_unasked { fail damage }
+        if not is_automatic { fail damage }
         Log.line("couldn't shrink {@catalog.name(file)}: {damage}")
       }
       io.Error(cause) => {
-        if not is_lack_of_room(cause) and not (is_unasked and is_about_pages(cause)) { fail cause }
+        if not is_lack_of_room(cause) and not (is_automatic and is_about_pages(cause)) {
+          fail cause
+        }
+
         problem: LogLine = if is_lack_of_room(cause) { "no room to" } else { "couldn't" }
         Log.line("{problem} shrink {@catalog.name(file)}, so that's left for later: {cause}")
         @stalled.add(file)

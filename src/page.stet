@@ -4,6 +4,7 @@
 // key's size (u8), the key and a payload. A leaf has level 0, and its payloads are values. A
 // branch's payloads are links, and each of its keys is the lowest key under that link. Numbers are
 // little-endian.
+import bytes { Bytes }
 import ./traffic { Traffic }
 
 pub const max_key_size = 255
@@ -25,11 +26,14 @@ pub data Summary {
 }
 
 // A page is in the file, or else it's a draft, which has changed and is still only in memory.
-pub type Place = saved(number: Size, checksum: u32) | draft(slot: Size)
-pub data Link { place: Place, level: u16, summary: Summary }
+pub type Address = saved(number: Size, checksum: u32) | draft(slot: Size)
+pub data Link { address: Address, level: u16, summary: Summary }
+
+// Catalogs save the address under its earlier name.
+pub Link is Bytes { address as "place" }
 
 pub fn Link.number(self) -> Size {
-  :saved(number, _) = @place else panic("a draft has no page number")
+  :saved(number, _) = @address else panic("a draft has no page number")
   number
 }
 
@@ -38,11 +42,11 @@ const draft_flag: u64 = 1 << 63
 fn Link.decode(bytes: [u8], level: u16) -> Link {
   require bytes.size == link_size
 
-  address = bytes.load_le64(0)
-  place: Place = if address < draft_flag {
-    :saved(Int(address), bytes.load_le32(8))
+  word = bytes.load_le64(0)
+  address: Address = if word < draft_flag {
+    :saved(Int(word), bytes.load_le32(8))
   } else {
-    :draft(Int(address - draft_flag))
+    :draft(Int(word - draft_flag))
   }
 
   summary = Summary {
@@ -52,14 +56,14 @@ fn Link.decode(bytes: [u8], level: u16) -> Link {
     traffic: Traffic { units: Int(bytes.load_le64(36)), period: Int(bytes.load_le64(44)) },
   }
 
-  Link { place, level, summary }
+  Link { address, level, summary }
 }
 
 fn Link.encode(self) -> [u8; link_size] {
   claim Link.decode(result, @level) == self
 
   var bytes = [u8(0); link_size]
-  match @place {
+  match @address {
     :saved(number, checksum) => {
       bytes.store_le64(0, u64(number))
       bytes.store_le32(8, checksum)
@@ -129,8 +133,8 @@ pub fn Page.saved_links(self, length: Size) -> List<Link> {
     bytes = @payload(index)
     if bytes.load_le64(0) >= u64(length) { continue }
 
-    place = Place.saved(Int(bytes.load_le64(0)), bytes.load_le32(8))
-    links.push(Link { place, level: @level - 1, summary: Summary {} })
+    address = Address.saved(Int(bytes.load_le64(0)), bytes.load_le32(8))
+    links.push(Link { address, level: @level - 1, summary: Summary {} })
   }
 
   links

@@ -38,8 +38,8 @@ test "the middle goes by bytes, and not by cells" {
 
 test "a branch finds each key's child, and adds up its children" {
   summary = leaf_of(["a", "b"]).summary()
-  saved = Link { place: :saved(7, 99), level: 0, summary }
-  draft = Link { place: :draft(3), level: 0, summary }
+  saved = Link { address: :saved(7, 99), level: 0, summary }
+  draft = Link { address: :draft(3), level: 0, summary }
   var branch = Page(1)
   branch.insert_link(0, "m", draft)
   branch.insert_link(0, "c", saved)

@@ -1,8 +1,8 @@
 // A file of pages that never writes over a page which the last commit uses.
 //
-// To change a page, take it out and add it again as a draft. It gets a new place when it's written,
-// and its old one is only reused after `finish_commit`. So a crash needs no repair. If a reader
-// still needs the old page, it's held until none does.
+// To change a page, take it out and add it again as a draft. It gets a new address when it's
+// written, and its old one is only reused after `finish_commit`. So a crash needs no repair. If a
+// reader still needs the old page, it's held until none does.
 import bitset { BitSet }
 import crc
 import io
@@ -214,16 +214,16 @@ pub fn PageFile.links_in(self, number: Size) -> List<Link> {
 // Reads a page from the file. Its checksum is in the link, so that a page which is whole but out of
 // date, as in a file that was restored by itself, is caught too.
 fn PageFile.load(self, link: Link) -> Page {
-  // The page comes from its link's place, and from bytes that have its link's checksum.
+  // The page comes from its link's address, and from bytes that have its link's checksum.
   claim if succeeds {
     any PageFile.read_bytes(_, from) returned found {
-      link.place == :saved(from, crc.crc32c(0, found))
+      link.address == :saved(from, crc.crc32c(0, found))
         and Page.decode(found, link.summary.traffic) == result
         and result.level == link.level
     }
   }
 
-  :saved(number, checksum) = link.place else panic("a draft isn't in the file")
+  :saved(number, checksum) = link.address else panic("a draft isn't in the file")
   bytes = @read_bytes(number)
   if crc.crc32c(0, bytes) != checksum { fail @damaged("page {number} has the wrong checksum") }
 
@@ -242,7 +242,7 @@ pub fn PageFile.verify(edit self, link: Link) {
 
 // The result is only for reading. To change a page, use `take_page`.
 pub fn PageFile.read(edit self, link: Link) -> edit Page fails Damaged | io.Error {
-  match link.place {
+  match link.address {
     :draft(slot) => @drafts[slot] else panic("a draft's link is dropped when it's taken")
     :saved(number, _) => {
       if @cache(link.level).peek_index(number) is none {
@@ -257,7 +257,7 @@ pub fn PageFile.read(edit self, link: Link) -> edit Page fails Damaged | io.Erro
 
 // Takes a page out, in order to change it or drop it. The link can't be used again.
 pub fn PageFile.take_page(edit self, link: Link) -> Page {
-  match link.place {
+  match link.address {
     :draft(slot) => {
       @empty_slots.push(slot)
       @drafts[slot].take() else panic("a draft is taken only once")
@@ -278,7 +278,7 @@ pub fn PageFile.release(edit self, link: Link) {
 
 pub fn PageFile.add_draft(edit self, take page: Page) -> Link {
   slot = @empty_slots.pop() else @drafts.size
-  link = Link { place: :draft(slot), level: page.level, summary: page.summary() }
+  link = Link { address: :draft(slot), level: page.level, summary: page.summary() }
   if slot == @drafts.size { @drafts.push(page) } else { @drafts[slot] = page }
   link
 }
@@ -291,12 +291,12 @@ fn PageFile.lowest_free(edit self) -> Size {
 
 // Writes a page whose children are all saved. It can't be read until after `sync`.
 pub fn PageFile.write(edit self, take page: Page) -> Link {
-  // The page takes the lowest place that wasn't in use, so the file only grows when it's full.
+  // The page takes the lowest address that wasn't in use, so the file only grows when it's full.
   claim if succeeds {
-    result.place is :saved(place, _)
-      and not (old self).is_in_use(place)
-      and @is_in_use(place)
-      and every lower in 0..place { (old self).is_in_use(lower) }
+    result.address is :saved(taken, _)
+      and not (old self).is_in_use(taken)
+      and @is_in_use(taken)
+      and every lower in 0..taken { (old self).is_in_use(lower) }
   }
 
   number = @lowest_free()
@@ -310,7 +310,7 @@ pub fn PageFile.write(edit self, take page: Page) -> Link {
 
   page.encode_to(edit @unwritten, @page_size)
   checksum = crc.crc32c(0, @unwritten.last_items(@page_size))
-  link = Link { place: :saved(number, checksum), level: page.level, summary: page.summary() }
+  link = Link { address: :saved(number, checksum), level: page.level, summary: page.summary() }
   _ = @cache(link.level).put(number, page, 0)
   link
 }

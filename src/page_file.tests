@@ -33,14 +33,14 @@ test "a draft stays in memory" {
   expect pages.take_page(link) == leaf_with(1) and pages.released.is_empty()
 }
 
-test "a page's place is reused only after the commit" {
+test "a page's address is reused only after the commit" {
   links = write_leaves(2)
   var pages = open_pages()
   page = pages.take_page(links[0])
-  expect pages.write(page).place is :saved(2, _)
+  expect pages.write(page).address is :saved(2, _)
 
   pages.finish_commit()
-  expect pages.write(page).place is :saved(0, _)
+  expect pages.write(page).address is :saved(0, _)
 }
 
 test "reclaiming frees unused pages, and cuts off those at the end" {

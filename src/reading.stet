@@ -66,13 +66,13 @@ fn Store.read_tree<T: Owned, E>(
   }
 
   work(edit @opened(file)) catch Damaged { link: some(link), .. } {
-    rule_out_damage(@folder, file, link.place)
+    rule_out_damage(@folder, file, link.address)
     fail GaveWay {}
   }
 }
 
 // Fails if the store still uses a file or a page that couldn't be read, and it still can't be.
-fn rule_out_damage(folder: Path, file: FileNumber, unreadable: Place?) {
+fn rule_out_damage(folder: Path, file: FileNumber, unreadable: Address?) {
   var suspect = unreadable
   loop {
     var latest = Store.open_view(folder)
@@ -80,8 +80,8 @@ fn rule_out_damage(folder: Path, file: FileNumber, unreadable: Place?) {
 
     // This view may give way too, so no page is called damaged until it has failed in two.
     return latest.tree(file).check_page(suspect) catch Damaged(damage) {
-      if damage.link?.place == suspect { fail damage }
-      suspect = damage.link?.place
+      if damage.link?.address == suspect { fail damage }
+      suspect = damage.link?.address
       continue
     }
   }

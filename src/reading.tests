@@ -206,7 +206,7 @@ test "a job goes on when a reader gives way" {
   store.finish_work()
   expect store.take_shortage() is none and reader.gave_way(model_of(0, 200))
 
-  // Until it ends, its pin may fall on a later root that has the same place.
+  // Until it ends, its pin may fall on a later root that has the same address.
   _ = take reader
   store.resume()
   expect store.is_packed() and checked_items(edit store) == model.sorted()

@@ -15,12 +15,12 @@ import ./turn { Turn }
 // A label begins each reply. It's the number of the line that asked, or "auto".
 data Ticket { label: Text, job: Job }
 
-fn Ticket.is_automatic(self) -> Bool { @label == own_label }
+fn Ticket.is_automatic(self) -> Bool { @label == automatic_label }
 
 // The job that's being copied. `waits` counts the turns in which it held an edit back.
 data Running { ticket: Ticket, title: Text, waits: Int = 0 }
 
-const own_label = "auto"
+const automatic_label = "auto"
 
 // How long a run leaves an automatic job alone after it has failed.
 const retry_delay = 10m
@@ -98,9 +98,9 @@ fn Session.resume_shrinking(edit self) {
 }
 
 // The job that the files call for now. It's never queued, since the next batch may change that.
-fn Session.own_job(self) -> Ticket? {
+fn Session.automatic_job(self) -> Ticket? {
   job = try @options.limits()?.next_job(@store.catalog, @postponed.keys())
-  Ticket { label: own_label, job }
+  Ticket { label: automatic_label, job }
 }
 
 // How long to wait for input. By then, some files may have gone quiet, or a job may be due.
@@ -114,7 +114,7 @@ fn Session.patience(self) -> Duration {
 }
 
 fn Session.has_work(self) -> Bool {
-  @store.has_work() or not @queue.is_empty() or @own_job() is not none
+  @store.has_work() or not @queue.is_empty() or @automatic_job() is not none
 }
 
 // Answers lines in order. It stops at one that has to wait, and after a job, so that it can start.
@@ -244,7 +244,7 @@ fn Session.reply_with_item(edit self, key: Sku, held: Int?) {
 // Takes a step of the store's work, or else starts the next job.
 fn Session.work(edit self) {
   if not @store.has_work() {
-    return @start(@queue.pop_front() else @own_job() else return @release_due_jobs())
+    return @start(@queue.pop_front() else @automatic_job() else return @release_due_jobs())
   }
 
   switch = @store.step(@options.step) else return

@@ -145,7 +145,7 @@ fn Store.take_room_from_ended_readers(edit self) {
         continue
       }
 
-      @catalog.entry(file).schedule_shrinking(is_unasked: true)
+      @catalog.entry(file).schedule_shrinking(is_automatic: true)
     }
 
     while @catalog.entry(file).needs_shrinking and not @is_put_off(file) {

@@ -43,7 +43,7 @@ pub fn Tree.shrink_step(edit self, budget: Size, floor: Size = 0) -> Bool {
   moved == 0
 }
 
-// Makes drafts of the pages from `link` down to `wanted`, so that they're written to new places.
+// Makes drafts of the pages from `link` down to `wanted`, so that they get new addresses.
 fn Tree.redraft_path(edit self, link: Link, wanted: Page) -> Link {
   var page = @pages.take_page(link)
   if page.level > wanted.level {

@@ -9,7 +9,7 @@ import ./divide
 import ./mirror { Mirror }
 import ./ownership { FileNumber }
 import ./pace { Pace }
-import ./page { Link, PageSize, Place, max_key_size }
+import ./page { Address, Link, PageSize, max_key_size }
 import ./page_file { Damaged, PageFile, is_lack_of_room }
 import ./place
 import ./readers { Pin, Readers, any_length }

@@ -3,7 +3,7 @@
 part cutting, keeping, shrinking
 
 import bitset { BitSet }
-import ./page { Link, Page, Place, Summary }
+import ./page { Address, Link, Page, Summary }
 import ./page_file { Damaged, PageFile }
 
 // An empty tree has no root, and no page in a tree is empty.
@@ -44,7 +44,7 @@ pub fn Tree.open_to_edit(
 }
 
 fn Tree.mark_pages(edit self, link: Link, edit in_use: BitSet) {
-  :saved(number, _) = link.place else fail @pages.damaged("it links to a page that wasn't saved")
+  :saved(number, _) = link.address else fail @pages.damaged("it links to a page that wasn't saved")
   if not in_use.add(number) { fail @pages.damaged("page {number} is used twice") }
   if link.level == 0 { return }
 
@@ -170,7 +170,7 @@ pub fn Tree.flush(edit self) {
 }
 
 fn Tree.write_drafts(edit self, link: Link) -> Link {
-  if link.place is :saved(_, _) { return link }
+  if link.address is :saved(_, _) { return link }
 
   var page = @pages.take_page(link)
   if not page.is_leaf() {
@@ -220,10 +220,10 @@ pub fn Tree.check(edit self, owns: fn([u8]) -> Bool) {
 }
 
 // Reads the branches, and the leaf at `suspect` if the tree has that one.
-pub fn Tree.check_page(edit self, suspect: Place?) {
+pub fn Tree.check_page(edit self, suspect: Address?) {
   var pending: List<Link> = [@root else return]
   while pending.pop() is some(link) {
-    if link.level == 0 and link.place != suspect { continue }
+    if link.level == 0 and link.address != suspect { continue }
 
     page = @pages.read(link)
     if page.is_leaf() { continue }
