@@ -1,13 +1,13 @@
 // Which automatic job the files call for. A job is automatic if nobody asked for it.
 import ./catalog { Catalog }
 import ./ownership { FileNumber }
-import ./requests { Job }
+import ./requests { JobRequest }
 
 pub data Limits { max_size: Int, quiet_traffic: Int }
 
 // Splits come first, since a file that's too large can fill its disk. The `postponed` jobs are
 // passed over, so that they hold up no others.
-pub fn Limits.next_job(self, catalog: Catalog, postponed: [Job] = []) -> Job? {
+pub fn Limits.next_job(self, catalog: Catalog, postponed: [JobRequest] = []) -> JobRequest? {
   claim if result is some(job) { not postponed.has(job) }
 
   ranges = catalog.ownership.ranges

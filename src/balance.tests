@@ -17,7 +17,7 @@ fn catalog_of(files: [(Size, Size)]) -> Catalog {
 
 const limits = Limits { max_size: 100 * 1024, quiet_traffic: 10 }
 
-fn job_for(files: [(Size, Size)]) -> Job? { limits.next_job(catalog_of(files)) }
+fn job_for(files: [(Size, Size)]) -> JobRequest? { limits.next_job(catalog_of(files)) }
 
 test "a file over the limit is split, unless it's a single page" {
   expect job_for([(100, 0)]) is none
@@ -38,7 +38,7 @@ test "neighbors are joined if they're small, quiet and in one folder" {
 
 test "a job that's postponed gives its turn to the next" {
   catalog = catalog_of([(101, 0), (102, 0), (1, 0), (1, 0), (1, 0)])
-  jobs: List<Job> = [
+  jobs: List<JobRequest> = [
     :split_holding("2".bytes),
     :split_holding([]),
     :join("4".bytes),

@@ -2,16 +2,16 @@ import cli
 import io
 import ./backup
 import ./catalog { Catalog }
+import ./editor_lock { EditorLock }
 import ./options { FolderName, Options }
 import ./page { PageSize }
 import ./page_file { PageFile }
 import ./report
-import ./requests { Job }
+import ./requests { JobRequest }
 import ./session
 import ./stock { Sku }
 import ./store { Store }
 import ./tree { Tree }
-import ./turn { Turn }
 
 // The claims on these functions would be of no use if there were ways around them.
 claim never uses io.File.write_at except [PageFile.write, PageFile.sync]
@@ -29,10 +29,10 @@ claim never uses PageFile.read_bytes except [
 
 claim never uses Store.set except [session.Session.change_item]
 claim never uses Store.set_together except [Store.set, session.Session.transfer]
-claim never uses io.save except [Turn.save_catalog]
-claim never uses io.open_to_write except [Turn.open_to_write, Store.create, backup.write]
-claim never uses io.create_new except [Turn.create_new, backup.write]
-claim never uses io.remove except [Turn.remove, backup.write]
+claim never uses io.save except [EditorLock.save_catalog]
+claim never uses io.open_to_write except [EditorLock.open_to_write, Store.create, backup.write]
+claim never uses io.create_new except [EditorLock.create_new, backup.write]
+claim never uses io.remove except [EditorLock.remove, backup.write]
 
 // Keeps stock in files that can be split and joined while edits go on.
 type Command =
@@ -63,7 +63,7 @@ Split is cli.Cli {
   holding as "--holding KEY", at as "--at KEY", to as "--to FOLDER"
 }
 
-fn Split.job(self) -> Job {
+fn Split.job(self) -> JobRequest {
   if @at is some(key) { return :split_at(key.bytes) }
   if @holding is some(key) { :split_holding(key.bytes) } else { :split_largest }
 }
@@ -91,7 +91,7 @@ fn perform(command: Command) -> Bool {
   true
 }
 
-fn run_job(folder: Path, job: Job, options: Options = Options {}) -> Bool {
+fn run_job(folder: Path, job: JobRequest, options: Options = Options {}) -> Bool {
   session.run_job(open_for_run(folder, options), options, job)
 }
 

@@ -509,7 +509,7 @@ test "a run splits files as they grow, and joins them again once they're quiet" 
 }
 
 test "a run that empties a file which was too large refuses nothing" with scenarios {
-  sim.set_max_delay(0ms)  // The input is there for the first turn, as a file's is.
+  sim.set_max_delay(0ms)  // The input is there for the first round, as a file's is.
   with_store(() => {
     add_stock(200)
     input = lines(List.filled_by(200, number => "remove {sku(number)}"))
@@ -606,7 +606,7 @@ fn expect_harmless_copy() {
 }
 
 // Cuts the power at each point of a split to the annex, or of a join back from it.
-fn stop_each_move() {
+fn stop_each_job() {
   var command = "split s --at sku-0090 --to annex"
   if each(false, true) {
     expect run_linked(command).exit_code == 0
@@ -619,10 +619,10 @@ fn stop_each_move() {
   power_loss()
 }
 
-test "wherever a move stops, a copy of the store changes nothing outside its own folder"
+test "wherever a job stops, a copy of the store changes nothing outside its own folder"
     with scenarios {
   with_annex(() => {
-    stop_each_move()
+    stop_each_job()
     expect_harmless_copy()
   })
 }
@@ -1255,16 +1255,16 @@ test "whatever a run is doing when its folder is moved, it stops and changes no 
   })
 }
 
-test "an editor whose folder is moved while it waits for its turn changes nothing" with scenarios {
+test "an editor whose folder is moved while it waits for its lock changes nothing" with scenarios {
   with_store(() => {
     add_stock(100)
     expect run_command("backup s night").exit_code == 0
-    turn = io.lock("s/")
+    lock = io.lock("s/")
     process = start_command(each("run s", "split s", "join s a", "adopt s", "init s"))
     wait(1s)
     move_store_aside(each(Successor.all))
     before = files_outside("nowhere")
-    _ = take turn
+    _ = take lock
     expect process.wait_for_exit(1m) == 2 and process.stderr().contains("was moved or replaced")
     expect process.stdout() == "" and files_outside("nowhere") == before
   })

@@ -74,8 +74,8 @@ fn Store.is_packed(edit self) -> Bool {
   })
 }
 
-test "a move ends beside a reader, and gives its room back once that has ended" {
-  var (store, _) = moving_store(each(Direction.all), 60)
+test "a job ends beside a reader, and gives its room back once that has ended" {
+  var (store, _) = store_with_job(each(Direction.all), 60)
   var reader = Store.open("store", :reading)
   store.finish_work()
   if each(true, false) { store = reopened(store) }
@@ -114,7 +114,7 @@ test "a split gives its room back even if there's always a reader" {
   expect checked_items(edit reader).size == 200
 }
 
-test "delayed shrinking doesn't wait for a move, or harm it by lacking room" {
+test "delayed shrinking doesn't wait for a job, or harm it by lacking room" {
   var store = store_of(0, 200)
   reader = Store.open("store", :reading)
   store.start_split(sample_key(20))
@@ -193,7 +193,7 @@ test "an edit gets the room that a reader has kept in another file" {
 }
 
 test "a job goes on when a reader gives way" {
-  var (store, _) = moving_store(each(Direction.all), 200)
+  var (store, _) = store_with_job(each(Direction.all), 200)
   var reader = Store.open("store", :reading), model = model_of(0, 200)
   for number in [0, 199, 100] { store.set(sample_key(number), number) }
   store.step(20)
@@ -385,14 +385,14 @@ test "a power cut while readers give way loses no confirmed edit, and leaves eac
 
 // Makes scattered edits beside that many readers, and returns whether they all had room.
 fn Store.trade(edit self, edit readers: Deque<Store>, reader_count: Int) -> Bool {
-  for turn in 0..30 {
-    if turn % 6 == 0 {
+  for round in 0..30 {
+    if round % 6 == 0 {
       readers.push_back(Store.open(@folder, :reading))
       if readers.size > reader_count { _ = readers.pop_front() }
     }
 
     @resume_removals()
-    for number in [turn * 37 % 90, turn * 53 % 90] { @set(sample_key(number), number) }
+    for number in [round * 37 % 90, round * 53 % 90] { @set(sample_key(number), number) }
     @step(10) catch io.Error { reason: :full, .. } { return false }
     @resume_shrinking()
   }
@@ -517,7 +517,7 @@ test "readers that come and go can't keep a job that doesn't fit from ending" {
   var store = split_store(240, [90]), steps = 0
   Fs.free_bytes = 20 * 1024
   store.start_split(sample_key(100))
-  while store.move is not none {
+  while store.job is not none {
     reader = Store.open("store", :reading)
     for _ in 0..2 { store.rewrite(5, steps) }
     _ = take reader
@@ -543,7 +543,7 @@ test "a power cut while a job takes an ended reader's room loses no confirmed ed
   has_finished = survives_power_cut(changes, (edit history) => {
     Disk.write_at.answer_next(:failed(:full))
     store.step(1)
-    expect store.move is not none
+    expect store.job is not none
     store.finish_work_with_edits(edit history)
     expect store.take_shortage() is none
   })
@@ -584,7 +584,7 @@ test "a job doesn't give way to an edit while its own file has an ended reader's
 test "a store agrees with a map as jobs begin again on a full disk, beside readers" (seed: u32) {
   var rng = random.new(seed), store = split_store(90, [30, 60]), model = model_of(0, 90)
   var reader: Store? = none
-  for turn in 0..120 {
+  for round in 0..120 {
     key = sample_key(rng.below(100))
     match rng.below(10) {
       0 if not store.has_work() => _ = store.start_split(key) catch Obstacle(_) { continue }
@@ -592,14 +592,14 @@ test "a store agrees with a map as jobs begin again on a full disk, beside reade
       2 => reader = if reader is none { Store.open("store", :reading) } else { none }
       3 | 4 => {
         store.commit()
-        if store.move is not none { Fs.free_bytes = 1024 * rng.below(4) }
+        if store.job is not none { Fs.free_bytes = 1024 * rng.below(4) }
         store.step(1 + rng.below(8))
         Fs.free_bytes = 1 << 30
       }
       else => if store.admits_edit(key) {
-        store.set(key, turn)
-        model.set(key, turn)
-        if store.move is not none and rng.below(4) == 0 {
+        store.set(key, round)
+        model.set(key, round)
+        if store.job is not none and rng.below(4) == 0 {
           Disk.write_at.answer_next(:failed(:full))
           store.commit()
         }

@@ -22,7 +22,7 @@ pub fn ranges(catalog: Catalog) -> Text {
   unicode.format_table(rows, [:left, :left, :left, :right, :right, :right])
 }
 
-// Call this when the move starts, since the catalog forgets a join's source at its end.
+// Call this when the job starts, since the catalog forgets a join's source at its end.
 pub fn plan(catalog: Catalog, planned: Plan) -> Text {
   source = catalog.name(planned.source)
   target = catalog.name(planned.target)

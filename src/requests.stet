@@ -1,10 +1,16 @@
 // The lines that `run` accepts.
 import ./stock { Edit, Quantity, Sku, Transfer }
 
-pub type Request = change(Sku, Edit) | transfer(Transfer) | get(Sku) | job(Job) | wait | ranges
+pub type Request =
+  | change(Sku, Edit)
+  | transfer(Transfer)
+  | get(Sku)
+  | job(JobRequest)
+  | wait
+  | ranges
 
-// A split or a join. Unless a split is at a key, the engine picks the key.
-pub type Job = split_largest | split_holding(List<u8>) | split_at(List<u8>) | join(List<u8>)
+// Asks for a split or a join. Unless a split is at a key, the engine picks the key.
+pub type JobRequest = split_largest | split_holding(List<u8>) | split_at(List<u8>) | join(List<u8>)
 
 pub table Mistake | message: Str {
   not_utf8        | "the line isn't UTF-8"

@@ -5,15 +5,15 @@ part of store
 // How many pages are moved for each commit, when room is given back at once.
 const urgent_budget = 1024
 
-// Returns what a move lacked room for, if one has been dropped since the last call.
+// Returns what a job lacked room for, if one has been dropped since the last call.
 pub fn Store.take_shortage(edit self) -> io.Error? { @shortage.take() }
 
-// Forgets all that isn't committed, and frees the room that it took. A move keeps its copies, and
+// Forgets all that isn't committed, and frees the room that it took. A job keeps its copies, and
 // can go on once the same edits have been made again.
 fn Store.roll_back(edit self) {
   open_files = @trees.keys()
   @trees.clear()
-  @catalog = Catalog { ..@turn().load_catalog(), place: @catalog.place }
+  @catalog = Catalog { ..@lock().load_catalog(), place: @catalog.place }
   @has_changes = false
 
   // Opening a file cuts off the pages that were added to its end.
@@ -22,8 +22,8 @@ fn Store.roll_back(edit self) {
 
     // One that can't be opened now only stops whoever asked for it.
     @trees[file] = @open_tree(file) catch e {
-      if e is Moved(_) or (@is_moving(file) and not @has_automatic_move()) { fail e }
-      if @is_moving(file) { @abandon_move("{e}") }
+      if e is FolderMoved(_) or (@is_in_job(file) and not @has_automatic_job()) { fail e }
+      if @is_in_job(file) { @abandon_job("{e}") }
       continue
     }
   }
@@ -58,7 +58,7 @@ fn Store.make_room(edit self, cause: io.Error) {
     @roll_back()
   } else if cause.reason is :full and not @files_grown_for_readers().is_empty() {
     @take_room_from_readers()
-  } else if @move is not none {
+  } else if @job is not none {
     @restart_or_give_way(cause)
   } else if @has_work() {
     @give_way(cause)
@@ -67,7 +67,7 @@ fn Store.make_room(edit self, cause: io.Error) {
   }
 }
 
-// Rolls back when room runs out during a move. That starts again if readers that have ended left
+// Rolls back when room runs out during a job. That starts again if readers that have ended left
 // some, and otherwise gives way.
 fn Store.restart_or_give_way(edit self, cause: io.Error) {
   if not is_lack_of_room(cause) { fail cause }
@@ -76,24 +76,24 @@ fn Store.restart_or_give_way(edit self, cause: io.Error) {
   }
 
   // Packing moves the source's pages, so their copies would be of no use.
-  dropped = @move.take() else panic("a move is under way")
-  @move = Move { ..dropped, mirror: Mirror(dropped.mirror.from) }
+  dropped = @job.take() else panic("a job is under way")
+  @job = Job { ..dropped, mirror: Mirror(dropped.mirror.from) }
   @roll_back()
   @take_room_from_ended_readers()
-  if @move is none { return }  // It was automatic, and has met trouble.
+  if @job is none { return }  // It was automatic, and has met trouble.
 
-  // Each new start needs more room than the last had, so readers can't keep a move from ending.
+  // Each new start needs more room than the last had, so readers can't keep a job from ending.
   size = @size_of_files()
   if dropped.size_at_restart is some(earlier) and size >= earlier { return @give_way(cause) }
 
   @start(dropped.plan, Mirror(dropped.mirror.from)) catch Damaged(damage) {
     if not dropped.plan.is_automatic { fail damage }
-    @abandon_move("{damage}")
+    @abandon_job("{damage}")
   }
 
-  edit move = @move else return
-  move.size_at_restart = size
-  move.target_length = min(move.target_length, dropped.target_length)
+  edit job = @job else return
+  job.size_at_restart = size
+  job.target_length = min(job.target_length, dropped.target_length)
 }
 
 fn Store.size_of_files(self) -> Int {
@@ -101,17 +101,17 @@ fn Store.size_of_files(self) -> Int {
   paths.sum(path => (io.stat(path)?.size else 0) catch _ { 0 })  // A disk may be out of reach.
 }
 
-// Rolls back, drops any move, and gives back all the room that jobs have taken.
+// Rolls back, drops any job, and gives back all the room that jobs have taken.
 fn Store.give_way(edit self, cause: io.Error) {
-  dropped = @move.take()
+  dropped = @job.take()
   @roll_back()
-  if dropped is some(move) {
+  if dropped is some(job) {
     @stalled.clear()
 
     // Edits may have put pages after a join's copies. The free pages that its target began with
     // stay, since on a full disk they're all the room that edits have.
-    while @can_shrink(move.plan.target) {
-      @shrink_step(move.plan.target, urgent_budget, floor: move.target_length)
+    while @can_shrink(job.plan.target) {
+      @shrink_step(job.plan.target, urgent_budget, floor: job.target_length)
     }
   }
 
@@ -144,13 +144,13 @@ fn Store.redo(edit self, edits: [Assignment]) {
     @tree_beside_others(file).set(assigned.key, assigned.value, period)
   }
 
-  // A move that has started again hasn't counted these edits.
-  if @move?.pace.admits_edit() == true { @record_setback() }
+  // A job that has started again hasn't counted these edits.
+  if @job?.pace.admits_edit() == true { @record_setback() }
   @has_changes = true
   @write_changes()
 }
 
-fn Store.reserve_own_spare(self) { spare.reserve(@turn(), spare.path(@folder)) }
+fn Store.reserve_own_spare(self) { spare.reserve(@lock(), spare.path(@folder)) }
 
 fn Store.reserve_spares(edit self) {
   @reserve_own_spare()
@@ -177,7 +177,7 @@ fn Store.reserve_spare_beside(edit self, file: FileNumber) {
     if spare.is_whole(path) { return }
 
     // The disk may fill before the next run, so the room has to outlast a power cut.
-    spare.reserve(@turn(), path)
+    spare.reserve(@lock(), path)
     io.sync(path)
     io.sync_parent(path)
   } catch io.Error(e) {
@@ -201,6 +201,6 @@ fn Store.remove_unneeded_spare(self, leaving: FileNumber) {
   path = @spare_beside(leaving) else return
   folder = @catalog.entry(leaving).folder
   if not @catalog.files.any((file, entry) => entry.folder == folder and @is_needed(file)) {
-    @turn().remove(path)
+    @lock().remove(path)
   }
 }

@@ -1,23 +1,23 @@
-// Runs requests against a store. Each turn answers a batch of lines, confirms them once they're
+// Runs requests against a store. Each round answers a batch of lines, confirms them once they're
 // durable, and then takes one step of any split or join.
 import io
 import ./catalog { is_about_pages }
+import ./editor_lock { EditorLock }
 import ./input { Input }
 import ./options { Options }
 import ./page_file { Damaged }
 import ./report
-import ./requests { Job, Request }
+import ./requests { JobRequest, Request }
 import ./stock { Edit, Refusal, Sku, Transfer }
 import ./store { Assignment, NoNewFile, Obstacle, Plan, Store }
 import ./traffic { half_life }
-import ./turn { Turn }
 
 // A label begins each reply. It's the number of the line that asked, or "auto".
-data Ticket { label: Text, job: Job }
+data Ticket { label: Text, request: JobRequest }
 
 fn Ticket.is_automatic(self) -> Bool { @label == automatic_label }
 
-// The job that's being copied. `waits` counts the turns in which it held an edit back.
+// The job that's being copied. `waits` counts the rounds in which it held an edit back.
 data Running { ticket: Ticket, title: Text, waits: Int = 0 }
 
 const automatic_label = "auto"
@@ -35,7 +35,7 @@ type Session {
   line_number: Int = 1,  // of the first line that's still in `input`
   queue: Deque<Ticket> = Deque(),
   running: Running? = none,
-  postponed: Map<Job, MonotonicTime> = Map(),  // when each may be tried again
+  postponed: Map<JobRequest, MonotonicTime> = Map(),  // when each may be tried again
   next_look: MonotonicTime? = none,
   replies: Text = "",  // These aren't printed until what they say is durable.
   has_refused: Bool = false,
@@ -48,7 +48,7 @@ pub fn run(take store: Store, options: Options) -> Bool {
 }
 
 // Runs one job by itself, and returns false if it was refused.
-pub fn run_job(take store: Store, options: Options, job: Job) -> Bool {
+pub fn run_job(take store: Store, options: Options, job: JobRequest) -> Bool {
   var session = Session { store, options, input: Input.empty() }
   session.answer(:job(job))
   session.run_to_end()
@@ -62,7 +62,7 @@ fn Session.run_to_end(edit self) -> Bool {
 
   // Nor is one printed unless the store was still in its place after that commit.
   claim before io.write_stdout(_) {
-    after io.save returned _ { Turn.check returned _ }
+    after io.save returned _ { EditorLock.check returned _ }
   }
 
   loop {
@@ -81,11 +81,11 @@ fn Session.run_to_end(edit self) -> Bool {
     @work()
     @confirm()
 
-    // However many readers end, `wait` and the next job get a turn that has no shrinking.
+    // However many readers end, `wait` and the next job get a round that has no shrinking.
     if not was_shrinking { @resume_shrinking() }
   }
 
-  @store.check_turn()
+  @store.check_folder()
   not @has_refused
 }
 
@@ -99,8 +99,8 @@ fn Session.resume_shrinking(edit self) {
 
 // The job that the files call for now. It's never queued, since the next batch may change that.
 fn Session.automatic_job(self) -> Ticket? {
-  job = try @options.limits()?.next_job(@store.catalog, @postponed.keys())
-  Ticket { label: automatic_label, job }
+  request = try @options.limits()?.next_job(@store.catalog, @postponed.keys())
+  Ticket { label: automatic_label, request }
 }
 
 // How long to wait for input. By then, some files may have gone quiet, or a job may be due.
@@ -139,7 +139,7 @@ fn Session.answer_batch(edit self) {
 fn Session.holds_back(edit self, request: Request) -> Bool {
   is_slowed = match request {
     :change(key, _) => not @store.admits_edit(key)
-    :transfer(moved) => not @store.admits_edit(moved.from) or not @store.admits_edit(moved.to)
+    :transfer(wanted) => not @store.admits_edit(wanted.from) or not @store.admits_edit(wanted.to)
     :get(_) | :job(_) | :wait | :ranges => false
   }
 
@@ -150,9 +150,9 @@ fn Session.holds_back(edit self, request: Request) -> Bool {
 fn Session.answer(edit self, request: Request) {
   match request {
     :change(key, change) => @change_item(key, change)
-    :transfer(moved) => @transfer(moved)
+    :transfer(wanted) => @transfer(wanted)
     :get(key) => @reply_with_item(key, @store.get(key))
-    :job(job) => @queue.push_back(Ticket { label: "{@line_number}", job })
+    :job(job) => @queue.push_back(Ticket { label: "{@line_number}", request: job })
     :wait => {
       @refuse_dropped_job()
       @replies.add("{@line_number}: ok\n")
@@ -188,21 +188,21 @@ fn Session.change_item(edit self, key: Sku, change: Edit) {
   @reply_with_item(key, after)
 }
 
-fn Session.transfer(edit self, moved: Transfer) {
+fn Session.transfer(edit self, wanted: Transfer) {
   // One item loses just what the other gains, which is what was asked for, and was in stock.
   claim before Store.set_together(_, assignments) {
     assignments is [giver, taker]
-      and giver.key == moved.from.bytes
-      and taker.key == moved.to.bytes
+      and giver.key == wanted.from.bytes
+      and taker.key == wanted.to.bytes
       and giver.key != taker.key
       and giver.value is some(left)
       and taker.value is some(total)
       and left >= 0
       and any Store.get(_, asked) returned held {
-        asked == giver.key and held == left + moved.count
+        asked == giver.key and held == left + wanted.count
       }
       and any Store.get(_, asked) returned held {
-        asked == taker.key and (held else 0) == total - moved.count
+        asked == taker.key and (held else 0) == total - wanted.count
       }
   }
 
@@ -211,12 +211,12 @@ fn Session.transfer(edit self, moved: Transfer) {
   claim if succeeds { (Store.set_together returned _) != (Session.refuse called) }
   claim before Session.refuse(_, _, _) {
     any Store.get(_, asked) returned held {
-      (asked == moved.from.bytes and (held else -1) < moved.count)
-        or (asked == moved.to.bytes and (held else 0) + moved.count > Int.max_value())
+      (asked == wanted.from.bytes and (held else -1) < wanted.count)
+        or (asked == wanted.to.bytes and (held else 0) + wanted.count > Int.max_value())
     }
   }
 
-  Transfer { from, to, count } = moved
+  Transfer { from, to, count } = wanted
   outcome = {
     (Edit.sell(count).apply(@store.get(from)), Edit.receive(count).apply(@store.get(to)))
   } catch Refusal(refusal) {
@@ -248,12 +248,12 @@ fn Session.work(edit self) {
   }
 
   switch = @store.step(@options.step) else return
-  Running { ticket, title, waits } = @running.take() else panic("`start` began the move")
+  Running { ticket, title, waits } = @running.take() else panic("`start` began the job")
   @replies.add("{ticket.label}: ok {title}: {report.effort(switch, waits)}\n")
 }
 
-// This is only for a turn that had no work. Otherwise two jobs that are slow to fail could take
-// turns forever, and `wait` would never end. Nor does the end of the input wait for a retry.
+// This is only for a round that had no work. Otherwise two jobs that are slow to fail could
+// alternate forever, and `wait` would never end. Nor does the end of the input wait for a retry.
 fn Session.release_due_jobs(edit self) {
   if @input.is_finished() { return }
 
@@ -262,7 +262,7 @@ fn Session.release_due_jobs(edit self) {
 }
 
 fn Session.start(edit self, ticket: Ticket) {
-  plan = @start_move(ticket) catch e {
+  plan = @start_job(ticket) catch e {
     reason = match e {
       Obstacle(obstacle) => copy obstacle.message
       NoNewFile(failure) => "can't make the new file: {failure.cause.unquoted()}"
@@ -279,8 +279,8 @@ fn Session.start(edit self, ticket: Ticket) {
   @running = Running { ticket, title }
 }
 
-fn Session.start_move(edit self, ticket: Ticket) -> Plan {
-  cut = match ticket.job {
+fn Session.start_job(edit self, ticket: Ticket) -> Plan {
+  cut = match ticket.request {
     // allow(slow-guard): it's one pass over the ranges for each join.
     :join(key) => return @store.start_join(key, ticket.is_automatic())
     :split_at(key) => copy key
@@ -299,7 +299,7 @@ fn Session.refuse(edit self, label: Str, reason: Str) {
 
 fn Session.refuse_job(edit self, ticket: Ticket, reason: Str) {
   @refuse(ticket.label, reason)
-  if ticket.is_automatic() { @postponed[ticket.job] = Clock.monotonic() + retry_delay }
+  if ticket.is_automatic() { @postponed[ticket.request] = Clock.monotonic() + retry_delay }
 }
 
 fn Session.refuse_dropped_job(edit self) {
@@ -318,7 +318,7 @@ fn Session.confirm(edit self) {
   @refuse_dropped_job()
   if @replies.is_empty() { return }
 
-  @store.check_turn()
+  @store.check_folder()
   io.write_stdout(@replies)
   @replies.clear()
 }

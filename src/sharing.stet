@@ -26,11 +26,11 @@ fn Store.count_commit(edit self, take replaced: List<Pin>) {
 
 // An arriving reader makes the catalog longer, and keeps an old one's room while it has that open.
 fn Store.save_commit(edit self) {
-  @turn().save_catalog(@catalog) catch io.Error(cause) {
+  @lock().save_catalog(@catalog) catch io.Error(cause) {
     if not is_lack_of_room(cause) { fail cause }
 
     @catalog.replaced.clear()
-    if @readers.is_arriving(0) { @save_catalog() } else { @turn().save_catalog(@catalog) }
+    if @readers.is_arriving(0) { @save_catalog() } else { @lock().save_catalog(@catalog) }
   }
 }
 
@@ -105,7 +105,7 @@ fn Store.files_grown_for_readers(self) -> List<FileNumber> {
   @catalog.files.keys().filter(file => {
     if not @catalog.is_owner(file) { return @delayed_removals.has(file) }
     if @trees.get(file)?.costliest_root() is not none { return true }
-    @needs_packing(file) and not @is_moving(file)
+    @needs_packing(file) and not @is_in_job(file)
   })
 }
 
@@ -131,7 +131,7 @@ fn Store.files_to_pack(self) -> List<FileNumber> {
   @catalog.ownership.ranges.map(range => range.file).filter(file => @needs_packing(file))
 }
 
-// Gives the disks the room that only ended readers kept. Any move must have no copies.
+// Gives the disks the room that only ended readers kept. Any job must have no copies.
 fn Store.take_room_from_ended_readers(edit self) {
   files = @files_to_pack()
   @resume_removals()
@@ -152,6 +152,6 @@ fn Store.take_room_from_ended_readers(edit self) {
       @shrink_step(file, urgent_budget, floor)
     }
 
-    if @trees.size > max_open_files and not @is_moving(file) { _ = @trees.swap_remove(file) }
+    if @trees.size > max_open_files and not @is_in_job(file) { _ = @trees.swap_remove(file) }
   }
 }

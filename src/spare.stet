@@ -3,8 +3,8 @@
 // own folder, and in each other one where it has a file.
 import io
 import ./catalog { catalog_path }
+import ./editor_lock { EditorLock }
 import ./page_file { is_lack_of_room }
-import ./turn { Turn }
 
 // This is enough for the pages along a cut, and a new catalog.
 const spare_size = 256 * 1024
@@ -19,12 +19,12 @@ pub fn path_in(store: Path, folder: Str, tag: u32) -> Path {
 pub fn is_whole(spare: Path) -> Bool { io.stat(spare)?.size == spare_size }
 
 // Holds as much of the room as the disk has. Whoever may write the catalog may write this too.
-pub fn reserve(turn: Turn, spare: Path) {
+pub fn reserve(lock: EditorLock, spare: Path) {
   {
     file = if io.exists(spare) {
-      turn.open_to_write(spare)
+      lock.open_to_write(spare)
     } else {
-      turn.create_new(spare, replacing: catalog_path(turn.folder))
+      lock.create_new(spare, replacing: catalog_path(lock.folder))
     }
 
     missing = spare_size - file.size()
@@ -34,4 +34,4 @@ pub fn reserve(turn: Turn, spare: Path) {
   }
 }
 
-pub fn release(turn: Turn, spare: Path) { turn.remove(spare, durable: false) }
+pub fn release(lock: EditorLock, spare: Path) { lock.remove(spare, durable: false) }

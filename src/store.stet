@@ -1,11 +1,12 @@
 // The engine: a folder of page trees that act as one sorted map.
 //
 // Edits are durable once `commit` returns. After a failure, drop the Store and open it again.
-part moving, reading, room, sharing
+part jobs, reading, room, sharing
 
 import io
 import ./catalog { Catalog, FileEntry, catalog_path, first_file, is_about_pages, new_tag }
 import ./divide
+import ./editor_lock { FolderMoved, EditorLock }
 import ./mirror { Mirror }
 import ./ownership { FileNumber }
 import ./pace { Pace }
@@ -15,7 +16,6 @@ import ./place
 import ./readers { Pin, Readers, any_length }
 import ./spare
 import ./tree { Tree }
-import ./turn { Moved, Turn }
 
 // This bounds memory and file handles. A store may have more files.
 const max_open_files = 128
@@ -28,15 +28,15 @@ pub data Assignment { key: List<u8>, value: Int? }
 pub type Store {
   pub readonly folder: Path,
   access: Access,
-  editors_turn: Turn? = none,
+  editor_lock: EditorLock? = none,
   readers: Readers,
   pub readonly catalog: Catalog,  // Its roots are those of the last commit.
   trees: Map<FileNumber, Tree> = Map(),
   has_changes: Bool = false,
   uncommitted: List<Assignment> = [],
-  move: Move? = none,
-  shortage: io.Error? = none,  // why a move was dropped, until the caller asks
-  trouble: Text? = none,  // the same, for an automatic move that couldn't use one of its files
+  job: Job? = none,
+  shortage: io.Error? = none,  // why a job was dropped, until the caller asks
+  trouble: Text? = none,  // the same, for an automatic job that couldn't use one of its files
   stalled: Set<FileNumber> = Set(),  // files that lacked the room to shrink
   delayed_removals: Map<FileNumber, List<Pin>> = Map(),  // each with the pins that were in its way
   delayed_shrinks: Map<FileNumber, List<Pin>> = Map(),
@@ -45,7 +45,7 @@ pub type Store {
 
 pub fn Store.create(folder: Path, page_size: PageSize) {
   io.make_folders(folder)
-  var turn = Turn.wait_for(folder)
+  var lock = EditorLock.wait_for(folder)
   if io.exists(catalog_path(folder)) {
     io.sync(folder)  // The run that made it may have been killed first.
     fail io.error(catalog_path(folder), :exists)
@@ -55,14 +55,14 @@ pub fn Store.create(folder: Path, page_size: PageSize) {
   if io.exists(spare.path(folder)) { fail io.error(spare.path(folder), :exists) }
 
   // An empty file is from a run that was stopped here. Any other may be somebody's stock.
-  catalog = Catalog { ..Catalog(page_size, Clock.now()), place: turn.place }
+  catalog = Catalog { ..Catalog(page_size, Clock.now()), place: lock.place }
   file = io.open_to_write(catalog.path(folder, first_file))
   if file.size() > 0 { fail file.error(:exists) }
 
-  turn.save_catalog(catalog)
+  lock.save_catalog(catalog)
 }
 
-// A store has one editor, which waits for its turn, and any number of readers, which don't.
+// A store has one editor, which waits for its lock, and any number of readers, which don't.
 pub fn Store.open(folder: Path, access: Access) -> Store {
   // Nobody gets to edit a store that hasn't passed the check for a copy, and nor does this.
   claim if succeeds and access is :editing { place.check(folder) returned _ }
@@ -78,7 +78,7 @@ pub fn Store.open(folder: Path, access: Access) -> Store {
 
   if access is :reading { return Store.open_view(folder) }
 
-  var store = Store.take_turn(folder)
+  var store = Store.lock_and_load(folder)
   place.check(folder, store.catalog)
   store.prepare_to_edit()
   store
@@ -86,29 +86,29 @@ pub fn Store.open(folder: Path, access: Access) -> Store {
 
 // Takes the user's word that no other store uses this one's files.
 pub fn Store.adopt(folder: Path) {
-  var store = Store.take_turn(folder)
+  var store = Store.lock_and_load(folder)
   store.record_place()
 }
 
-fn Store.take_turn(folder: Path) -> Store {
+fn Store.lock_and_load(folder: Path) -> Store {
   // An editor builds only on a catalog that's durable.
   claim before Catalog.load(_) { io.sync(folder) returned _ }
 
-  var turn = Turn.wait_for(folder)
+  var lock = EditorLock.wait_for(folder)
 
   // A run may have been killed before its last catalog was durable. A power cut would then bring
   // back the one before, whose pages this run is about to reuse.
   io.sync(folder)
 
   readers = Readers(folder)
-  catalog = turn.load_catalog()
-  Store { folder, access: :editing, editors_turn: turn, readers, catalog }
+  catalog = lock.load_catalog()
+  Store { folder, access: :editing, editor_lock: lock, readers, catalog }
 }
 
-fn Store.turn(self) -> edit Turn { @editors_turn else panic("only an editor writes") }
+fn Store.lock(self) -> edit EditorLock { @editor_lock else panic("only an editor writes") }
 
 // Fails if this editor's folder has been moved or replaced.
-pub fn Store.check_turn(self) { @turn().check() }
+pub fn Store.check_folder(self) { @lock().check() }
 
 fn Store.prepare_to_edit(edit self) {
   // If there's no room to save the place now, the next commit does.
@@ -124,13 +124,13 @@ fn Store.prepare_to_edit(edit self) {
 }
 
 fn Store.record_place(edit self) {
-  if @catalog.place == @turn().place { return }
+  if @catalog.place == @lock().place { return }
 
-  @catalog.place = @turn().place
+  @catalog.place = @lock().place
   @save_catalog()
 }
 
-fn Store.is_needed(self, file: FileNumber) -> Bool { @catalog.is_owner(file) or @is_moving(file) }
+fn Store.is_needed(self, file: FileNumber) -> Bool { @catalog.is_owner(file) or @is_in_job(file) }
 
 fn Store.remove_unowned_files(edit self) {
   for file in @catalog.files.keys() {
@@ -143,7 +143,7 @@ fn Store.remove_unowned_files(edit self) {
       @rule_out_mix_up(file)
       not @is_left_for_readers(file) and @remove_file(file)
     } catch e {
-      if e is Moved(_) { fail e }
+      if e is FolderMoved(_) { fail e }
       Log.line("couldn't remove a file that's no longer needed: {e}")
       false
     }
@@ -178,7 +178,7 @@ fn Store.remove_file(self, file: FileNumber) -> Bool {
   path = @catalog.path(@folder, file)
   if @catalog.entry(file).tag is not none and not io.exists(path) { return false }
 
-  @turn().remove(path)
+  @lock().remove(path)
   true
 }
 
@@ -190,14 +190,14 @@ fn Store.forget_file(edit self, file: FileNumber) {
   }
 }
 
-fn Store.tree(edit self, file: FileNumber) -> edit Tree fails io.Error | Damaged | Moved {
+fn Store.tree(edit self, file: FileNumber) -> edit Tree fails io.Error | Damaged | FolderMoved {
   if @trees.size >= max_open_files and not @trees.has(file) { @close_idle_trees() }
   @tree_beside_others(file)
 }
 
 // Like `tree`, but it closes no others. That takes a commit, and one may be under way.
 fn Store.tree_beside_others(edit self, file: FileNumber) -> edit Tree
-    fails io.Error | Damaged | Moved {
+    fails io.Error | Damaged | FolderMoved {
   if not @trees.has(file) { @trees[file] = @open_tree(file) }
   @opened(file)
 }
@@ -208,7 +208,7 @@ fn Store.opened(self, file: FileNumber) -> edit Tree {
 
 fn Store.open_pages(self, file: FileNumber) -> PageFile {
   path = @catalog.path(@folder, file)
-  opened = if @access is :reading { io.open(path) } else { @turn().open_to_write(path) }
+  opened = if @access is :reading { io.open(path) } else { @lock().open_to_write(path) }
   PageFile(opened, @catalog.page_size)
 }
 
@@ -220,11 +220,7 @@ fn Store.open_tree(self, file: FileNumber) -> Tree {
     :editing => {
       if root is none { @rule_out_mix_up(file) }
       pins = @earlier_pins(file, pages.length)
-      copies = if @move is some(move) and file == move.plan.target {
-        move.mirror.pages()
-      } else {
-        []
-      }
+      copies = if @job is some(job) and file == job.plan.target { job.mirror.pages() } else { [] }
 
       Tree.open_to_edit(pages, root, roots_of(pins), copies)
     }
@@ -234,7 +230,7 @@ fn Store.open_tree(self, file: FileNumber) -> Tree {
 fn Store.close_idle_trees(edit self) {
   @commit()
   for file in @trees.keys() {
-    is_busy = @is_moving(file) or @can_shrink(file)
+    is_busy = @is_in_job(file) or @can_shrink(file)
     if @access is :reading or not is_busy { _ = @trees.swap_remove(file) }
   }
 }
@@ -289,7 +285,7 @@ fn Store.assign(edit self, assignments: [Assignment]) {
   var is_paced = false
   for assigned in assignments {
     file = @catalog.ownership.owner(assigned.key)
-    if @move?.plan.source == file {
+    if @job?.plan.source == file {
       @set_in_source(assigned.key, assigned.value)
       is_paced = true
     } else {
@@ -335,10 +331,10 @@ fn Store.write_changes(edit self) {
 
   if not @has_changes { return }
 
-  @check_turn()
+  @check_folder()
   changed = @changed_files()
   var replaced = changed.map(file => @catalog.pin(file))
-  if @move?.plan.source is some(source) and not @catalog.is_owner(source) {
+  if @job?.plan.source is some(source) and not @catalog.is_owner(source) {
     replaced.push(@catalog.pin(source))  // This is a join's switch.
   }
 
@@ -365,7 +361,7 @@ fn Store.is_changed(self, file: FileNumber) -> Bool {
 
 // Commits a step of a split or a join, which has to get through even if the disk is full.
 fn Store.commit_with_spare_room(edit self) {
-  spare.release(@turn(), spare.path(@folder))
+  spare.release(@lock(), spare.path(@folder))
   @has_changes = true
   @write_changes()
   @reserve_own_spare()
@@ -373,8 +369,8 @@ fn Store.commit_with_spare_room(edit self) {
 
 // Saves a change that's only to the catalog. No tree is harmed if this fails.
 fn Store.save_catalog(edit self) {
-  spare.release(@turn(), spare.path(@folder))
-  @turn().save_catalog(@catalog)
+  spare.release(@lock(), spare.path(@folder))
+  @lock().save_catalog(@catalog)
   @reserve_own_spare()
 }
 

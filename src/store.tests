@@ -149,7 +149,7 @@ type Direction = split | join_down | join_up
 
 // A store with the items below `count`, which has started to move two fifths of them or more.
 // Returns it with the number of the first key above the boundary.
-fn moving_store(direction: Direction, count: Int) -> (Store, Int) {
+fn store_with_job(direction: Direction, count: Int) -> (Store, Int) {
   cut = if direction is :join_down { 3 * count / 5 } else { 2 * count / 5 }
   var store = split_store(count, if direction is :split { [] } else { [cut] })
   plan = if direction is :split {
@@ -162,17 +162,17 @@ fn moving_store(direction: Direction, count: Int) -> (Store, Int) {
   (store, cut)
 }
 
-fn Store.current_move(self) -> read Move { @move else panic("it has started") }
+fn Store.current_job(self) -> read Job { @job else panic("it has started") }
 
 type Flood = scattered | one_key | new_keys | beside_the_cut
 
 test "a split or a join finishes however fast the edits come" {
   direction = each(Direction.all)
-  var (store, cut) = moving_store(direction, 50)
+  var (store, cut) = store_with_job(direction, 50)
   var rng = random.new(1), model = model_of(0, 50), edits = 0, waits = 0
 
   // A join copies every page of its source, and the last edit may undo one more on each level.
-  source = store.tree(store.current_move().plan.source)
+  source = store.tree(store.current_job().plan.source)
   most_steps = 2 * (source.summary().pages + if direction is :split { 0 } else { source.height() })
   is_upward = direction is :join_up
   flood = each(Flood.all)
@@ -399,7 +399,7 @@ test "a kill anywhere in a split or a join, and then a power cut in the next run
 
 // Returns the disk after a kill at each point of a split to the folder "annex", or of a join back
 // from it. The store has the items below 6.
-fn each_killed_move() -> FakeDisk {
+fn each_killed_job() -> FakeDisk {
   kind = each(Kind.all)
   var store = split_store(6, if kind is :split { [] } else { [4] }, "annex")
   changes = each(0..=most_changes)
@@ -412,7 +412,7 @@ fn each_killed_move() -> FakeDisk {
   disk
 }
 
-test "wherever a move is killed, tidying up after it costs another store in that folder nothing" {
+test "wherever a job is killed, tidying up after it costs another store in that folder nothing" {
   // The annex is the other store's own folder, or the one that it splits to.
   destination: Text? = each(none, "annex")
   io.make_folders("store/other/annex")
@@ -421,7 +421,7 @@ test "wherever a move is killed, tidying up after it costs another store in that
     "store/annex",
   )
 
-  disk = each_killed_move()
+  disk = each_killed_job()
   with Fs, Disk, FileInfo, FileControl = take disk {
     var other = store_of(10, 16, "store/other")
     other.start_split(sample_key(12), destination)
@@ -433,10 +433,10 @@ test "wherever a move is killed, tidying up after it costs another store in that
   }
 }
 
-test "wherever a move is killed, the next run gives back the room that it took" {
+test "wherever a job is killed, the next run gives back the room that it took" {
   direction = each(Direction.all)
   changes = 2 * each(0..=50)
-  var (store, _) = moving_store(direction, 60)
+  var (store, _) = store_with_job(direction, 60)
   disk = disk_after_kill(changes, () => {
     while store.step(4) is none {
       // A join's target is edited too, which leaves pages in use after the copies.
@@ -635,7 +635,7 @@ test "closing files never commits part of an edit" {
 }
 
 test "an edit of two keys gets through whole, even if its first key undoes too much copying" {
-  var (store, _) = moving_store(each(Direction.all), 100)
+  var (store, _) = store_with_job(each(Direction.all), 100)
   var rng = random.new(each(0..5)), model = model_of(0, 100), waits = 0
   while store.step(1) is none {
     for value in 0..25 {
@@ -685,7 +685,7 @@ test "a split gets through when the old file's disk is full" {
   // The fake has just one disk, so it's given room only for the copy.
   Fs.free_bytes = 0
   store.start_split(sample_key(20), "annex")
-  Fs.free_bytes = 1024 * store.current_move().pace.backlog
+  Fs.free_bytes = 1024 * store.current_job().pace.backlog
   store.finish_work()
 
   expect 2 * io.read("store/0001.pages").size < size_before
@@ -785,7 +785,7 @@ test "a file that an earlier version put in another folder keeps its name, which
 }
 
 test "the final step of a split or a join reads and writes only a few pages for each level" {
-  var (store, _) = moving_store(each(Direction.all), 1000)
+  var (store, _) = store_with_job(each(Direction.all), 1000)
   var writes_before = 0, reads_before = 0
   height = max(store.tree(1).height(), store.tree(2).height())
   loop {
@@ -837,9 +837,9 @@ test "a stopped split's file is removed once its disk is mounted again" {
   expect items_after_opening() == model_of(0, 9).sorted() and page_files() == ["0001.pages"]
 }
 
-test "wherever a move is killed, and however its disk is missing, no file stays behind for good" {
+test "wherever a job is killed, and however its disk is missing, no file stays behind for good" {
   io.make_folders("store/annex")
-  disk = each_killed_move()
+  disk = each_killed_job()
   with Fs, Disk, FileInfo, FileControl = take disk {
     open_without_annex(leaves_folder: each(true, false))
 
@@ -890,7 +890,7 @@ test "readers don't wait for each other, and write nothing" {
 }
 
 test "a job gives way to edits that meet the disk which it has filled" {
-  var (store, _) = moving_store(each(Direction.all), 400)
+  var (store, _) = store_with_job(each(Direction.all), 400)
   var model = model_of(0, 400)
   counts = store.item_counts()
   expect store.step(30) is none
@@ -946,7 +946,7 @@ fn Store.split_off_full_disk(edit self, cut: Str) {
       if path.contains("spare") and not beside.has(path) { Fs.write_file(path, []) }
     }
 
-    Fs.free_bytes = Fs.files["store/catalog"].size + 100 + if @move is none { 0 } else { 1024 }
+    Fs.free_bytes = Fs.files["store/catalog"].size + 100 + if @job is none { 0 } else { 1024 }
     @step(1)
   }
 
@@ -1002,7 +1002,7 @@ test "a folder has one whole spare from when the first file comes until the last
   store = Store.open("store", :editing)
   io.make_folders("store/third")
   store.start_split(sample_key(60), "third")
-  Fs.free_bytes = 1024 * store.current_move().pace.backlog
+  Fs.free_bytes = 1024 * store.current_job().pace.backlog
   store.finish_work()
   expect has_whole_spare_in_annex()
 
@@ -1041,7 +1041,7 @@ test "a join from another folder doesn't use up the spare to get through its swi
   io.make_folders("store/annex")
   var store = split_store(200, [120], "annex")
   store.start_join("a")
-  Fs.free_bytes = 1024 * (store.current_move().pace.backlog - store.unused_pages(first_file))
+  Fs.free_bytes = 1024 * (store.current_job().pace.backlog - store.unused_pages(first_file))
   store.finish_work()
   expect store.take_shortage() is not none and store.item_counts() == [120, 80]
 }

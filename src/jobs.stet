@@ -1,5 +1,5 @@
-// Moving keys from one file to another while edits go on. The caller starts a move, and then calls
-// `step` between its edits for as long as `has_work`.
+// A job is a split or a join, which takes keys from one file to another while edits go on. The
+// caller starts one, and then calls `step` between its edits for as long as `has_work`.
 //
 // The source owns the keys, and takes their edits, until one commit switches them to the target.
 part of store
@@ -8,7 +8,7 @@ part of store
 // neighbor on the other side of `boundary`.
 pub type Kind = split | join
 
-// If nobody asked for a move, it's automatic, and trouble with its files only drops it.
+// If nobody asked for a job, it's automatic, and trouble with its files only drops it.
 pub data Plan {
   kind: Kind,
   source: FileNumber,
@@ -17,8 +17,8 @@ pub data Plan {
   is_automatic: Bool,
 }
 
-// `target_length` is how many pages the target's file goes back to if the move is dropped.
-type Move {
+// `target_length` is how many pages the target's file goes back to if the job is dropped.
+type Job {
   plan: Plan,
   mirror: Mirror,
   pace: Pace,
@@ -26,7 +26,7 @@ type Move {
   size_at_restart: Int? = none,  // of all the files, if it has started again for lack of room
 }
 
-// A finished move. The counts are of pages.
+// A finished job. The counts are of pages.
 pub data Switch { copied: Int, outdated: Int }
 
 pub table Obstacle | message: Str {
@@ -38,14 +38,14 @@ pub table Obstacle | message: Str {
 // A split couldn't make its new file. The store is as it was, and can still be used.
 pub data NoNewFile { cause: io.Error }
 
-pub fn Store.has_work(self) -> Bool { @move is not none or @is_shrinking() }
+pub fn Store.has_work(self) -> Bool { @job is not none or @is_shrinking() }
 pub fn Store.is_shrinking(self) -> Bool { @file_to_shrink() is not none }
 
-fn Store.is_moving(self, file: FileNumber) -> Bool {
-  @move is some(move) and (file == move.plan.source or file == move.plan.target)
+fn Store.is_in_job(self, file: FileNumber) -> Bool {
+  @job is some(job) and (file == job.plan.source or file == job.plan.target)
 }
 
-fn Store.has_automatic_move(self) -> Bool { @move?.plan.is_automatic == true }
+fn Store.has_automatic_job(self) -> Bool { @job?.plan.is_automatic == true }
 
 fn Store.file_to_shrink(self) -> FileNumber? {
   @catalog.ownership.ranges.first_where(range => @can_shrink(range.file))?.file
@@ -54,7 +54,7 @@ fn Store.file_to_shrink(self) -> FileNumber? {
 fn Store.can_shrink(self, file: FileNumber) -> Bool {
   @catalog.files.get(file)?.needs_shrinking == true
     and not @is_put_off(file)
-    and not @is_moving(file)
+    and not @is_in_job(file)
 }
 
 fn Store.is_put_off(self, file: FileNumber) -> Bool {
@@ -65,12 +65,12 @@ fn Store.is_put_off(self, file: FileNumber) -> Bool {
 pub fn Store.admits_edit(self, key: [u8]) -> Bool {
   // An edit waits just when its own file is being copied, and the pacer says so.
   claim (not result)
-    == (@move is some(move)
-      and @catalog.ownership.owner(key) == move.plan.source
-      and not move.pace.admits_edit())
+    == (@job is some(job)
+      and @catalog.ownership.owner(key) == job.plan.source
+      and not job.pace.admits_edit())
 
-  move = @move else return true
-  move.pace.admits_edit() or @catalog.ownership.owner(key) != move.plan.source
+  job = @job else return true
+  job.pace.admits_edit() or @catalog.ownership.owner(key) != job.plan.source
 }
 
 pub fn Store.dividing_key(edit self, file: FileNumber) -> List<u8> {
@@ -89,7 +89,7 @@ pub fn Store.start_split(
 
   if @catalog.ownership.ranges.any(range => range.from == cut) { fail Obstacle.already_split }
 
-  @prepare_to_move()
+  @prepare_for_job()
   source = @catalog.ownership.owner(cut)
   _ = Mirror(cut).backlog(edit @tree(source))  // If this can't be read, no file is left behind.
   destination: Text? = if folder is some(name) { name } else { @catalog.entry(source).folder }
@@ -110,7 +110,7 @@ pub fn Store.start_split(
 pub fn Store.start_join(edit self, key: [u8], is_automatic: Bool = false) -> ignorable Plan {
   require @access is :editing, not @has_work()
 
-  @prepare_to_move()
+  @prepare_for_job()
   index = max(@catalog.ownership.index_of(key), 1)
   upper = @catalog.ownership.ranges.get(index) else fail Obstacle.only_file
   lower = @catalog.ownership.ranges[index - 1]
@@ -154,7 +154,7 @@ fn Store.create_file(edit self, source: FileNumber, folder: Str?) -> FileNumber 
   }
 
   path = @catalog.path(@folder, file)
-  _ = @turn().create_new(path, replacing: @catalog.path(@folder, source)) catch io.Error(cause) {
+  _ = @lock().create_new(path, replacing: @catalog.path(@folder, source)) catch io.Error(cause) {
     @forget_file(file)  // Nothing was made, so later runs needn't look for it.
     fail NoNewFile { cause }
   }
@@ -167,8 +167,8 @@ fn Store.create_file(edit self, source: FileNumber, folder: Str?) -> FileNumber 
   file
 }
 
-// Commits, and makes way for a move's two trees.
-fn Store.prepare_to_move(edit self) {
+// Commits, and makes way for a job's two trees.
+fn Store.prepare_for_job(edit self) {
   if @trees.size + 2 > max_open_files { @close_idle_trees() } else { @commit() }
 }
 
@@ -178,7 +178,7 @@ fn Store.start(edit self, plan: Plan, take mirror: Mirror) {
   length = @tree_beside_others(plan.target).pages.length
   target_length = if @is_put_off(plan.target) { 0 } else { length }
   for file in [plan.source, plan.target] { @delayed_shrinks.swap_remove(file) }
-  @move = Move { plan, mirror, pace: Pace(backlog), target_length }
+  @job = Job { plan, mirror, pace: Pace(backlog), target_length }
   if plan.kind is :split { return }
 
   // This is saved before the first copy, so that the target is packed even if the join is stopped.
@@ -189,62 +189,62 @@ fn Store.start(edit self, plan: Plan, take mirror: Mirror) {
   }
 }
 
-// Returns what an automatic move met, if that has dropped one since the last call.
+// Returns what an automatic job met, if that has dropped one since the last call.
 pub fn Store.take_trouble(edit self) -> Text? { @trouble.take() }
 
-// Drops an automatic move whose target has no uncommitted edits. This writes nothing, and the
+// Drops an automatic job whose target has no uncommitted edits. This writes nothing, and the
 // room comes back with the store's other work.
-fn Store.abandon_move(edit self, trouble: Str) {
-  move = @move.take() else panic("a move is under way")
-  _ = @trees.swap_remove(move.plan.target)
-  if move.plan.kind is :split { @delayed_removals[move.plan.target] = [] }
+fn Store.abandon_job(edit self, trouble: Str) {
+  job = @job.take() else panic("a job is under way")
+  _ = @trees.swap_remove(job.plan.target)
+  if job.plan.kind is :split { @delayed_removals[job.plan.target] = [] }
   @trouble = trouble
 }
 
-// Calls `work` with the move, its source and its target.
-fn Store.with_move<E>(edit self, work: fn(edit Move, edit Tree, edit Tree) fails E) {
-  edit move = @move else panic("a move is under way")
-  var source = @trees.swap_remove(move.plan.source) else panic("a move's source is open")
-  edit target = @trees.get(move.plan.target) else panic("a move's target is open")
-  work(edit move, edit source, edit target)
-  @trees[move.plan.source] = source
+// Calls `work` with the job, its source and its target.
+fn Store.with_job<E>(edit self, work: fn(edit Job, edit Tree, edit Tree) fails E) {
+  edit job = @job else panic("a job is under way")
+  var source = @trees.swap_remove(job.plan.source) else panic("a job's source is open")
+  edit target = @trees.get(job.plan.target) else panic("a job's target is open")
+  work(edit job, edit source, edit target)
+  @trees[job.plan.source] = source
 }
 
 fn Store.set_in_source(edit self, key: [u8], value: Int?) {
   period = @catalog.period.number
-  @with_move((edit move, edit source, edit target) => {
+  @with_job((edit job, edit source, edit target) => {
     released_before = source.pages.released.size
     source.set(key, value, period)
-    move.mirror.forget(source.pages.released[released_before..], edit target)
+    job.mirror.forget(source.pages.released[released_before..], edit target)
   })
 }
 
 // Call this once for each edit of the source, since the pacer might not let in a second part of it.
 fn Store.record_setback(edit self) {
-  edit move = @move else panic("a move is under way")
-  edit source = @trees.get(move.plan.source) else panic("a move's source is open")
+  edit job = @job else panic("a job is under way")
+  edit source = @trees.get(job.plan.source) else panic("a job's source is open")
 
   // Only a split reads pages for this, and they may be ones that the edit didn't need.
-  backlog = move.mirror.backlog(edit source) catch e {
-    if not move.plan.is_automatic { fail e }
-    return @abandon_move("{e}")
+  backlog = job.mirror.backlog(edit source) catch e {
+    if not job.plan.is_automatic { fail e }
+    return @abandon_job("{e}")
   }
 
-  move.pace.record_edit(backlog)
+  job.pace.record_edit(backlog)
 }
 
 // Commits, and then copies or moves up to `budget` pages. If the copy catches up, the same step
-// switches owners, so that no edit can come between. A move that lacks room is dropped, and so is
+// switches owners, so that no edit can come between. A job that lacks room is dropped, and so is
 // an automatic one that can't use its files.
 pub fn Store.step(edit self, budget: Size) -> ignorable Switch? {
   require @access is :editing, budget > 0
 
   @commit()
-  @check_turn()
+  @check_folder()
 
-  // Shrinking that a reader delayed doesn't wait for a move, which may take a long time.
+  // Shrinking that a reader delayed doesn't wait for a job, which may take a long time.
   if @file_to_shrink() is some(file) { @shrink_step(file, budget) }
-  if @move is none { return none }
+  if @job is none { return none }
 
   {
     @copy_step(budget) catch io.Error(cause) {
@@ -254,8 +254,8 @@ pub fn Store.step(edit self, budget: Size) -> ignorable Switch? {
   } catch e {
     match e {
       io.Error(cause) if not is_about_pages(cause) => fail cause
-      io.Error(_) | Damaged(_) if @has_automatic_move() => {
-        @abandon_move("{e}")
+      io.Error(_) | Damaged(_) if @has_automatic_job() => {
+        @abandon_job("{e}")
         @roll_back()
       }
       else => fail e
@@ -266,17 +266,17 @@ pub fn Store.step(edit self, budget: Size) -> ignorable Switch? {
 }
 
 fn Store.copy_step(edit self, budget: Size) -> Switch? {
-  if @move?.plan.target is some(target) { @free_unpinned(target) }
-  @with_move((edit move, edit source, edit target) => {
-    move.pace.record_copies(move.mirror.step(edit source, edit target, budget))
+  if @job?.plan.target is some(target) { @free_unpinned(target) }
+  @with_job((edit job, edit source, edit target) => {
+    job.pace.record_copies(job.mirror.step(edit source, edit target, budget))
   })
 
-  if @move is some(move) and move.pace.backlog == 0 { @switch_owner(move.plan) } else { none }
+  if @job is some(job) and job.pace.backlog == 0 { @switch_owner(job.plan) } else { none }
 }
 
 fn Store.switch_owner(edit self, plan: Plan) -> Switch {
-  @with_move((edit move, edit source, edit target) => {
-    move.mirror.attach(edit source, edit target)
+  @with_job((edit job, edit source, edit target) => {
+    job.mirror.attach(edit source, edit target)
     if plan.kind is :split { source.trim(plan.boundary) }
   })
 
@@ -288,7 +288,7 @@ fn Store.switch_owner(edit self, plan: Plan) -> Switch {
 
       // If the spare can't be removed, the trimmed pages may still fit.
       if @spare_beside(plan.source) is some(path) {
-        spare.release(@turn(), path) catch io.Error(_) {}
+        spare.release(@lock(), path) catch io.Error(_) {}
       }
     }
     :join => {
@@ -304,12 +304,12 @@ fn Store.switch_owner(edit self, plan: Plan) -> Switch {
 
   @commit_with_spare_room()
 
-  // The move can't be dropped now, and the rest doesn't fail for lack of room.
-  move = @move.take() else panic("a move is under way")
+  // The job can't be dropped now, and the rest doesn't fail for lack of room.
+  job = @job.take() else panic("a job is under way")
   @stalled.clear()
   @remove_unowned_files()
   @reserve_spares()
-  Switch { copied: move.pace.copied, outdated: move.mirror.outdated }
+  Switch { copied: job.pace.copied, outdated: job.mirror.outdated }
 }
 
 fn Store.shrink_step(edit self, file: FileNumber, budget: Size, floor: Size = 0) {
@@ -348,7 +348,7 @@ fn Store.shrink_step(edit self, file: FileNumber, budget: Size, floor: Size = 0)
         @stalled.add(file)
         @roll_back()
       }
-      Moved(_) => fail e
+      FolderMoved(_) => fail e
     }
   }
 }
