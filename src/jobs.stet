@@ -147,8 +147,7 @@ fn Store.create_file(edit self, source: FileNumber, folder: Str?) -> FileNumber 
   }
 
   @catalog.files[file] = entry
-  @save_catalog() catch io.Error(cause) {
-    if not is_lack_of_room(cause) { fail cause }
+  if catch_lack_of_room(() => @save_catalog()) is some(cause) {
     @forget_file(file)
     fail NoNewFile { cause }
   }
@@ -183,10 +182,7 @@ fn Store.start(edit self, plan: Plan, take mirror: Mirror) {
 
   // This is saved before the first copy, so that the target is packed even if the join is stopped.
   @catalog.entry(plan.target).schedule_shrinking(plan.is_automatic)
-  @save_catalog() catch io.Error(cause) {
-    if not is_lack_of_room(cause) { fail cause }
-    @give_way(cause)
-  }
+  if catch_lack_of_room(() => @save_catalog()) is some(cause) { @give_way(cause) }
 }
 
 // Returns what an automatic job met, if that has dropped one since the last call.
@@ -247,10 +243,12 @@ pub fn Store.step(edit self, budget: Size) -> ignorable Switch? {
   if @job is none { return none }
 
   {
-    @copy_step(budget) catch io.Error(cause) {
+    var switch: Switch? = none
+    if catch_lack_of_room(() => { switch = @copy_step(budget) }) is some(cause) {
       @restart_or_give_way(cause)
-      none
     }
+
+    switch
   } catch e {
     match e {
       io.Error(cause) if not is_about_pages(cause) => fail cause

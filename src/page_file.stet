@@ -29,6 +29,16 @@ pub Damaged is Shown {
 // Whether a call failed because of a full disk or a limit on the size of files.
 pub fn is_lack_of_room(failure: io.Error) -> Bool { failure.reason is :full | :too_large }
 
+// Runs `work`, and returns its failure if that's a lack of room. Any other failure is passed on.
+pub inline fn catch_lack_of_room<E>(work: fn() fails E | io.Error) -> ignorable io.Error? {
+  work() catch io.Error(cause) {
+    if is_lack_of_room(cause) { return cause }
+    fail cause
+  }
+
+  none
+}
+
 pub type PageFile {
   file: io.File,
   pub readonly page_size: PageSize,
@@ -144,9 +154,7 @@ pub fn PageFile.reclaim(edit self, in_use: BitSet) {
   @free.remove_all(@kept)
 
   // Some disks need room even for this, and the file can be used without it.
-  @truncate() catch e {
-    if not is_lack_of_room(e) { fail e }
-  }
+  catch_lack_of_room(() => @truncate())
 }
 
 // Says which pages readers need from now on, and frees the others that were held.

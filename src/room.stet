@@ -32,7 +32,7 @@ fn Store.roll_back(edit self) {
   @reserve_spares()
 }
 
-// Commits edits whose commit has failed, making room in one way after another until they fit.
+// Commits edits whose commit lacked room, making some in one way after another until they fit.
 fn Store.redo_with_more_room(edit self, edits: [Assignment], cause: io.Error) {
   claim if succeeds { io.save returned _ }
   claim if succeeds {
@@ -42,17 +42,12 @@ fn Store.redo_with_more_room(edit self, edits: [Assignment], cause: io.Error) {
   var latest = cause
   loop {
     @make_room(latest)
-    return @redo(edits) catch io.Error(next) {
-      latest = next
-      continue
-    }
+    latest = catch_lack_of_room(() => @redo(edits)) else return
   }
 }
 
 // Rolls back a commit that failed, and finds it more room. If there's none, it fails with `cause`.
 fn Store.make_room(edit self, cause: io.Error) {
-  if not is_lack_of_room(cause) { fail cause }
-
   if @costliest_pin(cause.path) is some(pin) {
     @dismissed.add(pin)
     @roll_back()
@@ -70,7 +65,6 @@ fn Store.make_room(edit self, cause: io.Error) {
 // Rolls back when room runs out during a job. That starts again if readers that have ended left
 // some, and otherwise gives way.
 fn Store.restart_or_give_way(edit self, cause: io.Error) {
-  if not is_lack_of_room(cause) { fail cause }
   if cause.reason is not :full or (@files_to_pack().is_empty() and not @has_delayed_work()) {
     return @give_way(cause)
   }

@@ -26,9 +26,7 @@ fn Store.count_commit(edit self, take replaced: List<Pin>) {
 
 // An arriving reader makes the catalog longer, and keeps an old one's room while it has that open.
 fn Store.save_commit(edit self) {
-  @lock().save_catalog(@catalog) catch io.Error(cause) {
-    if not is_lack_of_room(cause) { fail cause }
-
+  if catch_lack_of_room(() => @lock().save_catalog(@catalog)) is not none {
     @catalog.replaced.clear()
     if @readers.is_arriving(0) { @save_catalog() } else { @lock().save_catalog(@catalog) }
   }

@@ -4,7 +4,7 @@
 import io
 import ./catalog { catalog_path }
 import ./editor_lock { EditorLock }
-import ./page_file { is_lack_of_room }
+import ./page_file { catch_lack_of_room }
 
 // This is enough for the pages along a cut, and a new catalog.
 const spare_size = 256 * 1024
@@ -20,7 +20,7 @@ pub fn is_whole(spare: Path) -> Bool { io.stat(spare)?.size == spare_size }
 
 // Holds as much of the room as the disk has. Whoever may write the catalog may write this too.
 pub fn reserve(lock: EditorLock, spare: Path) {
-  {
+  catch_lack_of_room(() => {
     file = if io.exists(spare) {
       lock.open_to_write(spare)
     } else {
@@ -29,9 +29,7 @@ pub fn reserve(lock: EditorLock, spare: Path) {
 
     missing = spare_size - file.size()
     if missing > 0 { file.add(List.filled(missing, u8(0))) }
-  } catch io.Error(e) {
-    if not is_lack_of_room(e) { fail e }
-  }
+  })
 }
 
 pub fn release(lock: EditorLock, spare: Path) { lock.remove(spare, durable: false) }

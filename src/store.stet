@@ -11,7 +11,7 @@ import ./mirror { Mirror }
 import ./ownership { FileNumber }
 import ./pace { Pace }
 import ./page { Address, Link, PageSize, max_key_size }
-import ./page_file { Damaged, PageFile, is_lack_of_room }
+import ./page_file { Damaged, PageFile, catch_lack_of_room, is_lack_of_room }
 import ./place
 import ./readers { Pin, Readers, any_length }
 import ./spare
@@ -112,9 +112,7 @@ pub fn Store.check_folder(self) { @lock().check() }
 
 fn Store.prepare_to_edit(edit self) {
   // If there's no room to save the place now, the next commit does.
-  @record_place() catch io.Error(e) {
-    if not is_lack_of_room(e) { fail e }
-  }
+  catch_lack_of_room(() => @record_place())
 
   @remove_unowned_files()
   @reserve_spares()
@@ -185,9 +183,7 @@ fn Store.remove_file(self, file: FileNumber) -> Bool {
 fn Store.forget_file(edit self, file: FileNumber) {
   @catalog.forget(file)
   @dismissed.retain(pin => pin.file != file)  // A new file may get this number.
-  @save_catalog() catch io.Error(e) {
-    if not is_lack_of_room(e) { fail e }
-  }
+  catch_lack_of_room(() => @save_catalog())
 }
 
 fn Store.tree(edit self, file: FileNumber) -> edit Tree fails io.Error | Damaged | FolderMoved {
@@ -311,7 +307,7 @@ pub fn Store.commit(edit self) {
   }
 
   edits = @uncommitted.take()
-  @write_changes() catch io.Error(cause) {
+  if catch_lack_of_room(() => @write_changes()) is some(cause) {
     @stalled.clear()
     @redo_with_more_room(edits, cause)
   }
