@@ -118,9 +118,6 @@ fn FileEntry.base_name(self, file: FileNumber) -> Text {
   if @tag is some(tag) { "{number}-{tag.hex(8)}.pages" } else { "{number}.pages" }
 }
 
-// Whether a call failed on a file of pages. Unlike the catalog, most edits can do without it.
-pub fn is_about_pages(failure: io.Error) -> Bool { failure.path.ends_with(".pages") }
-
 pub fn FileEntry.path(self, store: Path, file: FileNumber) -> Path {
   match @folder {
     some(name) => "{store}/{name}/{@base_name(file)}"

@@ -251,7 +251,7 @@ pub fn Store.step(edit self, budget: Size) -> ignorable Switch? {
     switch
   } catch e {
     match e {
-      io.Error(cause) if not is_about_pages(cause) => fail cause
+      io.Error(cause) if @failed_file(cause) is none => fail cause
       io.Error(_) | Damaged(_) if @has_automatic_job() => {
         @abandon_job("{e}")
         @roll_back()
@@ -313,7 +313,7 @@ fn Store.switch_owner(edit self, plan: Plan) -> Switch {
 fn Store.shrink_step(edit self, file: FileNumber, budget: Size, floor: Size = 0) {
   is_automatic = @catalog.entry(file).is_shrinking_automatic
   {
-    _ = @tree_beside_others(file).root
+    @ensure_open_beside_others(file)
     @free_unpinned(file)
     var is_done = @opened(file).shrink_step(budget, floor)
     if is_done and @opened(file).was_hindered and @opened(file).pages.length > floor {
@@ -337,7 +337,7 @@ fn Store.shrink_step(edit self, file: FileNumber, budget: Size, floor: Size = 0)
         Log.line("couldn't shrink {@catalog.name(file)}: {damage}")
       }
       io.Error(cause) => {
-        if not is_lack_of_room(cause) and not (is_automatic and is_about_pages(cause)) {
+        if not is_lack_of_room(cause) and not (is_automatic and @failed_file(cause) is not none) {
           fail cause
         }
 

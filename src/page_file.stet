@@ -209,7 +209,9 @@ fn PageFile.read_bytes(self, number: Size) -> List<u8> {
   @file.read_exact(number * @page_size, @page_size) else fail @damaged("it's cut short")
 }
 
-// Reads a page without its link, and so without its checksum. Use it only to find that link.
+// Reads a page without its link, and so without its checksum. No stock may be read this way. It's
+// for finding the link to a page that shrinking moves, and the pages under a pinned root, since a
+// pin has only that root's number.
 pub fn PageFile.read_unchecked(self, number: Size) -> Page {
   Page.decode(@read_bytes(number), Traffic {}) else fail @damaged("page {number} is malformed")
 }

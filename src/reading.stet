@@ -60,7 +60,7 @@ fn Store.read_tree<T: Owned, E>(
 ) -> T {
   if @access is :editing { return work(edit @tree(file)) }
 
-  _ = @tree(file).root catch io.Error { reason: :missing, .. } {
+  @ensure_open(file) catch io.Error { reason: :missing, .. } {
     rule_out_damage(@folder, file, none)
     fail GaveWay {}
   }

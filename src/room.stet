@@ -48,7 +48,7 @@ fn Store.redo_with_more_room(edit self, edits: [Assignment], cause: io.Error) {
 
 // Rolls back a commit that failed, and finds it more room. If there's none, it fails with `cause`.
 fn Store.make_room(edit self, cause: io.Error) {
-  if @costliest_pin(cause.path) is some(pin) {
+  if @costliest_pin(cause) is some(pin) {
     @dismissed.add(pin)
     @roll_back()
   } else if cause.reason is :full and not @files_grown_for_readers().is_empty() {

@@ -1,7 +1,6 @@
 // Runs requests against a store. Each round answers a batch of lines, confirms them once they're
 // durable, and then takes one step of any split or join.
 import io
-import ./catalog { is_about_pages }
 import ./editor_lock { EditorLock }
 import ./input { Input }
 import ./options { Options }
@@ -267,7 +266,8 @@ fn Session.start(edit self, ticket: Ticket) {
       Obstacle(obstacle) => copy obstacle.message
       NoNewFile(failure) => "can't make the new file: {failure.cause.unquoted()}"
       Damaged(damage) if ticket.is_automatic() => "{damage}"
-      io.Error(cause) if ticket.is_automatic() and is_about_pages(cause) => "{cause}"
+      io.Error(cause) if ticket.is_automatic() and @store.failed_file(cause) is not none =>
+        "{cause}"
       else => fail e
     }
 

@@ -92,10 +92,10 @@ pub fn Store.resume_shrinking(edit self) {
   }
 }
 
-// The pin that keeps the most room in the file at `path`.
-fn Store.costliest_pin(self, path: Str) -> Pin? {
-  file = try @trees.keys().first_where(open => @catalog.path(@folder, open).display() == path)
-  Pin { file, root: try @opened(file).costliest_root() }
+// The pin that keeps the most room in the file that lacked it.
+fn Store.costliest_pin(self, cause: io.Error) -> Pin? {
+  file = try @failed_file(cause)
+  Pin { file, root: try @trees.get(file)?.costliest_root() }
 }
 
 // The files that may take more of their disks than they would have without readers.

@@ -4,7 +4,7 @@
 part jobs, reading, room, sharing
 
 import io
-import ./catalog { Catalog, FileEntry, catalog_path, first_file, is_about_pages, new_tag }
+import ./catalog { Catalog, FileEntry, catalog_path, first_file, new_tag }
 import ./divide
 import ./editor_lock { FolderMoved, EditorLock }
 import ./mirror { Mirror }
@@ -186,20 +186,36 @@ fn Store.forget_file(edit self, file: FileNumber) {
   catch_lack_of_room(() => @save_catalog())
 }
 
-fn Store.tree(edit self, file: FileNumber) -> edit Tree fails io.Error | Damaged | FolderMoved {
+// Opens a file's tree, unless it's open. If too many are, it commits and closes the idle ones
+// first.
+fn Store.ensure_open(edit self, file: FileNumber) {
   if @trees.size >= max_open_files and not @trees.has(file) { @close_idle_trees() }
-  @tree_beside_others(file)
+  @ensure_open_beside_others(file)
 }
 
-// Like `tree`, but it closes no others. That takes a commit, and one may be under way.
+// Like `ensure_open`, but it closes no others. That takes a commit, and one may be under way.
+fn Store.ensure_open_beside_others(edit self, file: FileNumber) {
+  if not @trees.has(file) { @trees[file] = @open_tree(file) }
+}
+
+fn Store.tree(edit self, file: FileNumber) -> edit Tree fails io.Error | Damaged | FolderMoved {
+  @ensure_open(file)
+  @opened(file)
+}
+
 fn Store.tree_beside_others(edit self, file: FileNumber) -> edit Tree
     fails io.Error | Damaged | FolderMoved {
-  if not @trees.has(file) { @trees[file] = @open_tree(file) }
+  @ensure_open_beside_others(file)
   @opened(file)
 }
 
 fn Store.opened(self, file: FileNumber) -> edit Tree {
   @trees.get(file) else panic("the tree is open")
+}
+
+// The file of pages that a call failed on. It's none for the catalog, a spare or a folder.
+pub fn Store.failed_file(self, failure: io.Error) -> FileNumber? {
+  @catalog.files.keys().first_where(file => @catalog.path(@folder, file).display() == failure.path)
 }
 
 fn Store.open_pages(self, file: FileNumber) -> PageFile {
@@ -263,7 +279,7 @@ pub fn Store.set_together(edit self, assignments: [Assignment]) {
 
   // Making way for another file takes a commit, which has to come before the first key is set.
   if @trees.size + assignments.size > max_open_files {
-    for assigned in assignments { _ = @tree(@catalog.ownership.owner(assigned.key)).root }
+    for assigned in assignments { @ensure_open(@catalog.ownership.owner(assigned.key)) }
   }
 
   @assign(assignments)
