@@ -45,8 +45,6 @@ fn Store.is_in_job(self, file: FileNumber) -> Bool {
   @job is some(job) and (file == job.plan.source or file == job.plan.target)
 }
 
-fn Store.has_automatic_job(self) -> Bool { @job?.plan.is_automatic == true }
-
 fn Store.file_to_shrink(self) -> FileNumber? {
   @catalog.ownership.ranges.first_where(range => @can_shrink(range.file))?.file
 }
@@ -178,23 +176,12 @@ fn Store.start(edit self, plan: Plan, take mirror: Mirror) {
   target_length = if @is_put_off(plan.target) { 0 } else { length }
   for file in [plan.source, plan.target] { @delayed_shrinks.swap_remove(file) }
   @job = Job { plan, mirror, pace: Pace(backlog), target_length }
+  @drop_reason = none
   if plan.kind is :split { return }
 
   // This is saved before the first copy, so that the target is packed even if the join is stopped.
   @catalog.entry(plan.target).schedule_shrinking(plan.is_automatic)
   if catch_lack_of_room(() => @save_catalog()) is some(cause) { @give_way(cause) }
-}
-
-// Returns what an automatic job met, if that has dropped one since the last call.
-pub fn Store.take_trouble(edit self) -> Text? { @trouble.take() }
-
-// Drops an automatic job whose target has no uncommitted edits. This writes nothing, and the
-// room comes back with the store's other work.
-fn Store.abandon_job(edit self, trouble: Str) {
-  job = @job.take() else panic("a job is under way")
-  _ = @trees.swap_remove(job.plan.target)
-  if job.plan.kind is :split { @delayed_removals[job.plan.target] = [] }
-  @trouble = trouble
 }
 
 // Calls `work` with the job, its source and its target.
@@ -221,10 +208,7 @@ fn Store.record_setback(edit self) {
   edit source = @trees.get(job.plan.source) else panic("a job's source is open")
 
   // Only a split reads pages for this, and they may be ones that the edit didn't need.
-  backlog = job.mirror.backlog(edit source) catch e {
-    if not job.plan.is_automatic { fail e }
-    return @abandon_job("{e}")
-  }
+  backlog = job.mirror.backlog(edit source) catch e { return @drop_job_or_fail(e, :one_file) }
 
   job.pace.record_edit(backlog)
 }
@@ -242,25 +226,16 @@ pub fn Store.step(edit self, budget: Size) -> ignorable Switch? {
   if @file_to_shrink() is some(file) { @shrink_step(file, budget) }
   if @job is none { return none }
 
+  var switch: Switch? = none
   {
-    var switch: Switch? = none
-    if catch_lack_of_room(() => { switch = @copy_step(budget) }) is some(cause) {
-      @restart_or_give_way(cause)
-    }
-
-    switch
+    shortage = catch_lack_of_room(() => { switch = @copy_step(budget) })
+    if shortage is some(cause) { @restart_or_give_way(cause) }
   } catch e {
-    match e {
-      io.Error(cause) if @failed_file(cause) is none => fail cause
-      io.Error(_) | Damaged(_) if @has_automatic_job() => {
-        @abandon_job("{e}")
-        @roll_back()
-      }
-      else => fail e
-    }
-
-    none
+    @drop_job_or_fail(e, @fault_of(() => fail e))
+    @roll_back()
   }
+
+  switch
 }
 
 fn Store.copy_step(edit self, budget: Size) -> Switch? {

@@ -114,6 +114,21 @@ test "a split gives its room back even if there's always a reader" {
   expect checked_items(edit reader).size == 200
 }
 
+test "shrinking isn't left waiting for a reader that ended in the middle of it" {
+  var store = store_of(0, 200), reader: Store? = Store.open("store", :reading)
+  for value in 0..2 { store.rewrite(200, value) }
+  store.start_split(sample_key(100))
+  while store.step(1000) is none {}
+  while not store.tree(first_file).was_hindered { store.step(1) }
+  expect store.is_shrinking()
+
+  reader = none
+  store.finish_work()
+  expect store.delayed_shrinks[first_file].is_empty()
+  store.resume()
+  expect store.is_packed() and not store.has_delayed_work()
+}
+
 test "delayed shrinking doesn't wait for a job, or harm it by lacking room" {
   var store = store_of(0, 200)
   reader = Store.open("store", :reading)
@@ -424,7 +439,7 @@ test "an edit that takes a reader's room isn't stopped by an automatic job's bro
   Disk.write_at.answer_next(:failed(:full))
   for number in 0..20 { store.set_items([number], -1, edit model) }
   store.commit()
-  expect store.take_trouble() == "\"{path}\": access is denied"
+  expect store.take_drop_reason() == :trouble("\"{path}\": access is denied")
 
   Fs.denied = []
   store = reopened(store)

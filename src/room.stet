@@ -5,9 +5,6 @@ part of store
 // How many pages are moved for each commit, when room is given back at once.
 const urgent_budget = 1024
 
-// Returns what a job lacked room for, if one has been dropped since the last call.
-pub fn Store.take_shortage(edit self) -> io.Error? { @shortage.take() }
-
 // Forgets all that isn't committed, and frees the room that it took. A job keeps its copies, and
 // can go on once the same edits have been made again.
 fn Store.roll_back(edit self) {
@@ -22,8 +19,8 @@ fn Store.roll_back(edit self) {
 
     // One that can't be opened now only stops whoever asked for it.
     @trees[file] = @open_tree(file) catch e {
-      if e is FolderMoved(_) or (@is_in_job(file) and not @has_automatic_job()) { fail e }
-      if @is_in_job(file) { @abandon_job("{e}") }
+      if e is FolderMoved(_) { fail e }
+      if @is_in_job(file) { @drop_job_or_fail(e, :one_file) }
       continue
     }
   }
@@ -55,8 +52,9 @@ fn Store.make_room(edit self, cause: io.Error) {
     @take_room_from_readers()
   } else if @job is not none {
     @restart_or_give_way(cause)
-  } else if @has_work() {
-    @give_way(cause)
+  } else if @is_shrinking() {
+    @roll_back()
+    @finish_shrinking()
   } else {
     fail cause
   }
@@ -70,24 +68,23 @@ fn Store.restart_or_give_way(edit self, cause: io.Error) {
   }
 
   // Packing moves the source's pages, so their copies would be of no use.
-  dropped = @job.take() else panic("a job is under way")
-  @job = Job { ..dropped, mirror: Mirror(dropped.mirror.from) }
+  stopped = @job.take() else panic("a job is under way")
+  @job = Job { ..stopped, mirror: Mirror(stopped.mirror.from) }
   @roll_back()
   @take_room_from_ended_readers()
   if @job is none { return }  // It was automatic, and has met trouble.
 
   // Each new start needs more room than the last had, so readers can't keep a job from ending.
   size = @size_of_files()
-  if dropped.size_at_restart is some(earlier) and size >= earlier { return @give_way(cause) }
+  if stopped.size_at_restart is some(earlier) and size >= earlier { return @give_way(cause) }
 
-  @start(dropped.plan, Mirror(dropped.mirror.from)) catch Damaged(damage) {
-    if not dropped.plan.is_automatic { fail damage }
-    @abandon_job("{damage}")
+  @start(stopped.plan, Mirror(stopped.mirror.from)) catch Damaged(damage) {
+    @drop_job_or_fail(damage, :one_file)
   }
 
   edit job = @job else return
   job.size_at_restart = size
-  job.target_length = min(job.target_length, dropped.target_length)
+  job.target_length = min(job.target_length, stopped.target_length)
 }
 
 fn Store.size_of_files(self) -> Int {
@@ -95,22 +92,19 @@ fn Store.size_of_files(self) -> Int {
   paths.sum(path => (io.stat(path)?.size else 0) catch _ { 0 })  // A disk may be out of reach.
 }
 
-// Rolls back, drops any job, and gives back all the room that jobs have taken.
+// Drops the job for lack of room, rolls back, and gives back all the room that jobs have taken.
 fn Store.give_way(edit self, cause: io.Error) {
-  dropped = @job.take()
+  job = @drop_job(:no_room(cause))
   @roll_back()
-  if dropped is some(job) {
-    @stalled.clear()
+  @stalled.clear()
 
-    // Edits may have put pages after a join's copies. The free pages that its target began with
-    // stay, since on a full disk they're all the room that edits have.
-    while @can_shrink(job.plan.target) {
-      @shrink_step(job.plan.target, urgent_budget, floor: job.target_length)
-    }
+  // Edits may have put pages after a join's copies. The free pages that its target began with
+  // stay, since on a full disk they're all the room that edits have.
+  while @can_shrink(job.plan.target) {
+    @shrink_step(job.plan.target, urgent_budget, floor: job.target_length)
   }
 
   @finish_shrinking()
-  if dropped is not none { @shortage = cause }
 }
 
 fn Store.finish_shrinking(edit self) {

@@ -4,11 +4,10 @@ import io
 import ./editor_lock { EditorLock }
 import ./input { Input }
 import ./options { Options }
-import ./page_file { Damaged }
 import ./report
 import ./requests { JobRequest, Request }
 import ./stock { Edit, Refusal, Sku, Transfer }
-import ./store { Assignment, NoNewFile, Obstacle, Plan, Store }
+import ./store { Assignment, NoNewFile, Obstacle, Plan, Store, ends_run }
 import ./traffic { half_life }
 
 // A label begins each reply. It's the number of the line that asked, or "auto".
@@ -104,7 +103,7 @@ fn Session.automatic_job(self) -> Ticket? {
 
 // How long to wait for input. By then, some files may have gone quiet, or a job may be due.
 fn Session.patience(self) -> Duration {
-  if @store.has_delayed_work() { return look_interval }
+  if @store.has_delayed_work() or @store.has_abandoned_files() { return look_interval }
 
   due = @postponed.values().min() else return half_life
 
@@ -265,10 +264,10 @@ fn Session.start(edit self, ticket: Ticket) {
     reason = match e {
       Obstacle(obstacle) => copy obstacle.message
       NoNewFile(failure) => "can't make the new file: {failure.cause.unquoted()}"
-      Damaged(damage) if ticket.is_automatic() => "{damage}"
-      io.Error(cause) if ticket.is_automatic() and @store.failed_file(cause) is not none =>
-        "{cause}"
-      else => fail e
+      else => {
+        if ends_run(@store.fault_of(() => fail e), ticket.is_automatic()) { fail e }
+        "{e}"
+      }
     }
 
     return @refuse_job(ticket, reason)
@@ -304,9 +303,10 @@ fn Session.refuse_job(edit self, ticket: Ticket, reason: Str) {
 
 fn Session.refuse_dropped_job(edit self) {
   running = @running else return
-  reason = match @store.take_shortage() {
-    some(cause) => "no room to {running.title}: {cause.unquoted()}"
-    none => @store.take_trouble() else return
+  reason = match @store.take_drop_reason() {
+    none => return
+    :no_room(cause) => "no room to {running.title}: {cause.unquoted()}"
+    :trouble(message) => copy message
   }
 
   @refuse_job(running.ticket, reason)

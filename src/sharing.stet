@@ -75,20 +75,25 @@ pub fn Store.has_delayed_work(self) -> Bool {
   not @delayed_removals.is_empty() or not @delayed_shrinks.is_empty()
 }
 
-// Whether work that these pins delayed may get further now.
-fn Store.can_resume(self, pins: [Pin]) -> Bool {
+// Whether one of these pins is no longer in the way, so that the work they delayed may get further.
+fn Store.is_any_released(self, pins: [Pin]) -> Bool {
   awaited = @awaited_pins()
-  pins.is_empty()
-    or pins.any(pin => @dismissed.has(pin) or not (awaited.has(pin) or @readers.has(pin)))
+  pins.any(pin => @dismissed.has(pin) or not (awaited.has(pin) or @readers.has(pin)))
 }
 
+// Whether a dropped split has left a file for `resume_removals`. It doesn't count for `has_work`.
+pub fn Store.has_abandoned_files(self) -> Bool { not @abandoned_files.is_empty() }
+
 pub fn Store.resume_removals(edit self) {
-  if @delayed_removals.any((_, pins) => @can_resume(pins)) { @remove_unowned_files() }
+  if @has_abandoned_files() or @delayed_removals.any((_, pins) => @is_any_released(pins)) {
+    @remove_unowned_files()
+  }
 }
 
 pub fn Store.resume_shrinking(edit self) {
   for file, pins in copy @delayed_shrinks {
-    if @can_resume(pins) { @delayed_shrinks.swap_remove(file) }
+    // There are no pins if the readers that hindered the shrinking ended before it did.
+    if pins.is_empty() or @is_any_released(pins) { @delayed_shrinks.swap_remove(file) }
   }
 }
 
@@ -101,7 +106,10 @@ fn Store.costliest_pin(self, cause: io.Error) -> Pin? {
 // The files that may take more of their disks than they would have without readers.
 fn Store.files_grown_for_readers(self) -> List<FileNumber> {
   @catalog.files.keys().filter(file => {
-    if not @catalog.is_owner(file) { return @delayed_removals.has(file) }
+    if not @catalog.is_owner(file) {
+      return @delayed_removals.has(file) or @abandoned_files.has(file)
+    }
+
     if @trees.get(file)?.costliest_root() is not none { return true }
     @needs_packing(file) and not @is_in_job(file)
   })

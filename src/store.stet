@@ -1,7 +1,7 @@
 // The engine: a folder of page trees that act as one sorted map.
 //
 // Edits are durable once `commit` returns. After a failure, drop the Store and open it again.
-part jobs, reading, room, sharing
+part dropping, jobs, reading, room, sharing
 
 import io
 import ./catalog { Catalog, FileEntry, catalog_path, first_file, new_tag }
@@ -35,8 +35,8 @@ pub type Store {
   has_changes: Bool = false,
   uncommitted: List<Assignment> = [],
   job: Job? = none,
-  shortage: io.Error? = none,  // why a job was dropped, until the caller asks
-  trouble: Text? = none,  // the same, for an automatic job that couldn't use one of its files
+  drop_reason: DropReason? = none,  // of the latest job, until the caller asks
+  abandoned_files: Set<FileNumber> = Set(),  // the new files of dropped splits, still to be removed
   stalled: Set<FileNumber> = Set(),  // files that lacked the room to shrink
   delayed_removals: Map<FileNumber, List<Pin>> = Map(),  // each with the pins that were in its way
   delayed_shrinks: Map<FileNumber, List<Pin>> = Map(),
@@ -133,8 +133,9 @@ fn Store.is_needed(self, file: FileNumber) -> Bool { @catalog.is_owner(file) or 
 fn Store.remove_unowned_files(edit self) {
   for file in @catalog.files.keys() {
     if @is_needed(file) { continue }
-    if @delayed_removals.get(file) is some(pins) and not @can_resume(pins) { continue }
+    if @delayed_removals.get(file) is some(pins) and not @is_any_released(pins) { continue }
     @delayed_removals.swap_remove(file)
+    @abandoned_files.swap_remove(file)
 
     // A broken disk that holds no stock mustn't stop the store. The next run tries again.
     is_gone = {

@@ -73,6 +73,14 @@ fn Store.finish_work(edit self) {
   while @has_work() { @step(1000) }
 }
 
+// What the latest job lacked room for, if it has been dropped. It mustn't have met other trouble.
+fn Store.take_shortage(edit self) -> io.Error? {
+  match try @take_drop_reason() {
+    :no_room(cause) => cause
+    :trouble(_) => panic("the job met trouble")
+  }
+}
+
 fn Store.item_counts(self) -> List<Int> {
   @catalog.ownership.ranges.map(range => Int(@catalog.summary(range.file).items))
 }
