@@ -39,24 +39,9 @@ pub table Obstacle | message: Str {
 pub data NoNewFile { cause: io.Error }
 
 pub fn Store.has_work(self) -> Bool { @job is not none or @is_shrinking() }
-pub fn Store.is_shrinking(self) -> Bool { @file_to_shrink() is not none }
 
 fn Store.is_in_job(self, file: FileNumber) -> Bool {
   @job is some(job) and (file == job.plan.source or file == job.plan.target)
-}
-
-fn Store.file_to_shrink(self) -> FileNumber? {
-  @catalog.ownership.ranges.first_where(range => @can_shrink(range.file))?.file
-}
-
-fn Store.can_shrink(self, file: FileNumber) -> Bool {
-  @catalog.files.get(file)?.needs_shrinking == true
-    and not @is_put_off(file)
-    and not @is_in_job(file)
-}
-
-fn Store.is_put_off(self, file: FileNumber) -> Bool {
-  @stalled.has(file) or @delayed_shrinks.has(file)
 }
 
 // If this is false, edits have outpaced the copy, and this one has to wait for more steps.
@@ -283,45 +268,4 @@ fn Store.switch_owner(edit self, plan: Plan) -> Switch {
   @remove_unowned_files()
   @reserve_spares()
   Switch { copied: job.pace.copied, outdated: job.mirror.outdated }
-}
-
-fn Store.shrink_step(edit self, file: FileNumber, budget: Size, floor: Size = 0) {
-  is_automatic = @catalog.entry(file).is_shrinking_automatic
-  {
-    @ensure_open_beside_others(file)
-    @free_unpinned(file)
-    var is_done = @opened(file).shrink_step(budget, floor)
-    if is_done and @opened(file).was_hindered and @opened(file).pages.length > floor {
-      @delayed_shrinks[file] = @opened(file).kept_roots().map(root => Pin { file, root })
-      is_done = false
-    }
-
-    @catalog.entry(file).needs_shrinking = not is_done
-    if is_done and floor == 0 { @catalog.entry(file).is_swollen = false }
-    @commit_with_spare_room()
-    if is_done { @reserve_spare_beside(file) }  // The switch may have used some of it.
-  } catch e {
-    match e {
-      Damaged(damage) => {
-        // Give up, or every later run would end here too. The tree has no edits but this step's.
-        _ = @trees.swap_remove(file)
-        @catalog.entry(file).needs_shrinking = false
-        @catalog.entry(file).is_swollen = false
-        @commit_with_spare_room()
-        if not is_automatic { fail damage }
-        Log.line("couldn't shrink {@catalog.name(file)}: {damage}")
-      }
-      io.Error(cause) => {
-        if not is_lack_of_room(cause) and not (is_automatic and @failed_file(cause) is not none) {
-          fail cause
-        }
-
-        problem: LogLine = if is_lack_of_room(cause) { "no room to" } else { "couldn't" }
-        Log.line("{problem} shrink {@catalog.name(file)}, so that's left for later: {cause}")
-        @stalled.add(file)
-        @roll_back()
-      }
-      FolderMoved(_) => fail e
-    }
-  }
 }

@@ -1,47 +1,8 @@
-// Keeping room for splits, and carrying on when a split or a join lacks it. A write that fails
-// leaves its tree half changed, so the store goes back to its last commit, as after a crash.
+// Getting room back, by shrinking files and by having readers and jobs give way.
 part of store
 
 // How many pages are moved for each commit, when room is given back at once.
 const urgent_budget = 1024
-
-// Forgets all that isn't committed, and frees the room that it took. A job keeps its copies, and
-// can go on once the same edits have been made again.
-fn Store.roll_back(edit self) {
-  open_files = @trees.keys()
-  @trees.clear()
-  @catalog = Catalog { ..@lock().load_catalog(), place: @catalog.place }
-  @has_changes = false
-
-  // Opening a file cuts off the pages that were added to its end.
-  for file in open_files {
-    if not @is_needed(file) { continue }
-
-    // One that can't be opened now only stops whoever asked for it.
-    @trees[file] = @open_tree(file) catch e {
-      if e is FolderMoved(_) { fail e }
-      if @is_in_job(file) { @drop_job_or_fail(e, :one_file) }
-      continue
-    }
-  }
-
-  @remove_unowned_files()
-  @reserve_spares()
-}
-
-// Commits edits whose commit lacked room, making some in one way after another until they fit.
-fn Store.redo_with_more_room(edit self, edits: [Assignment], cause: io.Error) {
-  claim if succeeds { io.save returned _ }
-  claim if succeeds {
-    after Store.roll_back returned _ { Store.redo(edits: edits) returned _ }
-  }
-
-  var latest = cause
-  loop {
-    @make_room(latest)
-    latest = catch_lack_of_room(() => @redo(edits)) else return
-  }
-}
 
 // Rolls back a commit that failed, and finds it more room. If there's none, it fails with `cause`.
 fn Store.make_room(edit self, cause: io.Error) {
@@ -57,6 +18,71 @@ fn Store.make_room(edit self, cause: io.Error) {
     @finish_shrinking()
   } else {
     fail cause
+  }
+}
+
+// The pin that keeps the most room in the file that lacked it.
+fn Store.costliest_pin(self, cause: io.Error) -> Pin? {
+  file = try @failed_file(cause)
+  Pin { file, root: try @trees.get(file)?.costliest_root() }
+}
+
+// The files that may take more of their disks than they would have without readers.
+fn Store.files_grown_for_readers(self) -> List<FileNumber> {
+  @catalog.files.keys().filter(file => {
+    if not @catalog.is_owner(file) {
+      return @delayed_removals.has(file) or @abandoned_files.has(file)
+    }
+
+    if @trees.get(file)?.costliest_root() is not none { return true }
+    @needs_packing(file) and not @is_in_job(file)
+  })
+}
+
+fn Store.needs_packing(self, file: FileNumber) -> Bool {
+  is_grown = @delayed_shrinks.has(file) or @catalog.entry(file).is_swollen
+  is_grown and not @stalled.has(file) and @is_mounted(file)
+}
+
+fn Store.files_to_pack(self) -> List<FileNumber> {
+  @catalog.ownership.ranges.map(range => range.file).filter(file => @needs_packing(file))
+}
+
+// Rolls back, and gives the disks all the room that readers are keeping, or have left behind.
+fn Store.take_room_from_readers(edit self) {
+  grown = @files_grown_for_readers()
+  for file in grown { @dismissed.extend(@earlier_pins(file)) }
+  @roll_back()
+  for file in grown {
+    @delayed_shrinks.swap_remove(file)
+    if @catalog.is_owner(file) { @catalog.entry(file).needs_shrinking = true }
+  }
+
+  @finish_shrinking()
+}
+
+// Gives the disks the room that only ended readers kept. Any job must have no copies.
+fn Store.take_room_from_ended_readers(edit self) {
+  files = @files_to_pack()
+  @resume_removals()
+  @resume_shrinking()
+  for file in files {
+    var floor: Size = 0
+    if not @catalog.entry(file).needs_shrinking {
+      // Moving a running reader's pages would gain nothing, and make it keep more.
+      roots = roots_of(@readers.pins(file).filter(pin => not @dismissed.has(pin)))
+      floor = @tree_beside_others(file).length_for(roots) catch Damaged(_) | io.Error(_) {
+        continue
+      }
+
+      @catalog.entry(file).schedule_shrinking(is_automatic: true)
+    }
+
+    while @catalog.entry(file).needs_shrinking and not @is_put_off(file) {
+      @shrink_step(file, urgent_budget, floor)
+    }
+
+    if @trees.size > max_open_files and not @is_in_job(file) { _ = @trees.swap_remove(file) }
   }
 }
 
@@ -107,88 +133,70 @@ fn Store.give_way(edit self, cause: io.Error) {
   @finish_shrinking()
 }
 
+pub fn Store.is_shrinking(self) -> Bool { @file_to_shrink() is not none }
+
+fn Store.file_to_shrink(self) -> FileNumber? {
+  @catalog.ownership.ranges.first_where(range => @can_shrink(range.file))?.file
+}
+
+fn Store.can_shrink(self, file: FileNumber) -> Bool {
+  @catalog.files.get(file)?.needs_shrinking == true
+    and not @is_put_off(file)
+    and not @is_in_job(file)
+}
+
+fn Store.is_put_off(self, file: FileNumber) -> Bool {
+  @stalled.has(file) or @delayed_shrinks.has(file)
+}
+
+pub fn Store.resume_shrinking(edit self) {
+  for file, pins in copy @delayed_shrinks {
+    // There are no pins if the readers that hindered the shrinking ended before it did.
+    if pins.is_empty() or @is_any_released(pins) { @delayed_shrinks.swap_remove(file) }
+  }
+}
+
 fn Store.finish_shrinking(edit self) {
   while @file_to_shrink() is some(file) { @shrink_step(file, urgent_budget) }
 }
 
-// Commits edits that were rolled back.
-fn Store.redo(edit self, edits: [Assignment]) {
-  // Each key is given the outcome that it had, and then the catalog is saved.
-  claim if succeeds {
-    every assigned in edits {
-      Tree.set(key: assigned.key, value: assigned.value) returned _
-    }
-  }
-
-  claim if succeeds {
-    after Tree.set returned _ { io.save returned _ }
-  }
-
-  claim if succeeds { io.save returned _ }
-
-  period = @catalog.period.number
-  for assigned in edits {
-    file = @catalog.ownership.owner(assigned.key)
-    @tree_beside_others(file).set(assigned.key, assigned.value, period)
-  }
-
-  // A job that has started again hasn't counted these edits.
-  if @job?.pace.admits_edit() == true { @record_setback() }
-  @has_changes = true
-  @write_changes()
-}
-
-fn Store.reserve_own_spare(self) { spare.reserve(@lock(), spare.path(@folder)) }
-
-fn Store.reserve_spares(edit self) {
-  @reserve_own_spare()
-  for range in copy @catalog.ownership.ranges { @reserve_spare_beside(range.file) }
-}
-
-// The spare of a file that's in another folder.
-fn Store.spare_beside(self, file: FileNumber) -> Path? {
-  folder = try @catalog.entry(file).folder
-  spare.path_in(@folder, folder, try @catalog.spares.get(folder))
-}
-
-fn Store.is_mounted(self, file: FileNumber) -> Bool {
-  io.exists(@catalog.path(@folder, file)) catch _ { false }
-}
-
-// A disk that's out of reach or broken mustn't stop edits to the others.
-fn Store.reserve_spare_beside(edit self, file: FileNumber) {
-  folder = @catalog.entry(file).folder else return
-  if not @is_mounted(file) { return }
-
+fn Store.shrink_step(edit self, file: FileNumber, budget: Size, floor: Size = 0) {
+  is_automatic = @catalog.entry(file).is_shrinking_automatic
   {
-    path = @spare_beside(file) else @list_spare(folder)
-    if spare.is_whole(path) { return }
+    @ensure_open_beside_others(file)
+    @free_unpinned(file)
+    var is_done = @opened(file).shrink_step(budget, floor)
+    if is_done and @opened(file).was_hindered and @opened(file).pages.length > floor {
+      @delayed_shrinks[file] = @opened(file).kept_roots().map(root => Pin { file, root })
+      is_done = false
+    }
 
-    // The disk may fill before the next run, so the room has to outlast a power cut.
-    spare.reserve(@lock(), path)
-    io.sync(path)
-    io.sync_parent(path)
-  } catch io.Error(e) {
-    if not is_lack_of_room(e) { Log.line("couldn't set room aside for a split: {e}") }
-  }
-}
+    @catalog.entry(file).needs_shrinking = not is_done
+    if is_done and floor == 0 { @catalog.entry(file).is_swollen = false }
+    @commit_with_spare_room()
+    if is_done { @reserve_spare_beside(file) }  // The switch may have used some of it.
+  } catch e {
+    match e {
+      Damaged(damage) => {
+        // Give up, or every later run would end here too. The tree has no edits but this step's.
+        _ = @trees.swap_remove(file)
+        @catalog.entry(file).needs_shrinking = false
+        @catalog.entry(file).is_swollen = false
+        @commit_with_spare_room()
+        if not is_automatic { fail damage }
+        Log.line("couldn't shrink {@catalog.name(file)}: {damage}")
+      }
+      io.Error(cause) => {
+        if not is_lack_of_room(cause) and not (is_automatic and @failed_file(cause) is not none) {
+          fail cause
+        }
 
-fn Store.list_spare(edit self, folder: Str) -> Path {
-  tag = new_tag()
-  @catalog.spares[folder] = tag
-  @save_catalog() catch e {
-    @catalog.spares.swap_remove(folder)
-    fail e
-  }
-
-  spare.path_in(@folder, folder, tag)
-}
-
-// Removes the spare beside a file that's leaving, unless another file stays in that folder.
-fn Store.remove_unneeded_spare(self, leaving: FileNumber) {
-  path = @spare_beside(leaving) else return
-  folder = @catalog.entry(leaving).folder
-  if not @catalog.files.any((file, entry) => entry.folder == folder and @is_needed(file)) {
-    @lock().remove(path)
+        problem: LogLine = if is_lack_of_room(cause) { "no room to" } else { "couldn't" }
+        Log.line("{problem} shrink {@catalog.name(file)}, so that's left for later: {cause}")
+        @stalled.add(file)
+        @roll_back()
+      }
+      FolderMoved(_) => fail e
+    }
   }
 }

@@ -57,19 +57,6 @@ fn Store.free_unpinned(edit self, file: FileNumber) {
   if not @opened(file).pages.held.is_empty() { @keep_pinned(file) }
 }
 
-// Returns whether readers need a file that owns no range. If so, it's cut down to what they need.
-fn Store.is_left_for_readers(edit self, file: FileNumber) -> Bool {
-  pins = @earlier_pins(file)
-
-  // A reader that has given way may have the file open, so just removing it would free nothing.
-  has_readers = not pins.is_empty() or not @readers.pins(file).is_empty()
-  if not has_readers or not @is_mounted(file) { return false }
-
-  _ = Tree.open_to_edit(@open_pages(file), none, roots_of(pins))
-  if not pins.is_empty() { @delayed_removals[file] = pins }
-  not pins.is_empty()
-}
-
 // Whether there's work that's left until a reader ends. It doesn't count for `has_work`.
 pub fn Store.has_delayed_work(self) -> Bool {
   not @delayed_removals.is_empty() or not @delayed_shrinks.is_empty()
@@ -79,85 +66,4 @@ pub fn Store.has_delayed_work(self) -> Bool {
 fn Store.is_any_released(self, pins: [Pin]) -> Bool {
   awaited = @awaited_pins()
   pins.any(pin => @dismissed.has(pin) or not (awaited.has(pin) or @readers.has(pin)))
-}
-
-// Whether a dropped split has left a file for `resume_removals`. It doesn't count for `has_work`.
-pub fn Store.has_abandoned_files(self) -> Bool { not @abandoned_files.is_empty() }
-
-pub fn Store.resume_removals(edit self) {
-  if @has_abandoned_files() or @delayed_removals.any((_, pins) => @is_any_released(pins)) {
-    @remove_unowned_files()
-  }
-}
-
-pub fn Store.resume_shrinking(edit self) {
-  for file, pins in copy @delayed_shrinks {
-    // There are no pins if the readers that hindered the shrinking ended before it did.
-    if pins.is_empty() or @is_any_released(pins) { @delayed_shrinks.swap_remove(file) }
-  }
-}
-
-// The pin that keeps the most room in the file that lacked it.
-fn Store.costliest_pin(self, cause: io.Error) -> Pin? {
-  file = try @failed_file(cause)
-  Pin { file, root: try @trees.get(file)?.costliest_root() }
-}
-
-// The files that may take more of their disks than they would have without readers.
-fn Store.files_grown_for_readers(self) -> List<FileNumber> {
-  @catalog.files.keys().filter(file => {
-    if not @catalog.is_owner(file) {
-      return @delayed_removals.has(file) or @abandoned_files.has(file)
-    }
-
-    if @trees.get(file)?.costliest_root() is not none { return true }
-    @needs_packing(file) and not @is_in_job(file)
-  })
-}
-
-fn Store.needs_packing(self, file: FileNumber) -> Bool {
-  is_grown = @delayed_shrinks.has(file) or @catalog.entry(file).is_swollen
-  is_grown and not @stalled.has(file) and @is_mounted(file)
-}
-
-// Rolls back, and gives the disks all the room that readers are keeping, or have left behind.
-fn Store.take_room_from_readers(edit self) {
-  grown = @files_grown_for_readers()
-  for file in grown { @dismissed.extend(@earlier_pins(file)) }
-  @roll_back()
-  for file in grown {
-    @delayed_shrinks.swap_remove(file)
-    if @catalog.is_owner(file) { @catalog.entry(file).needs_shrinking = true }
-  }
-
-  @finish_shrinking()
-}
-
-fn Store.files_to_pack(self) -> List<FileNumber> {
-  @catalog.ownership.ranges.map(range => range.file).filter(file => @needs_packing(file))
-}
-
-// Gives the disks the room that only ended readers kept. Any job must have no copies.
-fn Store.take_room_from_ended_readers(edit self) {
-  files = @files_to_pack()
-  @resume_removals()
-  @resume_shrinking()
-  for file in files {
-    var floor: Size = 0
-    if not @catalog.entry(file).needs_shrinking {
-      // Moving a running reader's pages would gain nothing, and make it keep more.
-      roots = roots_of(@readers.pins(file).filter(pin => not @dismissed.has(pin)))
-      floor = @tree_beside_others(file).length_for(roots) catch Damaged(_) | io.Error(_) {
-        continue
-      }
-
-      @catalog.entry(file).schedule_shrinking(is_automatic: true)
-    }
-
-    while @catalog.entry(file).needs_shrinking and not @is_put_off(file) {
-      @shrink_step(file, urgent_budget, floor)
-    }
-
-    if @trees.size > max_open_files and not @is_in_job(file) { _ = @trees.swap_remove(file) }
-  }
 }

@@ -1,7 +1,7 @@
 // The engine: a folder of page trees that act as one sorted map.
 //
 // Edits are durable once `commit` returns. After a failure, drop the Store and open it again.
-part dropping, jobs, reading, room, sharing
+part dropping, jobs, reading, redoing, removing, reserving, room, sharing
 
 import io
 import ./catalog { Catalog, FileEntry, catalog_path, first_file, new_tag }
@@ -128,29 +128,6 @@ fn Store.record_place(edit self) {
   @save_catalog()
 }
 
-fn Store.is_needed(self, file: FileNumber) -> Bool { @catalog.is_owner(file) or @is_in_job(file) }
-
-fn Store.remove_unowned_files(edit self) {
-  for file in @catalog.files.keys() {
-    if @is_needed(file) { continue }
-    if @delayed_removals.get(file) is some(pins) and not @is_any_released(pins) { continue }
-    @delayed_removals.swap_remove(file)
-    @abandoned_files.swap_remove(file)
-
-    // A broken disk that holds no stock mustn't stop the store. The next run tries again.
-    is_gone = {
-      @rule_out_mix_up(file)
-      not @is_left_for_readers(file) and @remove_file(file)
-    } catch e {
-      if e is FolderMoved(_) { fail e }
-      Log.line("couldn't remove a file that's no longer needed: {e}")
-      false
-    }
-
-    if is_gone { @forget_file(file) }
-  }
-}
-
 // A file that has no tree can't be known by its root. So before its pages are given up, this makes
 // sure that it isn't another of the store's files, under the wrong name.
 fn Store.rule_out_mix_up(self, file: FileNumber) {
@@ -167,24 +144,6 @@ fn Store.rule_out_mix_up(self, file: FileNumber) {
       fail pages.damaged("it has the stock of {@catalog.name(range.file)}")
     }
   }
-}
-
-// Returns false if the file may yet turn up, on a disk that isn't mounted now. It's only safe to go
-// on looking for one with a tag, since any other name may become somebody else's.
-fn Store.remove_file(self, file: FileNumber) -> Bool {
-  @remove_unneeded_spare(file)  // Once the file is gone, nothing would show that its disk is here.
-
-  path = @catalog.path(@folder, file)
-  if @catalog.entry(file).tag is not none and not io.exists(path) { return false }
-
-  @lock().remove(path)
-  true
-}
-
-fn Store.forget_file(edit self, file: FileNumber) {
-  @catalog.forget(file)
-  @dismissed.retain(pin => pin.file != file)  // A new file may get this number.
-  catch_lack_of_room(() => @save_catalog())
 }
 
 // Opens a file's tree, unless it's open. If too many are, it commits and closes the idle ones
@@ -212,6 +171,10 @@ fn Store.tree_beside_others(edit self, file: FileNumber) -> edit Tree
 
 fn Store.opened(self, file: FileNumber) -> edit Tree {
   @trees.get(file) else panic("the tree is open")
+}
+
+fn Store.is_mounted(self, file: FileNumber) -> Bool {
+  io.exists(@catalog.path(@folder, file)) catch _ { false }
 }
 
 // The file of pages that a call failed on. It's none for the catalog, a spare or a folder.
