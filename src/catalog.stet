@@ -9,6 +9,7 @@ import ./page_file { Damaged }
 import ./readers { Pin }
 import ./traffic { Period }
 
+// The top of room.stet says how the three marks about shrinking fit together.
 pub data FileEntry {
   folder: Text? = none,  // a folder inside the store's, which may be on another disk
   root: Link? = none,
@@ -85,6 +86,9 @@ pub fn Catalog.forget(edit self, file: FileNumber) {
   folder = @files.swap_remove(file)?.folder else return
   if @files.all((_, entry) => entry.folder != folder) { @spares.swap_remove(folder) }
 }
+
+// The files that own a range, in key order.
+pub fn Catalog.owners(self) -> List<FileNumber> { @ownership.ranges.map(range => range.file) }
 
 pub fn Catalog.is_owner(self, file: FileNumber) -> Bool {
   @ownership.ranges.any(range => range.file == file)

@@ -264,7 +264,7 @@ fn Store.switch_owner(edit self, plan: Plan) -> Switch {
 
   // The job can't be dropped now, and the rest doesn't fail for lack of room.
   job = @job.take() else panic("a job is under way")
-  @stalled.clear()
+  @failed_shrinks.clear()
   @remove_unowned_files()
   @reserve_spares()
   Switch { copied: job.pace.copied, outdated: job.mirror.outdated }

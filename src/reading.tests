@@ -142,7 +142,7 @@ test "delayed shrinking doesn't wait for a job, or harm it by lacking room" {
   lacks_room = each(true, false)
   if lacks_room { Disk.write_at.answer_next(:failed(:full)) }
   while store.is_shrinking() { expect store.step(2) is none }
-  expect store.stalled.has(first_file) == lacks_room
+  expect store.failed_shrinks.has(first_file) == lacks_room
 
   store.finish_work()
   expect store.item_counts() == [20, 20, 160] and store.is_packed()

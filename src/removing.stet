@@ -5,6 +5,11 @@ part of store
 // Whether a dropped split has left a file for `resume_removals`. It doesn't count for `has_work`.
 pub fn Store.has_abandoned_files(self) -> Bool { not @abandoned_files.is_empty() }
 
+// The files whose removal this run has yet to get back to.
+fn Store.files_to_remove(self) -> List<FileNumber> {
+  @delayed_removals.keys() + @abandoned_files.keys()
+}
+
 pub fn Store.resume_removals(edit self) {
   if @has_abandoned_files() or @delayed_removals.any((_, pins) => @is_any_released(pins)) {
     @remove_unowned_files()
@@ -14,11 +19,11 @@ pub fn Store.resume_removals(edit self) {
 fn Store.is_needed(self, file: FileNumber) -> Bool { @catalog.is_owner(file) or @is_in_job(file) }
 
 fn Store.remove_unowned_files(edit self) {
+  @abandoned_files.clear()
   for file in @catalog.files.keys() {
     if @is_needed(file) { continue }
     if @delayed_removals.get(file) is some(pins) and not @is_any_released(pins) { continue }
     @delayed_removals.swap_remove(file)
-    @abandoned_files.swap_remove(file)
 
     // A broken disk that holds no stock mustn't stop the store. The next run tries again.
     is_gone = {

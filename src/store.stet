@@ -36,11 +36,15 @@ pub type Store {
   uncommitted: List<Assignment> = [],
   job: Job? = none,
   drop_reason: DropReason? = none,  // of the latest job, until the caller asks
-  abandoned_files: Set<FileNumber> = Set(),  // the new files of dropped splits, still to be removed
-  stalled: Set<FileNumber> = Set(),  // files that lacked the room to shrink
+  dismissed: Set<Pin> = Set(),      // of readers that have given way
+
+  // These files are still to be removed (removing.stet).
+  abandoned_files: Set<FileNumber> = Set(),              // the new files of dropped splits
   delayed_removals: Map<FileNumber, List<Pin>> = Map(),  // each with the pins that were in its way
+
+  // The shrinking of these is put off (room.stet).
+  failed_shrinks: Set<FileNumber> = Set(),
   delayed_shrinks: Map<FileNumber, List<Pin>> = Map(),
-  dismissed: Set<Pin> = Set(),  // of readers that have given way
 }
 
 pub fn Store.create(folder: Path, page_size: PageSize) {
@@ -288,7 +292,7 @@ pub fn Store.commit(edit self) {
 
   edits = @uncommitted.take()
   if catch_lack_of_room(() => @write_changes()) is some(cause) {
-    @stalled.clear()
+    @failed_shrinks.clear()
     @redo_with_more_room(edits, cause)
   }
 }
