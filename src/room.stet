@@ -40,21 +40,21 @@ fn Store.costliest_pin(self, cause: io.Error) -> Pin? {
   Pin { file, root: try @trees.get(file)?.costliest_root() }
 }
 
-// The files that readers have made or kept too large, and that shrinking can be tried on now.
-fn Store.grown_files(self) -> List<FileNumber> {
-  @catalog.owners().filter(file => {
-    is_grown = @delayed_shrinks.has(file) or @catalog.entry(file).is_swollen
-    is_grown and not @failed_shrinks.has(file) and @is_mounted(file)
-  })
+// Whether readers have made or kept a file too large, and shrinking it can be tried now.
+fn Store.is_grown(self, file: FileNumber) -> Bool {
+  (@delayed_shrinks.has(file) or @catalog.entry(file).is_swollen)
+    and not @failed_shrinks.has(file)
+    and @is_mounted(file)
 }
+
+fn Store.grown_files(self) -> List<FileNumber> { @catalog.owners().filter(file => @is_grown(file)) }
 
 // The files that may give an edit room if readers give way. A job goes on through that, so its own
 // files can't be shrunk, and only count while a reader is keeping pages there.
 fn Store.files_to_take_from(self) -> List<FileNumber> {
-  grown = Set.of(@grown_files())
   @catalog.owners().filter(file => {
     is_pinned = @trees.get(file)?.costliest_root() is not none
-    is_pinned or (grown.has(file) and not @is_in_job(file))
+    is_pinned or (@is_grown(file) and not @is_in_job(file))
   })
 }
 
