@@ -1,7 +1,12 @@
 import file_details
 import random
 import system { FakeDisk }
-import ./samples { Model, checked_items, model_of, sample_key, store_of }
+import ./samples { Model, model_of, sample_key }
+import ./stores {
+  Direction, checked_items, finish_work, finish_work_with_edits, gave_way, is_packed, item_counts,
+  most_changes, page_files, reopened, resume, rewrite, set_items, size_on_disk, split_store,
+  store_of, store_with_job, survives_power_cut, take_shortage,
+}
 
 with Fs, Disk, FileInfo, FileControl = FakeDisk.new()
 
@@ -9,26 +14,18 @@ test "a reader keeps its view of every file while editors come and go" {
   var store = split_store(30, [10, 20]), reader = Store.open("store", :reading)
   is_reopened = each(true, false)
   for value in 0..6 {
-    store.rewrite(30, value)
+    rewrite(edit store, 30, value)
     if is_reopened { store = reopened(store) }
   }
 
   expect checked_items(edit reader) == model_of(0, 30).sorted()
 }
 
-// Gives each of the items below `count` this value, in one commit.
-fn Store.rewrite(edit self, count: Int, value: Int) {
-  for number in 0..count { @set(sample_key(number), value) }
-  @commit()
-}
-
-fn size_on_disk() -> Int { page_files().sum(name => Fs.files["store/{name}"].size) }
-
 test "readers that always overlap each keep only the store's size" {
   var store = store_of(0, 30), readers = Deque<Store>()
   size = size_on_disk()
   for value in 0..12 {
-    for _ in 0..3 { store.rewrite(30, value) }
+    for _ in 0..3 { rewrite(edit store, 30, value) }
     readers.push_back(Store.open("store", :reading))
     if readers.size > 2 {
       var oldest = readers.pop_front() else panic("there are three")
@@ -43,10 +40,10 @@ test "readers that always overlap each keep only the store's size" {
 test "the first commit after a reader has ended reuses its room" {
   var store = store_of(0, 30)
   reader = Store.open("store", :reading)
-  store.rewrite(30, 1)
+  rewrite(edit store, 30, 1)
   size = size_on_disk()
   _ = take reader
-  store.rewrite(30, 2)
+  rewrite(edit store, 30, 2)
   expect size_on_disk() == size
 }
 
@@ -59,34 +56,19 @@ test "reading needs no room, and no right to write" {
   expect checked_items(edit reader) == model_of(0, 9).sorted()
 }
 
-fn Store.resume(edit self) {
-  @resume_removals()
-  @resume_shrinking()
-  @finish_work()
-}
-
-// Whether the store has no files but its owners, and they have next to no free pages.
-fn Store.is_packed(edit self) -> Bool {
-  files = @catalog.ownership.ranges.map(range => range.file)
-  page_files().size == files.size and files.all(file => {
-    height = @tree(file).height()
-    @unused_pages(file) <= height
-  })
-}
-
 test "a job ends beside a reader, and gives its room back once that has ended" {
   var (store, _) = store_with_job(each(Direction.all), 60)
   var reader = Store.open("store", :reading)
-  store.finish_work()
+  finish_work(edit store)
   if each(true, false) { store = reopened(store) }
-  store.resume()
-  expect store.has_delayed_work() and not store.is_packed()
+  resume(edit store)
+  expect store.has_delayed_work() and not is_packed(store)
   expect checked_items(edit reader) == model_of(0, 60).sorted()
 
   _ = take reader
   if each(true, false) { store = reopened(store) }
-  store.resume()
-  expect store.is_packed() and not store.has_delayed_work()
+  resume(edit store)
+  expect is_packed(store) and not store.has_delayed_work()
 }
 
 test "a reader keeps only as much of a joined file as it saw, even if that's nothing" {
@@ -94,7 +76,7 @@ test "a reader keeps only as much of a joined file as it saw, even if that's not
   size = Fs.files["store/0002.pages"].size
   for number in 195..280 { store.set(sample_key(number), -1) }
   store.start_join("a")
-  store.finish_work()
+  finish_work(edit store)
   expect Fs.files["store/0002.pages"].size == size
   expect checked_items(edit reader) == model_of(0, 200).sorted()
 }
@@ -103,11 +85,11 @@ test "a split gives its room back even if there's always a reader" {
   var store = store_of(0, 200), reader = Store.open("store", :reading)
   size = size_on_disk()
   store.start_split(sample_key(50))
-  store.finish_work()
+  finish_work(edit store)
   for value in 0..5 {
     reader = Store.open("store", :reading)
-    store.rewrite(3, value)
-    store.resume()
+    rewrite(edit store, 3, value)
+    resume(edit store)
   }
 
   expect 2 * Fs.files["store/0001.pages"].size < size
@@ -116,24 +98,24 @@ test "a split gives its room back even if there's always a reader" {
 
 test "shrinking isn't left waiting for a reader that ended in the middle of it" {
   var store = store_of(0, 200), reader: Store? = Store.open("store", :reading)
-  for value in 0..2 { store.rewrite(200, value) }
+  for value in 0..2 { rewrite(edit store, 200, value) }
   store.start_split(sample_key(100))
   while store.step(1000) is none {}
   while not store.tree(first_file).was_hindered { store.step(1) }
   expect store.is_shrinking()
 
   reader = none
-  store.finish_work()
+  finish_work(edit store)
   expect store.delayed_shrinks[first_file].is_empty()
-  store.resume()
-  expect store.is_packed() and not store.has_delayed_work()
+  resume(edit store)
+  expect is_packed(store) and not store.has_delayed_work()
 }
 
 test "delayed shrinking doesn't wait for a job, or harm it by lacking room" {
   var store = store_of(0, 200)
   reader = Store.open("store", :reading)
   store.start_split(sample_key(20))
-  store.finish_work()
+  finish_work(edit store)
   store.start_split(sample_key(40))
   store.step(5)
 
@@ -144,38 +126,25 @@ test "delayed shrinking doesn't wait for a job, or harm it by lacking room" {
   while store.is_shrinking() { expect store.step(2) is none }
   expect store.failed_shrinks.has(first_file) == lacks_room
 
-  store.finish_work()
-  expect store.item_counts() == [20, 20, 160] and store.is_packed()
+  finish_work(edit store)
+  expect item_counts(store) == [20, 20, 160] and is_packed(store)
   expect checked_items(edit store) == model_of(0, 200).sorted()
-}
-
-// Returns whether the reader gave way. Either way, all that it lists has to be as in `model`.
-fn Store.gave_way(edit self, model: Model) -> Bool {
-  var items = List<(Text, Int)>()
-  @each_item((key, value) => items.push((key.utf8_lossy(), value))) catch GaveWay(_) {
-    expect items == model.sorted()[..items.size]
-    expect @check() fails GaveWay {}
-    return true
-  }
-
-  expect checked_items(edit self) == model.sorted()
-  false
 }
 
 test "a reader gives way to an edit that lacks its room, and one that keeps less doesn't" {
   var store = store_of(0, 60), stalled = Store.open("store", :reading), model = model_of(0, 60)
-  store.rewrite(60, -1)
+  rewrite(edit store, 60, -1)
   for number in 0..60 { model.set(sample_key(number), -1) }
   var recent = Store.open("store", :reading)
-  store.rewrite(3, -2)
+  rewrite(edit store, 3, -2)
   if each(true, false) { Fs.free_bytes = 500 } else { Fs.max_file_size = size_on_disk() }
 
   for value in 0..4 {
     if each(true, false) { store = reopened(store) }
-    store.rewrite(20, value)
+    rewrite(edit store, 20, value)
   }
 
-  expect stalled.gave_way(model_of(0, 60)) and not recent.gave_way(model)
+  expect gave_way(edit stalled, model_of(0, 60)) and not gave_way(edit recent, model)
 }
 
 test "an edit gets the room that a reader has kept in another file" {
@@ -190,7 +159,7 @@ test "an edit gets the room that a reader has kept in another file" {
     }
   }
 
-  store.finish_work()
+  finish_work(edit store)
   Fs.free_bytes = 0
 
   // The reader may have ended by now, and so may the editor.
@@ -204,7 +173,7 @@ test "an edit gets the room that a reader has kept in another file" {
   }
 
   expect checked_items(edit store) == model.sorted()
-  _ = reader.gave_way(model_of(0, 200))
+  _ = gave_way(edit reader, model_of(0, 200))
 }
 
 test "a job goes on when a reader gives way" {
@@ -218,13 +187,13 @@ test "a job goes on when a reader gives way" {
   }
 
   Disk.write_at.answer_next(:failed(each(:full, :too_large)))
-  store.finish_work()
-  expect store.take_shortage() is none and reader.gave_way(model_of(0, 200))
+  finish_work(edit store)
+  expect take_shortage(edit store) is none and gave_way(edit reader, model_of(0, 200))
 
   // Until it ends, its pin may fall on a later root that has the same address.
   _ = take reader
-  store.resume()
-  expect store.is_packed() and checked_items(edit store) == model.sorted()
+  resume(edit store)
+  expect is_packed(store) and checked_items(edit store) == model.sorted()
 }
 
 test "a reader gives way neither to a job, nor to an edit that its room is of no use to" {
@@ -233,10 +202,10 @@ test "a reader gives way neither to a job, nor to an edit that its room is of no
   store.commit()
   Fs.max_file_size = Fs.files["store/0001.pages"].size
   store.start_join("a")
-  store.finish_work()
-  expect store.take_shortage() is not none
-  expect store.rewrite(1, -1) fails io.Error { reason: :too_large, .. }
-  expect store.dismissed.is_empty() and not reader.gave_way(model_of(0, 200))
+  finish_work(edit store)
+  expect take_shortage(edit store) is not none
+  expect rewrite(edit store, 1, -1) fails io.Error { reason: :too_large, .. }
+  expect store.dismissed.is_empty() and not gave_way(edit reader, model_of(0, 200))
 }
 
 test "a job that lacks the room which a reader keeps is refused, and can be asked for again" {
@@ -247,13 +216,13 @@ test "a job that lacks the room which a reader keeps is refused, and can be aske
   kind = each(Kind.all)
   for is_being_read in [true, false] {
     if kind is :split { store.start_split(sample_key(140)) } else { store.start_join("a") }
-    store.finish_work()
-    expect (store.take_shortage() is not none) == is_being_read
+    finish_work(edit store)
+    expect (take_shortage(edit store) is not none) == is_being_read
     expect checked_items(edit reader) == model_of(0, 200).sorted()
     reader = Store.open("store", :reading)  // This one keeps no room.
   }
 
-  expect store.item_counts() == if kind is :split { [140, 10, 50] } else { [200] }
+  expect item_counts(store) == if kind is :split { [140, 10, 50] } else { [200] }
 }
 
 test "a reader that's behind the edits still reports real damage" {
@@ -277,13 +246,13 @@ test "a reader is in time if it's no more commits behind than it asked for" {
   var reader = Store.arrive("store", lag)
   is_reopened = each(true, false)
   for value in 0..commits {
-    store.rewrite(30, value)
+    rewrite(edit store, 30, value)
     if is_reopened { store = reopened(store) }
   }
 
   expect size_on_disk() <= (2 + lag) * size
   expect reader.settle() == (commits <= lag)
-  for value in 0..5 { store.rewrite(30, value) }
+  for value in 0..5 { rewrite(edit store, 30, value) }
   if commits <= lag {
     expect checked_items(edit reader) == model_of(0, 30).sorted()
   }
@@ -294,22 +263,22 @@ test "a reader is in time if it's no more commits behind than it asked for" {
 test "a commit that's listed for one arriving reader is kept for any other that relies on it" {
   var store = store_of(0, 30), reader = Store.arrive("store", 0)
   other = Store.arrive("store", 1)
-  store.rewrite(30, -1)
+  rewrite(edit store, 30, -1)
   _ = take other
 
   // The next editor writes over every free page, and hasn't yet saved its catalog.
   store = reopened(store)
   for number in 0..30 { store.set(sample_key(number), -2) }
   store.tree(first_file).flush()
-  expect reader.settle() and not reader.gave_way(model_of(0, 30))
+  expect reader.settle() and not gave_way(edit reader, model_of(0, 30))
 }
 
 test "a reader that's stalled with the catalog open stops no sale on a full disk" {
   var store = store_of(0, 3)
-  store.rewrite(3, 0)
+  rewrite(edit store, 3, 0)
   _reader = (Store.arrive("store", 0), io.open("store/catalog"))
   Fs.free_bytes = Fs.files["store/catalog"].size + 20
-  for value in 1..4 { expect store.rewrite(3, value) succeeds }
+  for value in 1..4 { expect rewrite(edit store, 3, value) succeeds }
 }
 
 // A reader, with what was committed when it arrived.
@@ -334,7 +303,7 @@ test "each reader sees its own moment through edits, jobs, restarts and lack of 
       6 | 7 if not witnesses.is_empty() => {
         var witness = witnesses.swap_remove(rng.below(witnesses.size))
         if witness.is_settled {
-          expect not witness.reader.gave_way(witness.model) or is_cramped
+          expect not gave_way(edit witness.reader, witness.model) or is_cramped
         } else if witness.reader.settle() {
           witness.is_settled = true
           witnesses.push(witness)
@@ -358,8 +327,8 @@ test "each reader sees its own moment through edits, jobs, restarts and lack of 
 
   // Shrinking that was under way beside a reader is followed by one more pass.
   witnesses.clear()
-  for _ in 0..2 { store.resume() }
-  expect not store.has_delayed_work() and page_files().size == store.item_counts().size
+  for _ in 0..2 { resume(edit store) }
+  expect not store.has_delayed_work() and page_files().size == item_counts(store).size
   expect checked_items(edit store) == model.sorted()
 }
 
@@ -367,24 +336,24 @@ test "a reader that gave way doesn't cost a later one the file that takes the sa
   var store = split_store(9, [9])
   _stalled = Store.open("store", :reading)
   store.start_join("a")
-  store.finish_work()
+  finish_work(edit store)
   Disk.write_at.answer_next(:failed(:full))
   store.set(sample_key(0), 0)
   store.start_split(sample_key(9))
-  store.finish_work()
+  finish_work(edit store)
   expect page_files() == ["0001.pages", "0002.pages"]
 
   var reader = Store.open("store", :reading)
   store.start_join("a")
-  store.finish_work()
-  expect not reader.gave_way(model_of(0, 9))
+  finish_work(edit store)
+  expect not gave_way(edit reader, model_of(0, 9))
 }
 
 test "a power cut while readers give way loses no confirmed edit, and leaves each key one owner" {
   var store = split_store(24, [12, 20])
   _reader = Store.open("store", :reading)
   store.start_join(sample_key(20))
-  store.finish_work()
+  finish_work(edit store)
   changes = each(0..=90)
   has_finished = survives_power_cut(changes, (edit history) => {
     store.set(sample_key(0), -1)
@@ -420,13 +389,13 @@ test "however little room there is, edits that fit without readers fit beside th
   Fs.free_bytes = 1024 * (24 + 4 * each(0..20))
   expect store.trade(edit readers, each(0, 1, 3))
   expect checked_items(edit store) == model_of(0, 90).sorted()
-  for edit reader in readers { _ = reader.gave_way(model_of(0, 90)) }
+  for edit reader in readers { _ = gave_way(edit reader, model_of(0, 90)) }
 }
 
 test "an edit that takes a reader's room isn't stopped by an automatic job's broken file" {
   var store = split_store(90, [20, 60]), model = model_of(0, 90)
   _reader = Store.open("store", :reading)
-  store.rewrite(20, 0)
+  rewrite(edit store, 20, 0)
   plan = if each(Kind.all) is :split {
     store.start_split(sample_key(70), is_automatic: true)
   } else {
@@ -437,13 +406,13 @@ test "an edit that takes a reader's room isn't stopped by an automatic job's bro
   path = store.catalog.path("store", each(plan.source, plan.target)).display()
   Fs.denied = [path]
   Disk.write_at.answer_next(:failed(:full))
-  for number in 0..20 { store.set_items([number], -1, edit model) }
+  for number in 0..20 { set_items(edit store, [number], -1, edit model) }
   store.commit()
   expect store.take_drop_reason() == :trouble("\"{path}\": access is denied")
 
   Fs.denied = []
   store = reopened(store)
-  store.resume()
+  resume(edit store)
   expect page_files().size == 3 and checked_items(edit store) == model.sorted()
 }
 
@@ -465,7 +434,7 @@ fn store_after(keeping: Keeping, room: Int, edit reader: Store?, is_read: Bool) 
     :joined => store.start_join(sample_key(160))
   }
 
-  store.finish_work()
+  finish_work(edit store)
   Fs.free_bytes = max(room + size - size_on_disk(), 0)
   store
 }
@@ -484,27 +453,27 @@ test "however little room there is, a job that fits without readers fits once th
   (keeping, kind, room) = (each_keeping(), each(Kind.all), 1024 * 4 * each(4..12))
   var reader: Store? = none, store = store_after(keeping, room, edit reader, is_read: false)
   store.begin_job(kind)
-  store.finish_work()
-  if store.take_shortage() is not none {
+  finish_work(edit store)
+  if take_shortage(edit store) is not none {
     expect room < 40 * 1024
     return
   }
 
-  counts = store.item_counts()
+  counts = item_counts(store)
   _ = take store
   io.remove_tree("store")
   store = store_after(keeping, room, edit reader, is_read: true)
   ending = each(Ending.all)
   if ending is not :during_the_job { reader = none }
   if ending is :before_the_run { store = reopened(store) }
-  store.finish_work()
+  finish_work(edit store)
   store.begin_job(kind)
   reader = none
 
   // Even its first step may have lacked the room that the reader was still keeping.
-  if ending is :during_the_job and store.take_shortage() is not none { store.begin_job(kind) }
-  store.finish_work()
-  expect store.take_shortage() is none and store.item_counts() == counts
+  if ending is :during_the_job and take_shortage(edit store) is not none { store.begin_job(kind) }
+  finish_work(edit store)
+  expect take_shortage(edit store) is none and item_counts(store) == counts
   expect checked_items(edit store) == model_of(0, 240).sorted()
 }
 
@@ -514,8 +483,8 @@ test "a job that takes an ended reader's room costs a running reader nothing" {
   var running = Store.open("store", :reading)
   ended = none
   store.begin_job(each(Kind.all))
-  store.finish_work()
-  expect store.dismissed.is_empty() and not running.gave_way(model_of(0, 240))
+  finish_work(edit store)
+  expect store.dismissed.is_empty() and not gave_way(edit running, model_of(0, 240))
 }
 
 test "a job gets an ended reader's room even if there's none to start it" {
@@ -525,7 +494,7 @@ test "a job gets an ended reader's room even if there's none to start it" {
   reader = none
   kind = each(Kind.all)
   if kind is :split { store.start_split(sample_key(85)) } else { store.start_join("a") }
-  expect store.take_shortage() is none and not store.has_delayed_work()
+  expect take_shortage(edit store) is none and not store.has_delayed_work()
 }
 
 test "readers that come and go can't keep a job that doesn't fit from ending" {
@@ -534,14 +503,14 @@ test "readers that come and go can't keep a job that doesn't fit from ending" {
   store.start_split(sample_key(100))
   while store.job is not none {
     reader = Store.open("store", :reading)
-    for _ in 0..2 { store.rewrite(5, steps) }
+    for _ in 0..2 { rewrite(edit store, 5, steps) }
     _ = take reader
     store.step(30)
     steps += 1
     expect steps < 10
   }
 
-  expect store.take_shortage() is not none and steps > 1
+  expect take_shortage(edit store) is not none and steps > 1
 }
 
 test "a power cut while a job takes an ended reader's room loses no confirmed edit" {
@@ -559,8 +528,8 @@ test "a power cut while a job takes an ended reader's room loses no confirmed ed
     Disk.write_at.answer_next(:failed(:full))
     store.step(1)
     expect store.job is not none
-    store.finish_work_with_edits(edit history)
-    expect store.take_shortage() is none
+    finish_work_with_edits(edit store, edit history)
+    expect take_shortage(edit store) is none
   })
 
   expect has_finished or changes < 2 * most_changes
@@ -590,9 +559,9 @@ test "a job doesn't give way to an edit while its own file has an ended reader's
     model.set(key, 1)
   }
 
-  store.finish_work()
-  expect store.take_shortage() is none
-    and store.item_counts().size == if kind is :split { 4 } else { 2 }
+  finish_work(edit store)
+  expect take_shortage(edit store) is none
+    and item_counts(store).size == if kind is :split { 4 } else { 2 }
   expect checked_items(edit store) == model.sorted()
 }
 
@@ -623,7 +592,7 @@ test "a store agrees with a map as jobs begin again on a full disk, beside reade
   }
 
   reader = none
-  for _ in 0..2 { store.resume() }
-  expect page_files().size == store.item_counts().size
+  for _ in 0..2 { resume(edit store) }
+  expect page_files().size == item_counts(store).size
   expect checked_items(edit store) == model.sorted()
 }

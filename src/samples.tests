@@ -4,7 +4,6 @@ import io
 import system
 import ./page { Link }
 import ./page_file { PageFile }
-import ./store { Store }
 import ./tree { Tree }
 
 // A key that sorts by its number. Most are long, so that a few dozen make a tall tree.
@@ -57,25 +56,6 @@ pub fn saved_items(path: Path, root: Link?) -> List<(Text, Int)> {
   var tree = Tree.open_to_read(PageFile(io.open(path), 1024), root), items = List<(Text, Int)>()
   tree.check(_ => true)
   tree.each_item((key, value) => items.push((key.utf8_lossy(), value)))
-  items
-}
-
-// A store with the items that `tree_of` has.
-pub fn store_of(from: Int, to: Int, folder: Path = "store") -> Store {
-  Store.create(folder, 1024)
-  var store = Store.open(folder, :editing)
-  for number in from..to { store.set(sample_key(number), number) }
-  store.commit()
-  store
-}
-
-// Checks the store, and returns its items. It doesn't take `check`'s word for who owns them: a key
-// that's in two files is listed twice, and `get` misses one that's only in the wrong file.
-pub fn checked_items(edit store: Store) -> List<(Text, Int)> {
-  var items = List<(Text, Int)>()
-  store.check()
-  store.each_item((key, value) => items.push((key.utf8_lossy(), value)))
-  for (key, value) in items { expect store.get(key) == value }
   items
 }
 

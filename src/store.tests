@@ -1,14 +1,15 @@
 import file_details
 import random
 import system { FakeDisk }
-import ./samples { Model, checked_items, model_of, sample_key, store_of }
+import ./samples { Model, model_of, sample_key }
+import ./stores {
+  Direction, annex_name, checked_items, disk_after_kill, each_destination, finish_work,
+  finish_work_with_edits, item_counts, items_after_opening, most_changes, open_without_annex,
+  page_files, reopened, set_items, spares_in, split_store, store_of, store_with_job,
+  survives_power_cut, take_shortage, unused_pages,
+}
 
 with Fs, Disk, FileInfo, FileControl = FakeDisk.new()
-
-fn items_after_opening() -> List<(Text, Int)> {
-  var store = Store.open("store", :editing)
-  checked_items(edit store)
-}
 
 test "a commit is kept whole or not at all, wherever the power fails" {
   var store = store_of(0, 20), is_committed = true
@@ -69,58 +70,13 @@ test "a file that's missing or out of date is reported" {
   expect items_after_opening() fails io.Error { reason: :missing, .. }
 }
 
-fn Store.finish_work(edit self) {
-  while @has_work() { @step(1000) }
-}
-
-// What the latest job lacked room for, if it has been dropped. It mustn't have met other trouble.
-fn Store.take_shortage(edit self) -> io.Error? {
-  match try @take_drop_reason() {
-    :no_room(cause) => cause
-    :trouble(_) => panic("the job met trouble")
-  }
-}
-
-fn Store.item_counts(self) -> List<Int> {
-  @catalog.ownership.ranges.map(range => Int(@catalog.summary(range.file).items))
-}
-
-fn Store.unused_pages(self, file: FileNumber) -> Int {
-  (io.read(@catalog.path(@folder, file)).size - @catalog.size(file)) / 1024
-}
-
-fn Store.annex_name(self, file: FileNumber) -> Text {
-  tag = @catalog.entry(file).tag else panic("a file in another folder has a tag")
-  "annex/000{file}-{tag.hex(8)}.pages"
-}
-
-fn reopened(take store: Store) -> Store {
-  folder = copy store.folder
-  _ = take store
-  Store.open(folder, :editing)
-}
-
-fn page_files() -> List<Text> {
-  paths = Fs.files.keys().filter(path => path.ends_with(".pages"))
-  paths.map(path => copy path.trim_prefix("store/")).sorted()
-}
-
-// Where a split puts its new file: beside the old one, or on another disk, which this mounts.
-fn each_destination() -> Text? {
-  if each(true, false) { return none }
-
-  io.make_folders("store/annex")
-  Fs.mount("store/annex")
-  "annex"
-}
-
 test "a split moves one side to a new file, and shrinks the old one" {
   var store = store_of(0, 60)
   size_before = io.read("store/0001.pages").size
   store.start_split(sample_key(20))
-  store.finish_work()
+  finish_work(edit store)
 
-  expect store.item_counts() == [20, 40] and page_files() == ["0001.pages", "0002.pages"]
+  expect item_counts(store) == [20, 40] and page_files() == ["0001.pages", "0002.pages"]
   expect checked_items(edit store) == model_of(0, 60).sorted()
   expect 2 * io.read("store/0001.pages").size < size_before
   expect store.start_split(sample_key(20)) fails Obstacle.already_split
@@ -137,7 +93,7 @@ test "whatever name a store would use, a file that had it first is left as it wa
   {
     var store = split_store(9, [4])
     store.start_join("a")
-    store.finish_work()
+    finish_work(edit store)
   } catch io.Error { reason: :exists, .. } {}
 
   is_unchanged = io.read(path) == "somebody's".bytes
@@ -150,24 +106,6 @@ test "a split leaves alone a file that isn't the store's" {
   expect store.start_split(sample_key(2)).target == 3
   _ = take store
   expect items_after_opening().size == 4 and page_files() == ["0001.pages", "0002.pages"]
-}
-
-// A split, or a join that copies the upper file or the lower one.
-type Direction = split | join_down | join_up
-
-// A store with the items below `count`, which has started to move two fifths of them or more.
-// Returns it with the number of the first key above the boundary.
-fn store_with_job(direction: Direction, count: Int) -> (Store, Int) {
-  cut = if direction is :join_down { 3 * count / 5 } else { 2 * count / 5 }
-  var store = split_store(count, if direction is :split { [] } else { [cut] })
-  plan = if direction is :split {
-    store.start_split(sample_key(cut))
-  } else {
-    store.start_join("a")
-  }
-
-  expect plan.source == if direction is :join_down { 2 } else { 1 }
-  (store, cut)
 }
 
 fn Store.current_job(self) -> read Job { @job else panic("it has started") }
@@ -237,51 +175,9 @@ test "only edits to the file that's being copied have to wait" {
     model.set(key, -1)
   }
 
-  store.finish_work()
+  finish_work(edit store)
   expect store.admits_edit(sample_key(50)) and checked_items(edit store) == model.sorted()
 }
-
-// What has been committed, and what would be if the commit that's under way got through.
-data History { confirmed: Model, attempted: Model }
-
-fn Store.finish_work_with_edits(edit self, edit history: History) {
-  var rng = random.new(7)
-  while @has_work() {
-    for _ in 0..2 {
-      key = sample_key(rng.below(30))
-      value: Int? = if rng.below(4) == 0 { none } else { rng.below(1000) }
-      if not @admits_edit(key) { break }
-      @set(key, value)
-      history.attempted.set(key, value)
-    }
-
-    @commit()
-    history.confirmed = history.attempted
-    @step(5)
-  }
-}
-
-// Cuts the power after that many changes to the disk, and checks what the next run finds. Returns
-// whether the work had finished by then.
-fn survives_power_cut<E>(changes: Int, work: fn(edit History) fails E) -> Bool {
-  var history = History { confirmed: model_of(0, 24), attempted: model_of(0, 24) }
-  var has_finished = true
-  Disk.garbles_torn_writes = true
-  Disk.power_loss_after = changes
-  work(edit history) catch _ { has_finished = false }
-  Disk.restart(each(0, changes + 1))  // All that wasn't synced is lost, or some of it.
-
-  var store = Store.open("store", :editing)
-  items = checked_items(edit store)
-  expect items == history.confirmed.sorted() or items == history.attempted.sorted()
-  expect page_files().size == store.catalog.ownership.ranges.size
-
-  store.finish_work()
-  expect checked_items(edit store) == items
-  has_finished
-}
-
-const most_changes = 130
 
 test "a power cut anywhere in a split loses no confirmed edit, and leaves each key one owner" {
   _ = store_of(0, 24)
@@ -290,21 +186,10 @@ test "a power cut anywhere in a split loses no confirmed edit, and leaves each k
   has_finished = survives_power_cut(changes, (edit history) => {
     var store = Store.open("store", :editing)
     store.start_split(sample_key(9), folder)
-    store.finish_work_with_edits(edit history)
+    finish_work_with_edits(edit store, edit history)
   })
 
   expect has_finished or changes < most_changes
-}
-
-// A store with the items below `count`, and a file that begins at each of `cuts`.
-fn split_store(count: Int, cuts: [Int], folder: Str? = none) -> Store {
-  var store = store_of(0, count)
-  for cut in cuts {
-    store.start_split(sample_key(cut), folder)
-    store.finish_work()
-  }
-
-  store
 }
 
 test "check accepts a key in the file that owns it, and in no other" {
@@ -329,7 +214,7 @@ test "a join copies the smaller file into the larger, and removes it" {
   (cut, kept) = each((10, "0002.pages"), (50, "0001.pages"), (0, "0002.pages"), (99, "0001.pages"))
   var store = split_store(60, [cut])
   store.start_join(each("a", "z"))
-  store.finish_work()
+  finish_work(edit store)
 
   expect page_files() == [kept] and checked_items(edit store) == model_of(0, 60).sorted()
   expect store.start_join("a") fails Obstacle.only_file
@@ -342,11 +227,11 @@ test "a split or a join packs the file that stays, even if its run stops at the 
   for number in 0..80 { store.set(sample_key(number), number) }
   if each(Kind.all) is :split { store.start_split(sample_key(70)) } else { store.start_join("a") }
   while store.step(5) is none {}
-  expect store.unused_pages(first_file) > 3 * store.tree(first_file).height()
+  expect unused_pages(store, first_file) > 3 * store.tree(first_file).height()
 
   var next = if each(true, false) { store } else { reopened(store) }
-  next.finish_work()
-  expect next.unused_pages(first_file) <= next.tree(first_file).height()
+  finish_work(edit next)
+  expect unused_pages(next, first_file) <= next.tree(first_file).height()
   expect checked_items(edit next) == model_of(0, 90).sorted()
 
   // A power cut doesn't take the space back.
@@ -361,18 +246,10 @@ test "a power cut anywhere in a join loses no confirmed edit, and leaves each ke
   has_finished = survives_power_cut(changes, (edit history) => {
     var store = Store.open("store", :editing)
     store.start_join("a")
-    store.finish_work_with_edits(edit history)
+    finish_work_with_edits(edit store, edit history)
   })
 
   expect has_finished or changes < most_changes
-}
-
-// Kills the program after that many changes to the disk, and returns the disk. What wasn't synced
-// is still there, but a power cut may yet lose it.
-fn disk_after_kill<E>(changes: Int, work: fn() fails E) -> FakeDisk {
-  Disk.snapshot_at = changes
-  work()
-  Disk.at_snapshot()
 }
 
 // The next run writes over every free page, so nothing may bring back a catalog that uses one.
@@ -398,7 +275,7 @@ test "a kill anywhere in a split or a join, and then a power cut in the next run
   changes = each(0..=most_changes)
   disk = disk_after_kill(changes, () => {
     if kind is :split { store.start_split(sample_key(9)) } else { store.start_join("a") }
-    store.finish_work()
+    finish_work(edit store)
   })
 
   expect not Disk.has_snapshot() or changes < most_changes
@@ -413,7 +290,7 @@ fn each_killed_job() -> FakeDisk {
   changes = each(0..=most_changes)
   disk = disk_after_kill(changes, () => {
     if kind is :split { store.start_split(sample_key(4), "annex") } else { store.start_join("a") }
-    store.finish_work()
+    finish_work(edit store)
   })
 
   expect not Disk.has_snapshot() or changes < most_changes
@@ -433,7 +310,7 @@ test "wherever a job is killed, tidying up after it costs another store in that 
   with Fs, Disk, FileInfo, FileControl = take disk {
     var other = store_of(10, 16, "store/other")
     other.start_split(sample_key(12), destination)
-    other.finish_work()
+    finish_work(edit other)
 
     expect items_after_opening() == model_of(0, 6).sorted()
     var next = reopened(other)
@@ -455,11 +332,11 @@ test "wherever a job is killed, the next run gives back the room that it took" {
   expect not Disk.has_snapshot() or changes < 100
   with Fs, Disk, FileInfo, FileControl = take disk {
     var next = Store.open("store", :editing)
-    next.finish_work()
+    finish_work(edit next)
     files = next.catalog.ownership.ranges.map(range => range.file)
     expect page_files().size == files.size
     for file in files {
-      unused_pages = next.unused_pages(file)
+      unused_pages = unused_pages(next, file)
       expect unused_pages <= next.tree(file).height()
     }
 
@@ -489,7 +366,7 @@ test "a split or a join never passes a damaged page off as stock" (position: u16
   {
     var store = Store.open("store", :editing)
     if each(Kind.all) is :split { store.start_split(sample_key(15)) } else { store.start_join("a") }
-    store.finish_work()
+    finish_work(edit store)
   } catch Damaged(_) {
     expect was_in_use
   }
@@ -507,7 +384,7 @@ fn split_finds_damage(cut: Str) -> Bool {
   {
     var store = Store.open("store", :editing)
     store.start_split(cut)
-    store.finish_work()
+    finish_work(edit store)
     false
   } catch Damaged(_) {
     true
@@ -529,7 +406,7 @@ test "a damaged leaf that keeps a file from shrinking is reported, and doesn't s
   expect split_finds_damage(sample_key(20))
 
   var next = Store.open("store", :editing)
-  expect next.finish_work() succeeds
+  expect finish_work(edit next) succeeds
 }
 
 test "whatever page is damaged, a split gives its space back or says why, and later runs go on" {
@@ -545,8 +422,8 @@ test "whatever page is damaged, a split gives its space back or says why, and la
   is_reported = split_finds_damage(sample_key(15))
 
   var next = Store.open("store", :editing)
-  next.finish_work()
-  expect is_reported or next.unused_pages(first_file) <= next.tree(first_file).height()
+  finish_work(edit next)
+  expect is_reported or unused_pages(next, first_file) <= next.tree(first_file).height()
 }
 
 test "a store agrees with a map through edits, splits, joins and restarts" (seed: u32) {
@@ -586,8 +463,8 @@ test "a split goes on while edits reach more files than are kept open" {
     expect store.trees.size <= max_open_files
   }
 
-  store.finish_work()
-  expect store.item_counts().last() == 20 and checked_items(edit store) == model.sorted()
+  finish_work(edit store)
+  expect item_counts(store).last() == 20 and checked_items(edit store) == model.sorted()
 }
 
 test "a job gives way to edits even in the commit that closing files takes" {
@@ -607,13 +484,7 @@ test "a job gives way to edits even in the commit that closing files takes" {
     model.set(sample_key(number), -1)
   }
 
-  expect store.take_shortage() is not none and checked_items(edit store) == model.sorted()
-}
-
-// Gives the items with these numbers this value, as one edit.
-fn Store.set_items(edit self, numbers: [Int], value: Int, edit model: Model) {
-  @set_together(numbers.map(number => Assignment { key: sample_key(number).into_bytes(), value }))
-  for number in numbers { model.set(sample_key(number), value) }
+  expect take_shortage(edit store) is not none and checked_items(edit store) == model.sorted()
 }
 
 test "closing files never commits part of an edit" {
@@ -627,7 +498,7 @@ test "closing files never commits part of an edit" {
       store = reopened(store)
       for number in 0..open_count { store.set(sample_key(number), number) }
       var model = Model {}
-      store.set_items(pair, -1, edit model)
+      set_items(edit store, pair, -1, edit model)
       expect store.trees.size <= max_open_files
 
       var reader = Store.open("store", :reading)
@@ -653,7 +524,7 @@ test "an edit of two keys gets through whole, even if its first key undoes too m
         break
       }
 
-      store.set_items(pair, value, edit model)
+      set_items(edit store, pair, value, edit model)
     }
   }
 
@@ -667,11 +538,11 @@ test "an edit of two files is kept whole or not at all, wherever the power fails
   lacks_room = each(true, false)
   changes = each(0..=90)
   has_finished = survives_power_cut(changes, (edit history) => {
-    store.set_items([0, 23], -1, edit history.attempted)
+    set_items(edit store, [0, 23], -1, edit history.attempted)
     if lacks_room { Disk.write_at.answer_next(:failed(:full)) }
     store.commit()
     history.confirmed = history.attempted
-    expect (store.take_shortage() is not none) == lacks_room
+    expect (take_shortage(edit store) is not none) == lacks_room
   })
 
   expect has_finished or changes < 90
@@ -694,10 +565,10 @@ test "a split gets through when the old file's disk is full" {
   Fs.free_bytes = 0
   store.start_split(sample_key(20), "annex")
   Fs.free_bytes = 1024 * store.current_job().pace.backlog
-  store.finish_work()
+  finish_work(edit store)
 
   expect 2 * io.read("store/0001.pages").size < size_before
-  expect page_files() == ["0001.pages", store.annex_name(2)]
+  expect page_files() == ["0001.pages", annex_name(store, 2)]
   expect checked_items(edit store) == model_of(0, 60).sorted()
 }
 
@@ -705,8 +576,8 @@ test "a join that fills the disk doesn't leave it full" {
   var store = split_store(200, [120])
   Fs.free_bytes = 12 * 1024
   store.start_join("a")
-  store.finish_work()
-  expect store.take_shortage()?.reason == :full and Fs.free_bytes == 12 * 1024
+  finish_work(edit store)
+  expect take_shortage(edit store)?.reason == :full and Fs.free_bytes == 12 * 1024
 
   var next = if each(true, false) { store } else { reopened(store) }
   next.set(sample_key(199), 0)
@@ -730,8 +601,8 @@ test "a dropped join leaves its target the free pages that it had" {
   store.start_join("a")
   size_before = io.read("store/0001.pages").size
   Fs.free_bytes = 0
-  store.finish_work()
-  expect store.take_shortage() is not none and io.read("store/0001.pages").size == size_before
+  finish_work(edit store)
+  expect take_shortage(edit store) is not none and io.read("store/0001.pages").size == size_before
   expect not reopened(store).has_work()
 }
 
@@ -743,15 +614,15 @@ test "a file that lacks the room to shrink stops no edit, and is shrunk by a lat
   Fs.max_file_size = 10 * 1024
 
   var next = if each(true, false) { store } else { reopened(store) }
-  next.finish_work()
+  finish_work(edit next)
   next.set(sample_key(89), 89)
-  expect checked_items(edit next) == model_of(0, 90).sorted() and next.take_shortage() is none
-  expect next.unused_pages(first_file) > next.tree(first_file).height()
+  expect checked_items(edit next) == model_of(0, 90).sorted() and take_shortage(edit next) is none
+  expect unused_pages(next, first_file) > next.tree(first_file).height()
 
   Fs.max_file_size = 1 << 30
   var last = reopened(next)
-  last.finish_work()
-  expect last.unused_pages(first_file) <= last.tree(first_file).height()
+  finish_work(edit last)
+  expect unused_pages(last, first_file) <= last.tree(first_file).height()
 }
 
 test "a split or a join doesn't change who may read and write a store's files" {
@@ -760,10 +631,10 @@ test "a split or a join doesn't change who may read and write a store's files" {
   for path in Fs.files.keys() { file_details.chmod(system.any_path(path), mode) }
 
   store.start_split(sample_key(4), each_destination())
-  store.finish_work()
+  finish_work(edit store)
   if each(Kind.all) is :join {
     store.start_join("a")
-    store.finish_work()
+    finish_work(edit store)
   }
 
   for path in Fs.files.keys() {
@@ -776,9 +647,9 @@ test "a new file goes beside the old one by default" {
   var store = store_of(0, 4)
   io.make_folders("store/annex")
   store.start_split(sample_key(1), "annex")
-  store.finish_work()
+  finish_work(edit store)
   plan = store.start_split(sample_key(2))
-  expect store.catalog.name(plan.target) == store.annex_name(3)
+  expect store.catalog.name(plan.target) == annex_name(store, 3)
 }
 
 test "a file that an earlier version put in another folder keeps its name, which has no tag" {
@@ -824,15 +695,6 @@ test "a stopped split's file that can't be removed doesn't stop the store" {
   expect items_after_opening() == model_of(0, 9).sorted() and page_files().size == 2
   Fs.denied = []
   expect items_after_opening() == model_of(0, 9).sorted() and page_files().size == 1
-}
-
-// Opens the store while the disk at "annex" isn't mounted, and then mounts it again.
-fn open_without_annex(leaves_folder: Bool) {
-  io.rename("store/annex", "store/away")
-  if leaves_folder { io.make_folders("store/annex") }
-  _ = Store.open("store", :editing)
-  io.remove("store/annex")
-  io.rename("store/away", "store/annex")
 }
 
 test "a stopped split's file is removed once its disk is mounted again" {
@@ -900,7 +762,7 @@ test "readers don't wait for each other, and write nothing" {
 test "a job gives way to edits that meet the disk which it has filled" {
   var (store, _) = store_with_job(each(Direction.all), 400)
   var model = model_of(0, 400)
-  counts = store.item_counts()
+  counts = item_counts(store)
   expect store.step(30) is none
   Fs.free_bytes = 0
   for (number, value) in [(0, some(7)), (399, none), (0, some(8)), (400, some(1))] {
@@ -909,8 +771,8 @@ test "a job gives way to edits that meet the disk which it has filled" {
   }
 
   store.commit()
-  expect store.take_shortage()?.reason == :full and not store.has_work()
-  expect store.item_counts() == counts and page_files().size == counts.size
+  expect take_shortage(edit store)?.reason == :full and not store.has_work()
+  expect item_counts(store) == counts and page_files().size == counts.size
   _ = take store
   Disk.restart(0)
   expect items_after_opening() == model.sorted()
@@ -931,15 +793,10 @@ test "a power cut while a job gives way loses no confirmed edit, and leaves each
       history.confirmed = history.attempted
     }
 
-    expect store.take_shortage() is not none
+    expect take_shortage(edit store) is not none
   })
 
   expect has_finished or changes < 90
-}
-
-fn spares_in(folder: Str?) -> List<Text> {
-  prefix = if folder is some(name) { "store/{name}/spare" } else { "store/spare" }
-  Fs.files.keys().filter(path => path.starts_with(prefix))
 }
 
 // Splits to the folder "third" while the source's disk is full. The fake has one count of free
@@ -958,15 +815,15 @@ fn Store.split_off_full_disk(edit self, cut: Str) {
     @step(1)
   }
 
-  expect @take_shortage() is none
-  expect @unused_pages(source) <= @tree(source).height()
+  expect take_shortage(edit self) is none
+  expect unused_pages(self, source) <= @tree(source).height()
 }
 
 test "a packed file on another full disk can be split" {
   io.make_folders("store/annex")
   var store = split_store(60, [10], "annex")
   store.split_off_full_disk(sample_key(30))
-  expect store.item_counts() == [10, 20, 30]
+  expect item_counts(store) == [10, 20, 30]
   expect checked_items(edit store) == model_of(0, 60).sorted()
 }
 
@@ -987,7 +844,7 @@ test "however a file came to its folder, it can be split once that disk is full"
     }
 
     if rng.below(4) == 0 { store = reopened(store) }
-    store.finish_work()
+    finish_work(edit store)
   }
 
   store.split_off_full_disk(sample_key(5 + 10 * rng.below(6)))
@@ -1011,18 +868,18 @@ test "a folder has one whole spare from when the first file comes until the last
   io.make_folders("store/third")
   store.start_split(sample_key(60), "third")
   Fs.free_bytes = 1024 * store.current_job().pace.backlog
-  store.finish_work()
+  finish_work(edit store)
   expect has_whole_spare_in_annex()
 
   Fs.free_bytes = 1 << 30
   store.start_split(sample_key(55))
   for number in [50, 55] {
-    store.finish_work()
+    finish_work(edit store)
     expect has_whole_spare_in_annex()
     store.start_join(sample_key(number))
   }
 
-  store.finish_work()
+  finish_work(edit store)
   expect io.list_names("store/annex") == [] and store.catalog.spares.keys() == ["third"]
 }
 
@@ -1031,8 +888,8 @@ test "a split whose old file may not grow is dropped, and leaves the spares as t
   var store = split_store(1500, [10], "annex")
   Fs.max_file_size = 260 * 1024
   store.start_split(sample_key(1400), "third")
-  store.finish_work()
-  expect store.take_shortage()?.path == "store/{store.annex_name(2)}"
+  finish_work(edit store)
+  expect take_shortage(edit store)?.path == "store/{annex_name(store, 2)}"
   expect has_whole_spare_in_annex() and io.list_names("store/third") == []
 }
 
@@ -1049,9 +906,9 @@ test "a join from another folder doesn't use up the spare to get through its swi
   io.make_folders("store/annex")
   var store = split_store(200, [120], "annex")
   store.start_join("a")
-  Fs.free_bytes = 1024 * (store.current_job().pace.backlog - store.unused_pages(first_file))
-  store.finish_work()
-  expect store.take_shortage() is not none and store.item_counts() == [120, 80]
+  Fs.free_bytes = 1024 * (store.current_job().pace.backlog - unused_pages(store, first_file))
+  finish_work(edit store)
+  expect take_shortage(edit store) is not none and item_counts(store) == [120, 80]
 }
 
 test "an emptied file that still has a copy of another's root isn't taken for that one" {
