@@ -5,7 +5,7 @@ import ./samples { Model, model_of, sample_key }
 import ./stores {
   Direction, checked_items, finish_work, finish_work_with_edits, gave_way, is_packed, item_counts,
   most_changes, page_files, reopened, resume, rewrite, set_items, size_on_disk, split_store,
-  store_of, store_with_job, survives_power_cut, take_shortage,
+  start_job, store_of, store_with_job, survives_power_cut, take_shortage,
 }
 
 with Fs, Disk, FileInfo, FileControl = FakeDisk.new()
@@ -215,7 +215,7 @@ test "a job that lacks the room which a reader keeps is refused, and can be aske
   Fs.max_file_size = Fs.files["store/0001.pages"].size
   kind = each(Kind.all)
   for is_being_read in [true, false] {
-    if kind is :split { store.start_split(sample_key(140)) } else { store.start_join("a") }
+    start_job(edit store, kind, cut: 140)
     finish_work(edit store)
     expect (take_shortage(edit store) is not none) == is_being_read
     expect checked_items(edit reader) == model_of(0, 200).sorted()
@@ -396,12 +396,8 @@ test "an edit that takes a reader's room isn't stopped by an automatic job's bro
   var store = split_store(90, [20, 60]), model = model_of(0, 90)
   _reader = Store.open("store", :reading)
   rewrite(edit store, 20, 0)
-  plan = if each(Kind.all) is :split {
-    store.start_split(sample_key(70), is_automatic: true)
-  } else {
-    store.start_join(sample_key(60), is_automatic: true)
-  }
-
+  plan =
+    start_job(edit store, each(Kind.all), cut: 70, join_key: sample_key(60), is_automatic: true)
   expect store.step(3) is none
   path = store.catalog.path("store", each(plan.source, plan.target)).display()
   Fs.denied = [path]
@@ -440,8 +436,8 @@ fn store_after(keeping: Keeping, room: Int, edit reader: Store?, is_read: Bool) 
 }
 
 // Starts a split of the first file, or a join of it, which may only get as far as one step.
-fn Store.begin_job(edit self, kind: Kind) {
-  if kind is :split { @start_split(sample_key(20)) } else { @start_join("a") }
+fn Store.take_first_step(edit self, kind: Kind) {
+  start_job(edit self, kind, cut: 20)
   @step(1)
 }
 
@@ -452,7 +448,7 @@ type Ending = before_the_run | before_the_job | during_the_job
 test "however little room there is, a job that fits without readers fits once they've ended" {
   (keeping, kind, room) = (each_keeping(), each(Kind.all), 1024 * 4 * each(4..12))
   var reader: Store? = none, store = store_after(keeping, room, edit reader, is_read: false)
-  store.begin_job(kind)
+  store.take_first_step(kind)
   finish_work(edit store)
   if take_shortage(edit store) is not none {
     expect room < 40 * 1024
@@ -467,11 +463,14 @@ test "however little room there is, a job that fits without readers fits once th
   if ending is not :during_the_job { reader = none }
   if ending is :before_the_run { store = reopened(store) }
   finish_work(edit store)
-  store.begin_job(kind)
+  store.take_first_step(kind)
   reader = none
 
   // Even its first step may have lacked the room that the reader was still keeping.
-  if ending is :during_the_job and take_shortage(edit store) is not none { store.begin_job(kind) }
+  if ending is :during_the_job and take_shortage(edit store) is not none {
+    store.take_first_step(kind)
+  }
+
   finish_work(edit store)
   expect take_shortage(edit store) is none and item_counts(store) == counts
   expect checked_items(edit store) == model_of(0, 240).sorted()
@@ -482,7 +481,7 @@ test "a job that takes an ended reader's room costs a running reader nothing" {
   var store = store_after(each_keeping(), 1024 * 4 * each(4..12), edit ended, is_read: true)
   var running = Store.open("store", :reading)
   ended = none
-  store.begin_job(each(Kind.all))
+  store.take_first_step(each(Kind.all))
   finish_work(edit store)
   expect store.dismissed.is_empty() and not gave_way(edit running, model_of(0, 240))
 }
@@ -493,7 +492,7 @@ test "a job gets an ended reader's room even if there's none to start it" {
   Fs.free_bytes = 0
   reader = none
   kind = each(Kind.all)
-  if kind is :split { store.start_split(sample_key(85)) } else { store.start_join("a") }
+  start_job(edit store, kind, cut: 85)
   expect take_shortage(edit store) is none and not store.has_delayed_work()
 }
 
@@ -522,7 +521,7 @@ test "a power cut while a job takes an ended reader's room loses no confirmed ed
   }
 
   _ = take reader
-  if each(Kind.all) is :split { store.start_split(sample_key(2)) } else { store.start_join("a") }
+  start_job(edit store, each(Kind.all), cut: 2)
   changes = 2 * each(0..=most_changes)
   has_finished = survives_power_cut(changes, (edit history) => {
     Disk.write_at.answer_next(:failed(:full))
@@ -548,7 +547,7 @@ test "a job doesn't give way to an edit while its own file has an ended reader's
   }
 
   kind = each(Kind.all)
-  if kind is :split { store.start_split(sample_key(80)) } else { store.start_join("a") }
+  start_job(edit store, kind, cut: 80)
   store.step(1)
   Fs.free_bytes = 0
 

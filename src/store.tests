@@ -5,7 +5,7 @@ import ./samples { Model, model_of, sample_key }
 import ./stores {
   Direction, annex_name, checked_items, disk_after_kill, each_destination, finish_work,
   finish_work_with_edits, item_counts, items_after_opening, most_changes, open_without_annex,
-  page_files, reopened, set_items, spares_in, split_store, store_of, store_with_job,
+  page_files, reopened, set_items, spares_in, split_store, start_job, store_of, store_with_job,
   survives_power_cut, take_shortage, unused_pages,
 }
 
@@ -155,11 +155,8 @@ test "a split or a join finishes however fast the edits come" {
 
 test "only edits to the file that's being copied have to wait" {
   var store = split_store(90, [40, 60]), model = model_of(0, 90)
-  if each(Kind.all) is :split {
-    store.start_split(sample_key(45))
-  } else {
-    expect store.start_join(sample_key(each(40, 60))).source == 2
-  }
+  plan = start_job(edit store, each(Kind.all), cut: 45, join_key: sample_key(each(40, 60)))
+  expect plan.source == 2
 
   // These edits undo all that has been copied.
   store.step(3)
@@ -225,7 +222,7 @@ test "a split or a join packs the file that stays, even if its run stops at the 
 
   // This writes every page again, and so leaves half of the file free.
   for number in 0..80 { store.set(sample_key(number), number) }
-  if each(Kind.all) is :split { store.start_split(sample_key(70)) } else { store.start_join("a") }
+  start_job(edit store, each(Kind.all), cut: 70)
   while store.step(5) is none {}
   expect unused_pages(store, first_file) > 3 * store.tree(first_file).height()
 
@@ -274,7 +271,7 @@ test "a kill anywhere in a split or a join, and then a power cut in the next run
   var store = split_store(24, if kind is :split { [] } else { [9] })
   changes = each(0..=most_changes)
   disk = disk_after_kill(changes, () => {
-    if kind is :split { store.start_split(sample_key(9)) } else { store.start_join("a") }
+    start_job(edit store, kind, cut: 9)
     finish_work(edit store)
   })
 
@@ -289,7 +286,7 @@ fn each_killed_job() -> FakeDisk {
   var store = split_store(6, if kind is :split { [] } else { [4] }, "annex")
   changes = each(0..=most_changes)
   disk = disk_after_kill(changes, () => {
-    if kind is :split { store.start_split(sample_key(4), "annex") } else { store.start_join("a") }
+    start_job(edit store, kind, cut: 4, folder: "annex")
     finish_work(edit store)
   })
 
@@ -365,7 +362,7 @@ test "a split or a join never passes a damaged page off as stock" (position: u16
 
   {
     var store = Store.open("store", :editing)
-    if each(Kind.all) is :split { store.start_split(sample_key(15)) } else { store.start_join("a") }
+    start_job(edit store, each(Kind.all), cut: 15)
     finish_work(edit store)
   } catch Damaged(_) {
     expect was_in_use
@@ -533,7 +530,7 @@ test "an edit of two keys gets through whole, even if its first key undoes too m
 
 test "an edit of two files is kept whole or not at all, wherever the power fails or room runs out" {
   var store = split_store(24, [15], each_destination())
-  if each(Kind.all) is :split { store.start_split(sample_key(2)) } else { store.start_join("a") }
+  start_job(edit store, each(Kind.all), cut: 2)
   expect store.step(1) is none
   lacks_room = each(true, false)
   changes = each(0..=90)
@@ -781,7 +778,7 @@ test "a job gives way to edits that meet the disk which it has filled" {
 test "a power cut while a job gives way loses no confirmed edit, and leaves each key one owner" {
   kind = each(Kind.all)
   var store = split_store(24, if kind is :split { [] } else { [each(6, 15)] })
-  if kind is :split { store.start_split(sample_key(9)) } else { store.start_join("a") }
+  start_job(edit store, kind, cut: 9)
   expect store.step(1) is none
   changes = each(0..=90)
   has_finished = survives_power_cut(changes, (edit history) => {

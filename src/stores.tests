@@ -4,7 +4,7 @@ import random
 import system { FakeDisk }
 import ./ownership { FileNumber }
 import ./samples { Model, model_of, sample_key }
-import ./store { Assignment, GaveWay, Store }
+import ./store { Assignment, GaveWay, Kind, Plan, Store }
 
 with Fs, Disk, FileInfo, FileControl = FakeDisk.new()
 
@@ -28,6 +28,21 @@ pub fn split_store(count: Int, cuts: [Int], folder: Str? = none) -> Store {
   store
 }
 
+// Starts a split at the item `cut`, or else a join, which by default is of the first two files.
+pub fn start_job(
+  edit store: Store,
+  kind: Kind,
+  cut: Int,
+  folder: Str? = none,
+  join_key: Str = "a",
+  is_automatic: Bool = false,
+) -> ignorable Plan {
+  match kind {
+    :split => store.start_split(sample_key(cut), folder, is_automatic)
+    :join => store.start_join(join_key, is_automatic)
+  }
+}
+
 // A split, or a join that copies the upper file or the lower one.
 pub type Direction = split | join_down | join_up
 
@@ -36,12 +51,7 @@ pub type Direction = split | join_down | join_up
 pub fn store_with_job(direction: Direction, count: Int) -> (Store, Int) {
   cut = if direction is :join_down { 3 * count / 5 } else { 2 * count / 5 }
   var store = split_store(count, if direction is :split { [] } else { [cut] })
-  plan = if direction is :split {
-    store.start_split(sample_key(cut))
-  } else {
-    store.start_join("a")
-  }
-
+  plan = start_job(edit store, if direction is :split { :split } else { :join }, cut)
   expect plan.source == if direction is :join_down { 2 } else { 1 }
   (store, cut)
 }
