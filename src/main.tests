@@ -194,9 +194,7 @@ test "a missing or damaged store exits with 2" with scenarios {
     expect run_command("init s").exit_code == 2
 
     _ = run_command("run s", input: "set masa 10\n")
-    var bytes = read_file_bytes("s/0001.pages") else panic("init makes it")
-    bytes[10] ^= 1
-    write_file("s/0001.pages", bytes)
+    damage_page("s/0001.pages", 0)
     stderr = "stock: \"s/0001.pages\" is damaged: page 0 has the wrong checksum\n"
     for command in ["get s masa", "list s", "check s", "run s"] {
       expect run_command(command, input: "sell masa 1\n") == CommandResult { exit_code: 2, stderr }
@@ -460,6 +458,49 @@ test "splits and joins change no reply, and no item" (script: List<Line>) with s
   })
 }
 
+// One unit of the item `from` is sold, or else transferred to the item `to`.
+data Withdrawal { from: Int, to: Int? }
+
+fn sales_of(numbers: [Int]) -> List<Withdrawal> {
+  numbers.map(from => Withdrawal { from, to: none })
+}
+
+// What `list` prints after `add_stock(count)` and these edits.
+fn items_after(count: Size, edits: [Withdrawal]) -> Text {
+  lines(List.filled_by(count, number => {
+    change = edits.count(made => made.to == number) - edits.count(made => made.from == number)
+    "{sku(number)} {100 + change}"
+  }))
+}
+
+// Runs `jobs` and then `edits` on 200 items, with every kind of fault. No item may be in two edits.
+// If `edits_again`, the next run adds an item.
+fn expect_confirmed_edits_kept(
+  options: Str,
+  jobs: [Text],
+  edits: [Withdrawal],
+  edits_again: Bool = false,
+) {
+  requests = edits.map(made => match made.to {
+    some(to) => "transfer {sku(made.from)} {sku(to)} 1"
+    none => "sell {sku(made.from)} 1"
+  })
+
+  input = lines(jobs) + lines(requests)
+  replies = simulate(() => run_command("run s --batch 2 {options}", input: input)).stdout
+
+  // The next run builds on whatever was left, and that has to last too.
+  (next_input, added) = if edits_again { ("set z 1\n", "z 1\n") } else { ("", "") }
+  expect run_command("run s", input: next_input).exit_code == 0
+  power_loss()
+
+  // The edits that were kept are the first ones, and include all that were confirmed.
+  items = run_command("list s").stdout
+  kept = items.count(" 99\n")
+  expect kept >= replies.count(": ok sku-") and items == items_after(200, edits[..kept]) + added
+  expect run_command("check s").exit_code == 0 and page_files().size == current_layout().size
+}
+
 test "whatever fails during a split or a join, every confirmed edit is kept" with scenarios {
   set_time_limit(120s)
   with_store(() => {
@@ -467,21 +508,8 @@ test "whatever fails during a split or a join, every confirmed edit is kept" wit
     job = each("split at sku-0100", "join sku-0100")
     if job.starts_with("join") { expect run_command("split s --at sku-0100").exit_code == 0 }
 
-    sold = [110, 20, 111, 190, 99, 100, 21, 112]
-    input = lines([job] + sold.map(number => "sell {sku(number)} 1"))
-    replies = simulate(() => run_command("run s --batch 2 --step 2", input: input)).stdout
-
-    // The next run builds on whatever was left, and that has to last too.
-    expect run_command("run s", input: "set z 1\n").exit_code == 0
-    power_loss()
-
-    // The edits that were kept are the first ones, and include all that were confirmed.
-    items = run_command("list s").stdout
-    kept = items.count(" 99\n")
-    expect kept >= replies.count(" 99\n")
-    expected = List.filled_by(200, number => "{sku(number)} {100 - Int(sold[..kept].has(number))}")
-    expect items == lines(expected + ["z 1"])
-    expect run_command("check s").exit_code == 0 and page_files().size == current_layout().size
+    sales = sales_of([110, 20, 111, 190, 99, 100, 21, 112])
+    expect_confirmed_edits_kept("--step 2", [job], sales, edits_again: true)
   })
 }
 
@@ -582,9 +610,14 @@ test "sales or a join in a copy leave the original's stock alone" with scenarios
   })
 }
 
-fn files_outside(folder: Str) -> List<(Text, List<u8>?)> {
+// Each file on the machine, with its bytes.
+fn all_files() -> List<(Text, List<u8>?)> {
   paths = main_host().edit_disk(disk => disk.files.keys()).sorted()
-  paths.filter(path => not path.starts_with("{folder}/")).map(path => (path, read_file_bytes(path)))
+  paths.map(path => (path, read_file_bytes(path)))
+}
+
+fn files_outside(folder: Str) -> List<(Text, List<u8>?)> {
+  all_files().filter(((path, _)) => not path.starts_with("{folder}/"))
 }
 
 // Copies the store, and edits, splits and joins the copy, if that's allowed.
@@ -654,14 +687,14 @@ test "a copied or moved store that links to a file can be read, and isn't change
     answers = reads.map(command => run_linked("{command} s"))
     if each(true, false) { copy_folder("s", "t") } else { io.rename("s", "t") }
 
-    before = files_outside("nowhere")
+    before = all_files()
     for command in ["run t", "split t", "join t a"] {
       expect is_displaced(run_linked(command, "sell sku-0001 1\n"))
       expect is_displaced(run_command(command))
     }
 
     expect reads.map(command => run_linked("{command} t")) == answers
-    expect files_outside("nowhere") == before
+    expect all_files() == before
   })
 }
 
@@ -823,8 +856,7 @@ test "however little room a job has, its lack stops, loses and repeats no sale" 
     made = sold[..replies.size]
     expect replies.join("\n")
       == List.filled_by(made.size, index => "{index + 2}: ok {sku(made[index])} 99").join("\n")
-    expect run_command("list s").stdout
-      == lines(List.filled_by(1500, number => "{sku(number)} {100 - Int(made.has(number))}"))
+    expect run_command("list s").stdout == items_after(1500, sales_of(made))
     expect run_command("check s").exit_code == 0 and page_files().size == current_layout().size
 
     // A job that just fits may leave too little for a sale, which then fails in any run.
@@ -1021,12 +1053,12 @@ test "a backup is a store of its own, and isn't made over another" with scenario
     expect run_command("run night", input: "sell masa 7\nremove arroz\n")
       == CommandResult { stdout: "1: ok masa 0\n2: ok arroz none\n" }
 
-    before = files_outside("nowhere")
+    before = all_files()
     for taken in ["night", "s", "s/catalog"] {
       expect is_failure(run_command("backup s {taken}"), taken)
     }
 
-    expect files_outside("nowhere") == before
+    expect all_files() == before
     expect run_command("list night").stdout == "frijol 0\nmasa 0\nsal 4\n"
     expect run_command("list s").stdout == "arroz 5\nfrijol 0\nmasa 7\nsal 4\n"
 
@@ -1129,30 +1161,15 @@ test "wherever a reader pauses for a whole run, it shows the stock from before o
   })
 }
 
-// What `list` prints for 200 items of 100, once one of each pair has given 1 to the other.
-fn items_after_transfers(pairs: [(Int, Int)]) -> Text {
-  lines(List.filled_by(200, number => {
-    change = pairs.count(pair => pair.1 == number) - pairs.count(pair => pair.0 == number)
-    "{sku(number)} {100 + change}"
-  }))
-}
-
 test "whatever fails during a job, each transfer is whole or isn't made, and none is repeated"
     with scenarios {
   set_time_limit(120s)
   with_store(() => {
     add_stock(200)
     expect run_command("split s --at sku-0120").exit_code == 0
-    pairs: List<(Int, Int)> = [(110, 190), (191, 20), (21, 111), (130, 199), (119, 120)]
-    transfers = pairs.map(((from, to)) => "transfer {sku(from)} {sku(to)} 1")
-    input = lines([each("split at sku-0030", "join a")] + transfers)
-    replies = simulate(() => run_command("run s --batch 2 --step 1", input: input)).stdout
-
-    expect run_command("run s").exit_code == 0
-    power_loss()
-    items = run_command("list s").stdout
-    kept = items.count(" 99\n")
-    expect kept >= replies.count(" 101\n") and items == items_after_transfers(pairs[..kept])
+    pairs = [(110, 190), (191, 20), (21, 111), (130, 199), (119, 120)]
+    transfers = pairs.map(((from, to)) => Withdrawal { from, to })
+    expect_confirmed_edits_kept("--step 1", [each("split at sku-0030", "join a")], transfers)
   })
 }
 
@@ -1168,7 +1185,7 @@ test "a transfer that meets a damaged file, or lacks room in one, changes neithe
     run = run_command("run s", input: "transfer {sku(from)} {sku(to)} 1\n")
     write_file("s/0002.pages", sound)
     expect is_failure(run, "s/0002.pages")
-    expect run_command("list s").stdout == items_after_transfers([])
+    expect run_command("list s").stdout == items_after(200, [])
   })
 }
 
@@ -1195,18 +1212,18 @@ test "a run whose store is restored beside it stops, and harms neither store" wi
 
     io.rename("s", "broken")
     copy_folder("night", "s")
-    before = files_outside("nowhere")
+    before = all_files()
     process.type_text("sell sku-0001 1\nsell sku-1000 1\nsell sku-1999 1\n")
     process.close_input()
     expect process.wait_for_exit(1m) == 2 and process.stderr().contains("was moved or replaced")
-    expect process.stdout() == "1: ok sku-0001 99\n" and files_outside("nowhere") == before
+    expect process.stdout() == "1: ok sku-0001 99\n" and all_files() == before
     expect run_command("get broken sku-0001").stdout == "99\n"
     expect run_command("list s") == run_command("list night")
   })
 }
 
 fn files_in(folder: Str) -> List<(Text, List<u8>?)> {
-  files_outside("nowhere").filter(((path, _)) => path.starts_with("{folder}/"))
+  all_files().filter(((path, _)) => path.starts_with("{folder}/"))
 }
 
 // What takes the place of the store s, once that has been moved to the folder aside.
@@ -1250,8 +1267,7 @@ test "whatever a run is doing when its folder is moved, it stops and changes no 
     items = run_linked("list aside").stdout
     kept = items.count(" 99\n")
     expect kept >= confirmed.count(" 99\n") and run_linked("check aside").exit_code == 0
-    expect items
-      == lines(List.filled_by(100, number => "{sku(number)} {100 - Int(sold[..kept].has(number))}"))
+    expect items == items_after(100, sales_of(sold[..kept]))
   })
 }
 
@@ -1263,10 +1279,10 @@ test "an editor whose folder is moved while it waits for its lock changes nothin
     process = start_command(each("run s", "split s", "join s a", "adopt s", "init s"))
     wait(1s)
     move_store_aside(each(Successor.all))
-    before = files_outside("nowhere")
+    before = all_files()
     _ = take lock
     expect process.wait_for_exit(1m) == 2 and process.stderr().contains("was moved or replaced")
-    expect process.stdout() == "" and files_outside("nowhere") == before
+    expect process.stdout() == "" and all_files() == before
   })
 }
 
@@ -1283,10 +1299,10 @@ test "a run stops if a backup is restored into its own folder" with scenarios {
     }
 
     for name in io.list_names("night") { write_file("s/{name}", io.read("night/{name}")) }
-    before = files_outside("nowhere")
+    before = all_files()
     process.type_text(each("sell sku-0001 1\n", "get sku-0001\n", "split\n"))
     expect process.wait_for_exit(1m) == 2 and process.stderr().contains("was moved or replaced")
-    expect process.stdout() == "1: ok sku-0001 99\n" and files_outside("nowhere") == before
+    expect process.stdout() == "1: ok sku-0001 99\n" and all_files() == before
   })
 }
 
@@ -1401,7 +1417,7 @@ test "whichever name is a link, and wherever that leads, a copy leaves the origi
     start = each("/here/", "../".repeat(1 + entry.name.count("/")))
     io.rename(entry.path, system.any_path(target))
     file_details.make_symlink(system.any_path("{start}{target}"), entry.path)
-    originals = files_outside("nowhere")
+    originals = all_files()
     trial: Path = each("big", "big/inner", "big/trial")
     copy_folder("s", trial)
 
@@ -1580,18 +1596,8 @@ test "whatever fails during an automatic job, every confirmed edit is kept" with
   with_store(() => {
     add_stock(200)
     expect run_command("split s --at sku-0020").exit_code == 0
-    jobs = each("--max-size 3K", "--max-size 1M --quiet-traffic 1000000")
-    sold = [110, 10, 111, 190, 99, 11]
-    input = lines(sold.map(number => "sell {sku(number)} 1"))
-    replies = simulate(() => run_command("run s --batch 2 --step 1 {jobs}", input: input)).stdout
-
-    expect run_command("run s").exit_code == 0
-    power_loss()
-    items = run_command("list s").stdout
-    kept = items.count(" 99\n")
-    expect kept >= replies.count(" 99\n")
-    expect items
-      == lines(List.filled_by(200, number => "{sku(number)} {100 - Int(sold[..kept].has(number))}"))
+    limits = each("--max-size 3K", "--max-size 1M --quiet-traffic 1000000")
+    expect_confirmed_edits_kept("--step 1 {limits}", [], sales_of([110, 10, 111, 190, 99, 11]))
   })
 }
 
