@@ -6,18 +6,12 @@ edits would leave. That part has to include every edit that was confirmed.
 """
 import os
 import random
-import subprocess
 import time
 
-PROGRAM = os.environ["PROGRAM"]
+from harness import run_until_killed, stock
+
 ITEMS, ROUNDS, LINES = 5000, 40, 1500
 rng = random.Random(1)
-
-
-def stock(*arguments, requests=""):
-    return subprocess.run(
-        [PROGRAM, *arguments], input=requests, stdout=subprocess.PIPE, text=True, check=True
-    ).stdout
 
 
 def stored_items():
@@ -39,18 +33,6 @@ def make_requests(round_number):
     return requests
 
 
-def run_until_killed(requests):
-    with open("requests", "w+") as file:
-        file.writelines(" ".join(request) + "\n" for request in requests)
-        file.seek(0)
-        command = [PROGRAM, "run", "store", "--batch", "25", "--step", "8"]
-        with subprocess.Popen(command, stdin=file, stdout=subprocess.PIPE, text=True) as process:
-            replies = [process.stdout.readline() for _ in range(rng.randrange(LINES // 2))]
-            time.sleep(rng.random() / 200)
-            process.kill()
-            return replies + process.stdout.readlines()
-
-
 stock("init", "store", "--page-size", "1024")
 stock("run", "store", requests="".join(f"set sku-{n:05} 0\n" for n in range(ITEMS)))
 model = stored_items()
@@ -58,9 +40,13 @@ kills_in_a_move = 0
 
 for round_number in range(1, ROUNDS + 1):
     requests = make_requests(round_number)
-    replies = run_until_killed(requests)
-    confirmed = max((int(r.split(":")[0]) for r in replies if ": ok sku-" in r), default=0)
-    moves = [reply for reply in replies if ".pages" in reply]
+    lines = [" ".join(request) + "\n" for request in requests]
+    with run_until_killed("store", lines, batch=25, step=8) as run:
+        run.read_replies(rng.randrange(LINES // 2))
+        time.sleep(rng.random() / 200)
+
+    confirmed = run.last_confirmed_line()
+    moves = [reply for reply in run.replies if ".pages" in reply]
     kills_in_a_move += bool(moves) and "started" in moves[-1]
 
     stock("check", "store")

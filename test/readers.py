@@ -1,20 +1,14 @@
 #!/usr/bin/env python3
 """Runs the built program's readers beside editors that sell, split, join and get killed."""
 import os
-import resource
 import shutil
 import subprocess
 from concurrent.futures import ThreadPoolExecutor
 from subprocess import PIPE
 
-PROGRAM = os.environ["PROGRAM"]
+from harness import PROGRAM, run_until_killed, stock
+
 ITEMS, ROUNDS, LINES = 20000, 8, 1500
-
-
-def stock(*arguments, requests="", **options):
-    return subprocess.run(
-        [PROGRAM, *arguments], input=requests, stdout=PIPE, text=True, check=True, **options
-    ).stdout
 
 
 def key_of(edit):
@@ -55,23 +49,19 @@ def read_beside_edits(confirmed):
     assert moment_of(stock("list", f"backup-{confirmed}")) >= confirmed
 
 
-def run_until_killed(first, pool):
-    """Returns the readers that it has started along the way."""
+def edit_beside_readers(first, pool):
+    """Runs an editor until it's killed, and returns the readers that were started along the way."""
     requests = edits(first, first + LINES)
     for index, job in enumerate(["split\n", "split\n", "join a\n", "join z\n"]):
         requests.insert(200 * index, job)
 
     readers = []
-    with open("requests", "w+") as file:
-        file.writelines(requests)
-        file.seek(0)
-        command = [PROGRAM, "run", "shop", "--batch", "10", "--step", "64"]
-        with subprocess.Popen(command, stdin=file, stdout=PIPE, text=True) as editor:
-            for count in range(LINES - 300):
-                reply = editor.stdout.readline()
-                if count % 300 == 299 and ": ok sku-" in reply:
-                    readers.append(pool.submit(read_beside_edits, int(reply.split()[-1]) + 1))
-            editor.kill()
+    with run_until_killed("shop", requests, batch=10, step=64) as run:
+        for _ in range(LINES // 300 - 1):
+            run.read_replies(300)
+            reply = run.replies[-1]
+            if ": ok sku-" in reply:
+                readers.append(pool.submit(read_beside_edits, int(reply.split()[-1]) + 1))
     return readers
 
 
@@ -80,7 +70,7 @@ pager, first_line = stalled_list("shop")
 with ThreadPoolExecutor(3) as pool:
     readers = []
     for _ in range(ROUNDS):
-        readers += run_until_killed(moment_of(stock("list", "shop")), pool)
+        readers += edit_beside_readers(moment_of(stock("list", "shop")), pool)
     for reader in readers:
         reader.result()
 
@@ -91,12 +81,7 @@ assert first_line + pager.stdout.read() == report_after(ITEMS) and pager.wait() 
 new_store("cramped")
 pager, first_line = stalled_list("cramped")
 limit = os.path.getsize("cramped/0001.pages") + 200 * 1024
-stock(
-    "run",
-    "cramped",
-    requests="".join(edits(ITEMS, 2 * ITEMS)),
-    preexec_fn=lambda: resource.setrlimit(resource.RLIMIT_FSIZE, (limit, limit)),
-)
+stock("run", "cramped", requests="".join(edits(ITEMS, 2 * ITEMS)), max_file_size=limit)
 assert moment_of(stock("list", "cramped")) == 2 * ITEMS
 assert report_after(ITEMS).startswith(first_line + pager.stdout.read())
 assert pager.wait() == 2 and "gave way" in pager.stderr.read()

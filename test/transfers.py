@@ -4,22 +4,15 @@
 Every report has to have the same total. After each kill, the store has to hold just what some first
 part of the transfers would leave, and that part has to include every one that was confirmed.
 """
-import os
 import random
-import subprocess
 import time
 from concurrent.futures import ThreadPoolExecutor
 
-PROGRAM = os.environ["PROGRAM"]
+from harness import run_until_killed, stock
+
 KEYS = [f"sku-{n:05}" for n in range(6000)]
 FILES, ROUNDS, LINES, HELD = 150, 12, 1500, 1000
 rng = random.Random(1)
-
-
-def stock(*arguments, requests=""):
-    return subprocess.run(
-        [PROGRAM, *arguments], input=requests, stdout=subprocess.PIPE, text=True, check=True
-    ).stdout
 
 
 def stored_items():
@@ -39,21 +32,6 @@ def read_beside(process):
         stored_items()
 
 
-def run_until_killed(requests):
-    with open("requests", "w+") as file, ThreadPoolExecutor(1) as pool:
-        file.writelines(" ".join(request) + "\n" for request in requests)
-        file.seek(0)
-        command = [PROGRAM, "run", "store", "--batch", "300", "--step", "1"]
-        with subprocess.Popen(command, stdin=file, stdout=subprocess.PIPE, text=True) as process:
-            reader = pool.submit(read_beside, process)
-            replies = [process.stdout.readline() for _ in range(rng.randrange(LINES // 2))]
-            time.sleep(rng.random() / 10)
-            process.kill()
-            replies += process.stdout.readlines()
-        reader.result()
-        return replies
-
-
 stock("init", "store", "--page-size", "1024")
 stock("run", "store", requests="".join(f"set {key} {HELD}\n" for key in KEYS))
 cuts = KEYS[:: len(KEYS) // FILES][1:]
@@ -62,9 +40,14 @@ model = stored_items()
 
 for round_number in range(ROUNDS):
     requests = [make_request(index) for index in range(LINES)]
-    replies = run_until_killed(requests)
-    confirmed = max((int(r.split(":")[0]) for r in replies if ": ok sku-" in r), default=0)
+    lines = [" ".join(request) + "\n" for request in requests]
+    with ThreadPoolExecutor(1) as pool, run_until_killed("store", lines, batch=300, step=1) as run:
+        reader = pool.submit(read_beside, run.process)
+        run.read_replies(rng.randrange(LINES // 2))
+        time.sleep(rng.random() / 10)
 
+    reader.result()
+    confirmed = run.last_confirmed_line()
     stock("check", "store")
     items = stored_items()
     for line, request in enumerate(requests, 1):
