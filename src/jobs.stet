@@ -161,7 +161,7 @@ fn Store.start(edit self, plan: Plan, take mirror: Mirror) {
   target_length = if @is_put_off(plan.target) { 0 } else { length }
   for file in [plan.source, plan.target] { @delayed_shrinks.swap_remove(file) }
   @job = Job { plan, mirror, pace: Pace(backlog), target_length }
-  @drop_reason = none
+  @drop_reason = none  // Nobody asks for it if the last job's start went on to fail.
   if plan.kind is :split { return }
 
   // This is saved before the first copy, so that the target is packed even if the join is stopped.

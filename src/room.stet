@@ -7,8 +7,7 @@
 // - `is_swollen` says that the file may have grown for readers. That alone doesn't get it shrunk,
 //   since edits reuse its free pages. It's only scheduled once the disk is full.
 //
-// A run may put off shrinking that's scheduled. The next run knows nothing of that, and tries
-// again.
+// A run may put off shrinking that's scheduled. That isn't saved, so the next run tries again.
 // - A file is in `delayed_shrinks` if readers were in the way, until one of them ends or gives way.
 // - It's in `failed_shrinks` if a step lacked room or couldn't use the file. That lasts until a job
 //   makes its switch or gives way, or a commit lacks room.
@@ -121,6 +120,7 @@ fn Store.restart_or_give_way(edit self, cause: io.Error) {
   size = @size_of_files()
   if stopped.size_at_restart is some(earlier) and size >= earlier { return @give_way(cause) }
 
+  // A read error here is passed on, and ends the run in a commit. README.md lists that as a limit.
   @start(stopped.plan, Mirror(stopped.mirror.from)) catch Damaged(damage) {
     @drop_job_or_fail(damage, :one_file)
   }
